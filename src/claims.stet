@@ -28,6 +28,7 @@ pub table Kind | phrase: Str {
 }
 
 pub data Claim { kind: Kind, first: Record, second: Record, source: Remark }
+  where first != second, "a claim has to name two records, and not one twice"
 
 // The same claim, with its records named in the other order.
 pub fn Claim.reversed(self) -> Claim { Claim { ..self, first: @second, second: @first } }
