@@ -1,0 +1,68 @@
+// The unit that every file is made of: a 16-byte header, and then a payload.
+//
+//     size of the payload: 8 | checksum of the payload: 4 | checksum of the header: 4
+//
+// Numbers are little-endian, and checksums are CRC-32C. The header's checksum also covers the
+// frame's offset, so a frame is valid only where it was written.
+import crc
+import io
+
+pub const header_size = 16
+
+pub data Header { size: Size, checksum: u32 }
+
+pub fn Header.of(payload: [u8]) -> Header {
+  Header { size: payload.size, checksum: crc.crc32c(0, payload) }
+}
+
+fn header_checksum(at: Size, fields: [u8]) -> u32 {
+  crc.crc32c(crc.crc32c(0, u64(at).le_bytes()), fields)
+}
+
+// The frame that holds `payload` at offset `at`.
+pub fn encode(at: Size, payload: [u8]) -> List<u8> {
+  header = Header.of(payload)
+  var frame = List<u8>()
+  frame.put_le64(u64(header.size))
+  frame.put_le32(header.checksum)
+  frame.put_le32(header_checksum(at, frame))
+  frame.extend(payload)
+  frame
+}
+
+// Reads the header at the start of `raw`, which came from offset `at`.
+pub fn decode_header(at: Size, raw: [u8]) -> Header? {
+  size = try Size.of(try raw.le64(0))
+  checksum = try raw.le32(8)
+  if try raw.le32(12) != header_checksum(at, raw[..12]) { return none }
+  Header { size, checksum }
+}
+
+pub fn read_header(file: io.File, at: Size) -> Header? {
+  decode_header(at, try file.read_exact(at, header_size))
+}
+
+// The payload of the frame at `at`, or none if it's cut short or damaged.
+pub fn read_payload(file: io.File, at: Size) -> List<u8>? {
+  header = try read_header(file, at)
+  payload = try file.read_exact(at + header_size, header.size)
+  if Header.of(payload) != header { return none }
+  payload
+}
+
+// Whether some frame begins after offset `at`, even one that's cut short.
+pub fn any_begins_after(file: io.File, at: Size) -> Bool {
+  rest = file.read_exact(at, file.size() - at) else fail file.error(:changed)
+  for skipped in 1..rest.size {
+    if decode_header(at + skipped, rest[skipped..]) is not none { return true }
+  }
+
+  false
+}
+
+test "a header is valid only where it was written" (at: u32, payload: List<u8>) {
+  frame = encode(at, payload)
+  expect decode_header(at, frame) == Header.of(payload)
+  expect decode_header(Int(at) + 1, frame) is none
+  expect decode_header(at, frame[..header_size - 1]) is none
+}
