@@ -1,0 +1,40 @@
+// What each command does. They return their output, so that it's printed after the store's lock
+// has been released.
+import ./claims { Claim, Record }
+import ./cluster { Numbered }
+import ./report
+import ./store
+import ./workspace { Refusal }
+
+// A command that was understood, and whose answer is no.
+pub data Declined { message: Text }
+
+pub fn init(folder: Path) -> Text {
+  store.create(folder)
+  "made an empty store\n"
+}
+
+pub fn add(folder: Path, stated: Claim) -> Text {
+  var opened = store.open(folder, :read_write)
+  proposal = opened.propose(stated) catch Refusal(refusal) {
+    fail Declined { message: report.describe_refusal(refusal, stated) }
+  }
+
+  opened.commit()
+  match proposal {
+    :accepted(number) => "added {report.line(Numbered { number, stated })}"
+    :already_stands(number) => "already standing: {report.line(Numbered { number, stated })}"
+  }
+}
+
+pub fn show_cluster(folder: Path, record: Record) -> Text {
+  var opened = store.open(folder, :read_only)
+  report.describe_cluster(opened.cluster_of(record))
+}
+
+pub fn show_chain(folder: Path, from: Record, to: Record) -> Text {
+  var opened = store.open(folder, :read_only)
+  chain = opened.cluster_of(from).chain(from, to)
+    else fail Declined { message: "no chain joins {from} to {to}\n" }
+  report.describe_chain(chain, from, to)
+}

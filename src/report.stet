@@ -1,0 +1,56 @@
+// Words the answers. Each text ends with a line break.
+import ./claims { Claim, Record }
+import ./cluster { Cluster, Numbered }
+import ./workspace { Refusal }
+
+fn sentence(stated: Claim) -> Text {
+  "{stated.first} {stated.kind.phrase} {stated.second} [{stated.source}]"
+}
+
+pub fn line(each: Numbered) -> Text { "#{each.number} {sentence(each.stated)}\n" }
+
+pub fn describe_cluster(shown: Cluster) -> Text {
+  var text = "{shown.records.size.with_noun("record", "records")}:\n"
+  for record in shown.records.keys().sorted() { text.add("  {record}\n") }
+  if shown.claims.is_empty() { return text + "no standing claims\n" }
+
+  text.add("{shown.claims.size.with_noun("standing claim", "standing claims")}:\n")
+  for each in shown.numbered() { text.add("  {line(each)}") }
+  text
+}
+
+// Turns a link so that it begins at `at`, and moves `at` to its other end.
+fn follow(link: Claim, edit at: Record) -> Claim {
+  onward = if link.first == at { link } else { link.reversed() }
+  at = onward.second
+  onward
+}
+
+fn chain_lines(chain: [Numbered], edit at: Record) -> Text {
+  var text = ""
+  for each in chain {
+    text.add("  #{each.number} {sentence(follow(each.stated, edit at))}\n")
+  }
+
+  text
+}
+
+pub fn describe_chain(chain: [Numbered], from: Record, to: Record) -> Text {
+  if chain.is_empty() { return "{from} is the same record\n" }
+  var at: Record = from
+  "{from} is joined to {to} by {chain.size.with_noun("link", "links")}:\n"
+    + chain_lines(chain, edit at)
+}
+
+pub fn describe_refusal(refusal: Refusal, refused: Claim) -> Text {
+  match refusal {
+    :already_joined(chain) => "refused: " + describe_chain(chain, refused.first, refused.second)
+    :claimed_different(clash) => {
+      var at: Record = clash.objection.stated.first
+      var text = "refused: {line(clash.objection)}and this link would join them:\n"
+      text.add(chain_lines(clash.before, edit at))
+      text.add("  (new) {sentence(follow(refused, edit at))}\n")
+      text + chain_lines(clash.after, edit at)
+    }
+  }
+}
