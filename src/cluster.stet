@@ -18,6 +18,14 @@ pub fn Cluster.number_of(self, stated: Claim) -> Number? {
   @claims.get(stated) else @claims.get(stated.reversed())
 }
 
+pub fn Cluster.find(self, number: Number) -> Claim? {
+  for stated, its_number in @claims {
+    if its_number == number { return stated }
+  }
+
+  none
+}
+
 // The claims, oldest first.
 pub fn Cluster.numbered(self) -> List<Numbered> {
   @claims.map((stated, number) => Numbered { number, stated }).sorted_by(each => each.number)

@@ -1,6 +1,6 @@
 // What each command does. They return their output, so that it's printed after the store's lock
 // has been released.
-import ./claims { Claim, Record }
+import ./claims { Claim, Number, Record, Remark }
 import ./cluster { Numbered }
 import ./report
 import ./store
@@ -25,6 +25,13 @@ pub fn add(folder: Path, stated: Claim) -> Text {
     :accepted(number) => "added {report.line(Numbered { number, stated })}"
     :already_stands(number) => "already standing: {report.line(Numbered { number, stated })}"
   }
+}
+
+pub fn withdraw(folder: Path, number: Number, reason: Remark?) -> Text {
+  var opened = store.open(folder, :read_write)
+  stated = opened.withdraw(number, reason) else return "#{number} was already withdrawn\n"
+  (first, second) = (opened.cluster_of(stated.first), opened.cluster_of(stated.second))
+  report.describe_withdrawal(Numbered { number, stated }, first, second)
 }
 
 pub fn show_cluster(folder: Path, record: Record) -> Text {

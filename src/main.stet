@@ -3,7 +3,7 @@
 // Reads the command line, and turns each command's outcome into output and an exit code.
 import cli
 import io
-import ./claims { Claim, Kind, Record, Remark }
+import ./claims { Claim, Kind, Number, Record, Remark }
 import ./commands { Declined }
 import ./journal
 import ./store
@@ -17,6 +17,7 @@ type Command =
   | init  // make an empty store
   | same(first: Record, second: Record, Evidence)  // claim that two records are one person
   | different(first: Record, second: Record, Evidence)  // claim that they are different people
+  | withdraw(number: Number, Retraction)  // withdraw a claim
   | cluster(record: Record)  // show a record's cluster
   | chain(first: Record, second: Record)  // show the shortest chain that joins two records
 
@@ -24,8 +25,13 @@ data Evidence {
   source: Remark,  // where the evidence comes from
 }
 
+data Retraction {
+  reason: Remark?,  // why the claim no longer stands
+}
+
 Options is cli.Cli { folder as "STORE", command as "COMMAND" }
 Evidence is cli.Cli { source as "-s --source TEXT" }
+Retraction is cli.Cli { reason as "-r --reason TEXT" }
 
 table Exit  | code: u8 {
   declined  | 1
@@ -51,6 +57,7 @@ fn run(options: Options) -> Text {
     :different(first, second, evidence) => {
       commands.add(folder, claim_of(:different, first, second, evidence))
     }
+    :withdraw(number, retraction) => commands.withdraw(folder, number, retraction.reason)
     :cluster(record) => commands.show_cluster(folder, record)
     :chain(first, second) => commands.show_chain(folder, first, second)
   }
@@ -72,6 +79,7 @@ fn main() -> u8 {
       BadInput(bad) => stop(:bad_input, bad.message)
       store.Problem(:no_store) => stop(:bad_input, "there's no store there. Make one with init")
       store.Problem(:already_a_store) => stop(:bad_input, "there's already a store there")
+      store.Problem(:no_such_claim(number)) => stop(:bad_input, "there's no claim #{number}")
       journal.Damage(:not_a_log) => stop(:failed, "{journal.file_name} isn't a log of claims")
       journal.Damage(:bad_change(number)) => {
         stop(:failed, "{journal.file_name} is damaged at change {number}. Restore it from a backup")

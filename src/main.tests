@@ -92,6 +92,47 @@ test "a repeated claim keeps its number, and a second source gets a new one" wit
   })
 }
 
+test "withdrawing the only link between two records splits their cluster" with scenarios {
+  with_family(() => {
+    expect ok("withdraw 1 --reason 'wrong parish'") == """
+      withdrew #1 baptism is the same person as passenger [age and parish]
+      the cluster split in two:
+        baptism
+        passenger, will
+
+      """
+    expect run_command("store chain baptism will").exit_code == 1
+    expect ok("same will burial -s probate").starts_with("added #4")
+  })
+}
+
+test "a cluster that has another route stays whole" with scenarios {
+  with_family(() => {
+    _ = ok("same baptism will -s 'names the mother'")
+    expect ok("withdraw 1").ends_with("other links still hold the cluster together\n")
+    expect ok("chain baptism passenger").contains("by 2 links")
+  })
+}
+
+test "withdrawing a different-person claim allows the link" with scenarios {
+  with_family(() => {
+    expect ok("withdraw 3")
+      == "withdrew #3 baptism is a different person from burial [died an infant]\n"
+    expect ok("same will burial -s probate").starts_with("added #4")
+  })
+}
+
+test "a claim is withdrawn once, even if it's made again" with scenarios {
+  with_family(() => {
+    _ = ok("withdraw 2")
+    expect ok("same will passenger -s signature").starts_with("added #4")
+    expect ok("withdraw 2") == "#2 was already withdrawn\n"
+    expect ok("chain will passenger").contains("#4")
+    expect run_command("store withdraw 5") == failure(2, "idlinks: there's no claim #5")
+    expect run_command("store withdraw 0").exit_code == 2
+  })
+}
+
 test "mistakes on the command line exit with 2" with scenarios {
   with_empty_store(() => {
     expect run_command("store same a a -s x")

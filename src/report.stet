@@ -54,3 +54,16 @@ pub fn describe_refusal(refusal: Refusal, refused: Claim) -> Text {
     }
   }
 }
+
+// `first` and `second` are the clusters that the claim's two records are in now.
+pub fn describe_withdrawal(withdrawn: Numbered, first: Cluster, second: Cluster) -> Text {
+  text = "withdrew {line(withdrawn)}"
+  if withdrawn.stated.kind is :different { return text }
+  if first.records.has(withdrawn.stated.second) {
+    return text + "other links still hold the cluster together\n"
+  }
+
+  text + "the cluster split in two:\n  {names(first)}\n  {names(second)}\n"
+}
+
+fn names(of: Cluster) -> Text { of.records.keys().sorted().join(", ") }

@@ -1,9 +1,9 @@
 // A store is a folder with a log. A command opens it, which takes the folder's lock, and works on
 // the clusters that it needs in a Workspace.
 import io
-import ./claims { Claim, Number, Record }
+import ./claims { Claim, Number, Record, Remark }
 import ./cluster { Cluster, Numbered }
-import ./journal { Change, Damage, Journal, Position }
+import ./journal { Change, Damage, Journal, Position, Withdrawal }
 import ./workspace { Refusal, Workspace }
 
 pub type Access = read_only | read_write
@@ -16,7 +16,7 @@ pub type Store {
   proposed: List<Claim> = [],
 }
 
-pub type Problem = no_store | already_a_store
+pub type Problem = no_store | already_a_store | no_such_claim(Number)
 
 pub fn create(folder: Path) {
   io.make_folders(folder)
@@ -80,4 +80,15 @@ pub fn Store.propose(edit self, stated: Claim) -> Proposal {
 pub fn Store.commit(edit self) {
   if @proposed.is_empty() { return }
   @end = @log.append(@end, :made(replace(edit @proposed, [])))
+}
+
+// Withdraws a claim and returns it, or returns none if it has already been withdrawn.
+pub fn Store.withdraw(edit self, number: Number, reason: Remark?) -> Claim? {
+  require @proposed.is_empty()
+
+  if number > @end.claim_count { fail Problem.no_such_claim(number) }
+  stated = try @work.find(number)
+  @work.withdraw(stated)
+  @end = @log.append(@end, :withdrawn(Withdrawal { number, stated, reason }))
+  stated
 }

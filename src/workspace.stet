@@ -21,6 +21,14 @@ pub fn Workspace.holds(self, record: Record) -> Bool { @homes.has(record) }
 
 pub fn Workspace.cluster_of(self, record: Record) -> read Cluster { @clusters[@homes[record]] }
 
+pub fn Workspace.find(self, number: Number) -> Claim? {
+  for _, each in @clusters {
+    if each.find(number) is some(stated) { return stated }
+  }
+
+  none
+}
+
 pub fn Workspace.each_cluster<E>(self, visit: fn(Cluster) fails E) {
   for _, each in @clusters { visit(each) }
 }

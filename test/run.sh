@@ -27,3 +27,6 @@ expect_text '(new) will is the same person as burial [hunch]'
 expect_exit 0 chain will baptism
 expect_text 'by 2 links'
 expect_exit 2 cluster "$(printf 'not UTF-8 \377')"
+expect_exit 0 withdraw 1 --reason 'wrong parish'
+expect_text 'the cluster split in two'
+expect_exit 0 same will burial --source hunch
