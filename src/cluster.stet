@@ -1,9 +1,12 @@
 // One person: the records that standing links join, and every standing claim that names them.
+import bytes { Bytes }
 import ./chains
 import ./claims { Claim, Number, Record }
 
 // A different-person claim names records of two clusters, so both of them hold it.
 pub data Cluster { records: Set<Record>, claims: Map<Claim, Number> }
+
+pub Cluster is Bytes { is_saved = true }
 
 // A claim with its number.
 pub data Numbered { number: Number, stated: Claim }

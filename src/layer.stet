@@ -1,0 +1,155 @@
+// The file format of snapshots and overlays: clusters, with an index that finds one by a record's
+// name or a claim's number without reading the others. A layer is never changed once it's written.
+//
+//     a frame for each cluster | a frame for each bucket | the contents | the contents' offset
+//
+// The index is a hash table. A key's hash picks a bucket, whose slots point to clusters.
+import bytes { Bytes }
+import crc
+import io
+import ./claims { Number, Record }
+import ./cluster { Cluster }
+import ./frames
+import ./journal { Position }
+
+// A lookup reads the contents and one bucket, and this keeps both small for millions of keys.
+const slots_per_bucket = 256
+const trailer_size = frames.header_size + 8
+
+// The layer has each cluster that the log's changes from `from` to `to` touched, as it was at `to`.
+pub data Span { from: Position, to: Position }
+
+data Contents { span: Span, cluster_count: Size, bucket_offsets: List<Size> }
+  where not bucket_offsets.is_empty()
+
+// The slots are in order of their hashes.
+data Bucket { hashes: List<u32>, offsets: List<Size> } where hashes.size == offsets.size
+
+Contents is Bytes { is_saved = true }
+Bucket is Bytes { is_saved = true }
+
+pub type Key = record(Record) | number(Number)
+
+fn Key.hash(self) -> u32 {
+  match self {
+    :record(name) => crc.crc32(0, name)
+    :number(number) => crc.crc32(0, u64(number).le_bytes())
+  }
+}
+
+fn Key.is_in(self, found: Cluster) -> Bool {
+  match self {
+    :record(name) => found.records.has(name)
+    :number(number) => found.find(number) is not none
+  }
+}
+
+// Buckets share out the hashes in ranges, so slots that are sorted by hash are sorted by bucket
+// too.
+fn bucket_of(hash: u32, bucket_count: Size) -> Size { (Int(hash) * bucket_count) >> 32 }
+
+pub data Damaged { name: Text }
+
+data Slot { hash: u32, offset: Size }
+
+// Writes a layer that has the clusters that `fill` passes on. It appears whole or not at all.
+pub fn write<E>(
+  folder: Path,
+  name: Str,
+  span: Span,
+  fill: fn(fn(Cluster) fails io.Error) fails E | io.Error,
+) {
+  io.save_with("{folder}/{name}", add => {
+    var size: Size = 0, cluster_count = 0, slots = List<Slot>()
+    fill(each => {
+      offset = put_frame(add, edit size, bytes.encode(each))
+      for record in each.records { slots.push(Slot { hash: Key.record(record).hash(), offset }) }
+      for _, number in each.claims { slots.push(Slot { hash: Key.number(number).hash(), offset }) }
+      cluster_count += 1
+    })
+
+    bucket_offsets = into_buckets(slots).map(each => put_frame(add, edit size, bytes.encode(each)))
+    contents = Contents { span, cluster_count, bucket_offsets }
+    contents_offset = put_frame(add, edit size, bytes.encode(contents))
+    _ = put_frame(add, edit size, u64(contents_offset).le_bytes())
+  })
+}
+
+// Returns the frame's offset.
+fn put_frame(add: fn([u8]) fails io.Error, edit size: Size, payload: [u8]) -> Size {
+  offset = size
+  frame = frames.encode(offset, payload)
+  add(frame)
+  size += frame.size
+  offset
+}
+
+fn into_buckets(take slots: List<Slot>) -> List<Bucket> {
+  slots.sort_by_int(slot => slot.hash)
+  count = slots.size / slots_per_bucket + 1
+  List.filled_by(count, number => {
+    first = slots.partition_point(slot => bucket_of(slot.hash, count) < number)
+    end = slots.partition_point(slot => bucket_of(slot.hash, count) <= number)
+    own = slots[first..end]
+    Bucket { hashes: own.map(slot => slot.hash), offsets: own.map(slot => slot.offset) }
+  })
+}
+
+pub type Layer {
+  pub readonly name: Text,
+  file: io.File,
+  contents: Contents,
+  buckets: Map<Size, Bucket> = Map(),  // Those that have been read so far.
+}
+
+pub fn open(folder: Path, name: Str) -> Layer {
+  file = io.open("{folder}/{name}")
+  contents = read_contents(file) else fail Damaged { name }
+  Layer { name, file, contents }
+}
+
+fn read_contents(file: io.File) -> Contents? {
+  trailer = try frames.read_payload(file, try Size.of(file.size() - trailer_size))
+  bytes.try_decode<Contents>(try frames.read_payload(file, try Size.of(try trailer.le64(0))))
+}
+
+pub fn Layer.span(self) -> Span { @contents.span }
+
+fn Layer.payload_at(self, offset: Size) -> List<u8> {
+  frames.read_payload(@file, offset) else fail Damaged { name: @name }
+}
+
+fn Layer.decode<T: Bytes<bytes.Anywhere> + Owned>(self, payload: [u8]) -> T {
+  bytes.try_decode<T>(payload) else fail Damaged { name: @name }
+}
+
+// The offsets of the clusters that have a key with this hash.
+fn Layer.candidates(edit self, hash: u32) -> List<Size> {
+  number = bucket_of(hash, @contents.bucket_offsets.size)
+  if not @buckets.has(number) {
+    @buckets[number] = @decode<Bucket>(@payload_at(@contents.bucket_offsets[number]))
+  }
+
+  bucket = @buckets[number]
+  first = bucket.hashes.partition_point(each => each < hash)
+  end = bucket.hashes.partition_point(each => each <= hash)
+  copy bucket.offsets[first..end]
+}
+
+pub fn Layer.find(edit self, key: Key) -> Cluster? {
+  for offset in @candidates(key.hash()) {
+    found = @decode<Cluster>(@payload_at(offset))
+    if key.is_in(found) { return found }
+  }
+
+  none
+}
+
+pub fn Layer.each_cluster<E>(self, visit: fn(Cluster) fails E) {
+  var offset: Size = 0
+  for _ in 0..@contents.cluster_count {
+    payload = @payload_at(offset)
+    visit(@decode<Cluster>(payload))
+    offset += frames.header_size + payload.size
+  }
+}

@@ -1,0 +1,63 @@
+import system { FakeDisk }
+import ./helpers { same }
+
+with Fs, Disk, FileInfo, FileControl = FakeDisk.new()
+
+const any_span = Span { from: journal.start, to: Position { ..journal.start, change_count: 7 } }
+
+fn pair(number: Number) -> Cluster {
+  link = same("baptism {number}", "will {number}")
+  Cluster { records: Set.of([link.first, link.second]), claims: Map.of_pairs([(link, number)]) }
+}
+
+fn written(clusters: [Cluster]) -> Layer {
+  write(".", "layer", any_span, put => for each in clusters { put(each) })
+  open(".", "layer")
+}
+
+fn all_of(source: Layer) -> List<Cluster> {
+  var found = List<Cluster>()
+  source.each_cluster(each => found.push(each))
+  found
+}
+
+test "each cluster is found by its records and its claims, in a layer of any size" {
+  clusters = List.filled_by(each(0, 1, 400), at => pair(at + 1))
+  var opened = written(clusters)
+  expect opened.span() == any_span
+  expect all_of(opened) == clusters
+  for at, stored in clusters {
+    expect opened.find(:number(at + 1)) == stored
+    for record in stored.records { expect opened.find(:record(record)) == stored }
+  }
+
+  expect opened.find(:record("stranger")) is none
+  expect opened.find(:number(401)) is none
+}
+
+test "names with the same hash aren't confused" {
+  expect Key.record("plumless").hash() == Key.record("buckeroo").hash()
+  var one = written([Cluster.alone("plumless")])
+  expect one.find(:record("buckeroo")) is none
+
+  var both = written([Cluster.alone("plumless"), Cluster.alone("buckeroo")])
+  expect both.find(:record("buckeroo")) == Cluster.alone("buckeroo")
+}
+
+fn look_up_first() -> Cluster? {
+  var opened = open(".", "layer")
+  opened.find(:number(1))
+}
+
+test "every changed byte and every cut is noticed" {
+  _ = written([pair(1)])
+  whole = copy Fs.files["layer"]
+  for at in 0..whole.size {
+    Fs.files["layer"] = copy whole
+    Fs.files["layer"][at] ^= 1
+    expect look_up_first() fails Damaged { name: "layer" }
+
+    Fs.files["layer"] = copy whole[..at]
+    expect look_up_first() fails Damaged { name: "layer" }
+  }
+}
