@@ -35,7 +35,10 @@ pub const start = Position {
   last_checksum: 0,
 }
 
-pub type Damage = not_a_log | bad_change(number: Int)
+pub type Damage =
+  | not_a_log
+  | bad_change(number: Int)
+  | out_of_step  // The log lacks changes that a snapshot or an overlay was made from.
 
 fn Position.after(self, change: Change, payload: [u8]) -> Position {
   new_claims = if change is :made(made) { made.size } else { 0 }
@@ -59,6 +62,13 @@ pub fn open(folder: Path) -> Journal {
   is_a_log = file.read_exact(0, signature.size) is some(found) and found == signature.bytes
   if not is_a_log { fail Damage.not_a_log }
   Journal { path, file }
+}
+
+// Whether the log's history passes through this position.
+pub fn Journal.reaches(self, position: Position) -> Bool {
+  if position == start { return true }
+  header = frames.read_header(@file, position.last_frame_at) else return false
+  header.checksum == position.last_checksum and position.size <= @file.size()
 }
 
 // Visits each change after `from`, with the position before it, and returns where they end.

@@ -50,6 +50,10 @@ fn bucket_of(hash: u32, bucket_count: Size) -> Size { (Int(hash) * bucket_count)
 
 pub data Damaged { name: Text }
 
+pub Damaged is Shown {
+  fn text(self) -> LogLine { "{@name} is damaged" }
+}
+
 data Slot { hash: u32, offset: Size }
 
 // Writes a layer that has the clusters that `fill` passes on. It appears whole or not at all.

@@ -6,9 +6,13 @@ import io
 import ./claims { Claim, Kind, Number, Record, Remark }
 import ./commands { Declined }
 import ./journal
+import ./layer
 import ./store
 
 const program = "idlinks"
+
+const out_of_step = "claims.log lacks changes that the other files were made from. Restore it, or "
+  + "remove the snapshots and overlays to go on without those changes"
 
 // Keeps claims that two records describe the same person, and the clusters that they make.
 data Options { folder: cli.File, command: Command }
@@ -84,6 +88,8 @@ fn main() -> u8 {
       journal.Damage(:bad_change(number)) => {
         stop(:failed, "{journal.file_name} is damaged at change {number}. Restore it from a backup")
       }
+      journal.Damage(:out_of_step) => stop(:failed, out_of_step)
+      layer.Damaged(damaged) => stop(:failed, "{damaged}")
       io.Error(reason) => stop(:failed, reason.unquoted())
     }
   }

@@ -1,5 +1,5 @@
 // These tests run the real main on a simulated machine.
-import server/scenarios { CommandResult, run_command }
+import server/scenarios { CommandResult, read_file_bytes, remove_file, run_command, write_file }
 
 // Runs a command on the test's store, and returns its output. It has to succeed, with no warning.
 fn ok(command: Str, input: Str = "") -> Text {
@@ -143,5 +143,52 @@ test "mistakes on the command line exit with 2" with scenarios {
     for command in ["same a b", "same a b -s ' '", "same 'a ' b -s x", "cluster ''"] {
       expect run_command("store {command}").exit_code == 2
     }
+  })
+}
+
+fn contents(name: Str) -> List<u8> { read_file_bytes("store/{name}") else panic("no {name}") }
+
+test "a withdrawal's overlay has the cluster that it touched, and no other" with scenarios {
+  with_family(() => {
+    _ = ok("same census tithe -s address")
+    _ = ok("withdraw 2")
+    overlay = contents("overlay-00000005")
+    expect ["baptism", "passenger", "will"].all(record => overlay.contains(record))
+    expect not overlay.contains("census")
+  })
+}
+
+test "the log makes up for a missing overlay" with scenarios {
+  with_family(() => {
+    expected = ok("cluster will")
+    remove_file("store/overlay-0000000{each(1, 2, 3)}")
+    expect ok("cluster will") == expected
+
+    _ = ok("same census tithe -s address")
+    expect ok("cluster will") == expected
+  })
+}
+
+test "a log that has lost changes isn't read or added to" with scenarios {
+  with_family(() => {
+    backup = contents("claims.log")
+    _ = ok("withdraw 2")
+    write_file("store/claims.log", backup)
+    if each(false, true) { remove_file("store/overlay-00000002") }
+    for command in ["cluster will", "same a b -s x"] {
+      expect run_command("store {command}") == failure(3, "idlinks: {out_of_step}")
+    }
+
+    expect contents("claims.log") == backup
+  })
+}
+
+test "layers aren't used with another store's log" with scenarios {
+  with_empty_store(() => {
+    _ = ok("same a b -s x")
+    expect run_command("other init").exit_code == 0
+    expect run_command("other same a c -s x").exit_code == 0
+    write_file("store/claims.log", read_file_bytes("other/claims.log") else panic("no log"))
+    expect run_command("store cluster a") == failure(3, "idlinks: {out_of_step}")
   })
 }

@@ -1,25 +1,33 @@
-// A store is a folder with a log. A command opens it, which takes the folder's lock, and works on
-// the clusters that it needs in a Workspace.
+// A store is a folder with a log, and layers that hold the log's clusters. A command opens it,
+// which takes the folder's lock, and fetches the clusters that it needs into a Workspace.
+//
+// A change has happened once it's in the log. Its overlay is written afterwards, and if that's cut
+// short, the next command replays the change from the log.
 import io
 import ./claims { Claim, Number, Record, Remark }
-import ./cluster { Cluster, Numbered }
+import ./cluster { Cluster }
 import ./journal { Change, Damage, Journal, Position, Withdrawal }
-import ./workspace { Refusal, Workspace }
+import ./stack { Stack }
+import ./workspace { Workspace }
 
 pub type Access = read_only | read_write
 
 pub type Store {
   lock: io.Lock,
   log: Journal,
-  end: Position,    // Where the log ends.
-  work: Workspace,  // The clusters as of `end`, with `proposed` added.
+  end: Position,  // Where the log ends.
+  view: View,     // The clusters as of `end`, with `proposed` added.
   proposed: List<Claim> = [],
 }
+
+// The workspace has every cluster that has changed since the layers were written.
+type View { layers: Stack, work: Workspace }
 
 pub type Problem = no_store | already_a_store | no_such_claim(Number)
 
 pub fn create(folder: Path) {
   io.make_folders(folder)
+  if stack.changes_witnessed(folder) > 0 { fail Problem.already_a_store }
   journal.create(folder) catch io.Error { reason: :exists, .. } { fail Problem.already_a_store }
 }
 
@@ -27,59 +35,72 @@ pub fn open(folder: Path, access: Access) -> Store {
   if not io.exists("{folder}/{journal.file_name}") { fail Problem.no_store }
   lock = io.lock("{folder}/", shared: access is :read_only)
   log = journal.open(folder)
-  var work = Workspace.new()
-  end = log.read_from(journal.start, (before, change) => replay(edit work, before, change))
-  Store { lock, log, end, work }
+  var view = View { layers: stack.open(folder), work: Workspace.new() }
+  layers_end = view.layers.end()
+  if not log.reaches(layers_end) { fail Damage.out_of_step }
+
+  end = log.read_from(layers_end, (before, change) => view.replay(before, change))
+  if end.change_count < stack.changes_witnessed(folder) { fail Damage.out_of_step }
+  Store { lock, log, end, view }
 }
 
-fn replay(edit work: Workspace, before: Position, change: Change) {
+fn View.replay(edit self, before: Position, change: Change) {
   match change {
     :made(made) => for at, stated in made {
-      fetch_both(edit work, stated)
-      work.add(stated, before.claim_count + at + 1) catch _ {
+      @fetch_both(stated)
+      @work.add(stated, before.claim_count + at + 1) catch _ {
         fail Damage.bad_change(before.change_count + 1)
       }
     }
     :withdrawn(withdrawal) => {
-      fetch_both(edit work, withdrawal.stated)
-      work.withdraw(withdrawal.stated)
+      @fetch_both(withdrawal.stated)
+      @work.withdraw(withdrawal.stated)
     }
   }
 }
 
-fn fetch(edit work: Workspace, record: Record) {
-  if not work.holds(record) { work.load(Cluster.alone(record)) }
+fn View.fetch(edit self, record: Record) {
+  if @work.holds(record) { return }
+  @work.load(@layers.find(:record(record)) else Cluster.alone(record))
 }
 
-fn fetch_both(edit work: Workspace, stated: Claim) {
-  fetch(edit work, stated.first)
-  fetch(edit work, stated.second)
+fn View.fetch_both(edit self, stated: Claim) {
+  @fetch(stated.first)
+  @fetch(stated.second)
+}
+
+// The claim with this number, if it's standing. Its records' clusters are then in the workspace.
+fn View.fetch_standing(edit self, number: Number) -> Claim? {
+  stated = try (@work.find(number) else @layers.find(:number(number))?.find(number))
+  @fetch_both(stated)
+  if @work.cluster_of(stated.first).number_of(stated) != number { return none }
+  stated
 }
 
 pub fn Store.cluster_of(edit self, record: Record) -> Cluster {
-  fetch(edit @work, record)
-  @work.cluster_of(record)
+  @view.fetch(record)
+  @view.work.cluster_of(record)
 }
 
 pub type Proposal = accepted(Number) | already_stands(Number)
 
 // Adds a claim to those that `commit` will save, or fails with a Refusal.
 pub fn Store.propose(edit self, stated: Claim) -> Proposal {
-  fetch_both(edit @work, stated)
-  if @work.cluster_of(stated.first).number_of(stated) is some(number) {
+  @view.fetch_both(stated)
+  if @view.work.cluster_of(stated.first).number_of(stated) is some(number) {
     return :already_stands(number)
   }
 
   number = @end.claim_count + @proposed.size + 1
-  @work.add(stated, number)
+  @view.work.add(stated, number)
   @proposed.push(stated)
   :accepted(number)
 }
 
 // Saves all of the proposed claims, or none of them.
 pub fn Store.commit(edit self) {
-  if @proposed.is_empty() { return }
-  @end = @log.append(@end, :made(replace(edit @proposed, [])))
+  if not @proposed.is_empty() { @end = @log.append(@end, :made(replace(edit @proposed, []))) }
+  @update_layers()
 }
 
 // Withdraws a claim and returns it, or returns none if it has already been withdrawn.
@@ -87,8 +108,23 @@ pub fn Store.withdraw(edit self, number: Number, reason: Remark?) -> Claim? {
   require @proposed.is_empty()
 
   if number > @end.claim_count { fail Problem.no_such_claim(number) }
-  stated = try @work.find(number)
-  @work.withdraw(stated)
-  @end = @log.append(@end, :withdrawn(Withdrawal { number, stated, reason }))
-  stated
+  standing = @view.fetch_standing(number)
+  if standing is some(stated) {
+    @view.work.withdraw(stated)
+    @end = @log.append(@end, :withdrawn(Withdrawal { number, stated, reason }))
+  }
+
+  @update_layers()
+  standing
+}
+
+// The change is already in the log, so a failure here mustn't be reported as the change's.
+fn Store.update_layers(edit self) {
+  @view.write_overlay(@end) catch e {
+    io.print_error("warning: the change is saved, but its overlay isn't yet: {e}")
+  }
+}
+
+fn View.write_overlay(edit self, end: Position) {
+  if @layers.end() != end { @layers.add_overlay(end, put => @work.each_cluster(put)) }
 }

@@ -1,0 +1,76 @@
+// The layers that are in force, each of which begins where the one before it ends. A record's
+// cluster is the one in the newest layer that has the record.
+//
+// A layer's name ends with the number of changes that the log had when it was written.
+import io
+import ./cluster { Cluster }
+import ./journal { Position }
+import ./layer { Key, Layer, Span }
+
+type Kind = overlay
+
+data LayerName { kind: Kind, change_count: Size }
+
+fn LayerName.text(self) -> Text { "{@kind.name}-{@change_count.zero_pad(8)}" }
+
+fn parse_name(text: Str) -> LayerName? {
+  (kind, digits) = text.cut('-')
+  name = LayerName {
+    kind: try Kind.from_name(kind),
+    change_count: try Size.of(try (try digits).parse_digits(10)),
+  }
+
+  if name.text() != text { return none }
+  name
+}
+
+// The folder's layers, oldest first.
+fn list_layers(folder: Path) -> List<LayerName> {
+  io.list_names(folder).filter_map(name => parse_name(name)).sorted_by(name => name.change_count)
+}
+
+// How many changes the log is known to have had, going by the names of the folder's layers.
+pub fn changes_witnessed(folder: Path) -> Size { list_layers(folder).last()?.change_count else 0 }
+
+pub type Stack { folder: Path, layers: List<Layer> = [] }
+
+// If a layer is missing, the stack ends before it, and the log makes up the difference.
+pub fn open(folder: Path) -> Stack {
+  var stack = Stack { folder }
+  for name in list_layers(folder) {
+    opened = layer.open(folder, name.text())
+    if opened.span().from == stack.end() { stack.layers.push(opened) }
+  }
+
+  stack
+}
+
+// The point in the log that the layers are up to date with.
+pub fn Stack.end(self) -> Position { @layers.last()?.span().to else journal.start }
+
+// The newest cluster that has this key. For a claim's number it may be out of date, since a claim
+// is left out of the clusters that are written after its withdrawal.
+pub fn Stack.find(edit self, key: Key) -> Cluster? {
+  for at in reverse 0..@layers.size {
+    if @layers[at].find(key) is some(found) { return found }
+  }
+
+  none
+}
+
+// Adds an overlay that brings the stack up to `to`. For each cluster that it replaces, it has to
+// have every one of that cluster's records.
+pub fn Stack.add_overlay(
+  edit self,
+  to: Position,
+  fill: fn(fn(Cluster) fails io.Error) fails io.Error,
+) {
+  name = LayerName { kind: :overlay, change_count: to.change_count }.text()
+  layer.write(@folder, name, Span { from: @end(), to }, fill)
+  @layers.push(layer.open(@folder, name))
+}
+
+test "only a layer's exact name is taken for one" {
+  expect parse_name("overlay-00000012") == LayerName { kind: :overlay, change_count: 12 }
+  expect parse_name(each("overlay-12", "overlay-00000012.bak", "overlay", "claims.log")) is none
+}
