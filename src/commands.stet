@@ -34,6 +34,11 @@ pub fn withdraw(folder: Path, number: Number, reason: Remark?) -> Text {
   report.describe_withdrawal(Numbered { number, stated }, first, second)
 }
 
+pub fn seal(folder: Path) -> Text {
+  var opened = store.open(folder, :read_write)
+  "sealed {opened.seal()}\n"
+}
+
 pub fn show_cluster(folder: Path, record: Record) -> Text {
   var opened = store.open(folder, :read_only)
   report.describe_cluster(opened.cluster_of(record))

@@ -24,6 +24,7 @@ type Command =
   | withdraw(number: Number, Retraction)  // withdraw a claim
   | cluster(record: Record)  // show a record's cluster
   | chain(first: Record, second: Record)  // show the shortest chain that joins two records
+  | seal  // fold the overlays into a new snapshot
 
 data Evidence {
   source: Remark,  // where the evidence comes from
@@ -64,6 +65,7 @@ fn run(options: Options) -> Text {
     :withdraw(number, retraction) => commands.withdraw(folder, number, retraction.reason)
     :cluster(record) => commands.show_cluster(folder, record)
     :chain(first, second) => commands.show_chain(folder, first, second)
+    :seal => commands.seal(folder)
   }
 }
 

@@ -192,3 +192,32 @@ test "layers aren't used with another store's log" with scenarios {
     expect run_command("store cluster a") == failure(3, "idlinks: {out_of_step}")
   })
 }
+
+fn has_file(name: Str) -> Bool { read_file_bytes("store/{name}") is not none }
+
+test "a sealed cluster splits by an overlay, and its snapshot doesn't change" with scenarios {
+  with_family(() => {
+    expect ok("seal") == "sealed snapshot-00000003\n"
+    expect ok("seal") == "sealed snapshot-00000003\n"
+    expect not has_file("overlay-00000003")
+    snapshot = contents("snapshot-00000003")
+
+    expect ok("withdraw 2").contains("split")
+    expect has_file("overlay-00000004") and contents("snapshot-00000003") == snapshot
+    expect ok("cluster will") == "1 record:\n  will\nno standing claims\n"
+
+    expect ok("seal") == "sealed snapshot-00000004\n"
+    expect not has_file("snapshot-00000003")
+    expect ok("cluster will") == "1 record:\n  will\nno standing claims\n"
+    expect ok("withdraw 2") == "#2 was already withdrawn\n"
+  })
+}
+
+test "overlays are sealed without being asked, once there are 64" with scenarios {
+  with_empty_store(() => {
+    for number in 1..=65 { _ = ok("same r{number} r{number + 1} -s x") }
+    expect has_file("snapshot-00000064") and has_file("overlay-00000065")
+    expect not has_file("overlay-00000064")
+    expect ok("chain r1 r66").contains("by 65 links")
+  })
+}

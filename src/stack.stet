@@ -1,13 +1,18 @@
-// The layers that are in force, each of which begins where the one before it ends. A record's
-// cluster is the one in the newest layer that has the record.
+// The layers that are in force: the newest snapshot, and then overlays, each of which begins where
+// the layer before it ends. A record's cluster is the one in the newest layer that has the record.
 //
 // A layer's name ends with the number of changes that the log had when it was written.
+import file_changes
 import io
+import ./claims { Record }
 import ./cluster { Cluster }
 import ./journal { Position }
 import ./layer { Key, Layer, Span }
 
-type Kind = overlay
+// Every command opens every overlay, so they're sealed into a snapshot once there are this many.
+const overlays_per_seal = 64
+
+type Kind = snapshot | overlay
 
 data LayerName { kind: Kind, change_count: Size }
 
@@ -37,7 +42,14 @@ pub type Stack { folder: Path, layers: List<Layer> = [] }
 // If a layer is missing, the stack ends before it, and the log makes up the difference.
 pub fn open(folder: Path) -> Stack {
   var stack = Stack { folder }
-  for name in list_layers(folder) {
+  names = list_layers(folder)
+  if names.last_where(name => name.kind is :snapshot) is some(newest) {
+    stack.layers.push(layer.open(folder, newest.text()))
+  }
+
+  for name in names {
+    // A seal that was cut short may have left layers that its snapshot replaces.
+    if name.kind is :snapshot or name.change_count <= stack.end().change_count { continue }
     opened = layer.open(folder, name.text())
     if opened.span().from == stack.end() { stack.layers.push(opened) }
   }
@@ -68,6 +80,45 @@ pub fn Stack.add_overlay(
   name = LayerName { kind: :overlay, change_count: to.change_count }.text()
   layer.write(@folder, name, Span { from: @end(), to }, fill)
   @layers.push(layer.open(@folder, name))
+}
+
+// Visits the current cluster of each record that a standing claim names.
+pub fn Stack.each_cluster<E>(self, visit: fn(Cluster) fails E) {
+  var replaced = Set<Record>()
+  for at, source in reverse @layers {
+    source.each_cluster(each => {
+      if each.records.has_any(replaced) { return }
+      if at > 0 { replaced.add_all(each.records) }  // No layer is older than the first.
+
+      // A cluster with no claims is stored only to hide its record's older cluster.
+      if not each.claims.is_empty() { visit(each) }
+    })
+  }
+}
+
+pub fn Stack.is_due_for_seal(self) -> Bool {
+  @layers.count(each => parse_name(each.name)?.kind == :overlay) >= overlays_per_seal
+}
+
+// Replaces the layers with one snapshot, and returns its name. Clusters are copied, not recomputed.
+pub fn Stack.seal(edit self) -> Text {
+  name = LayerName { kind: :snapshot, change_count: @end().change_count }.text()
+  if @layers.last()?.name != name {
+    layer.write(@folder, name, Span { from: journal.start, to: @end() }, put => @each_cluster(put))
+    @layers = [layer.open(@folder, name)]
+  }
+
+  remove_layers_except(@folder, name)
+  name
+}
+
+fn remove_layers_except(folder: Path, kept: Str) {
+  io.sync(folder)  // A run that was killed may have named the snapshot, and not made that durable.
+  for name in list_layers(folder) {
+    if name.text() != kept { io.remove("{folder}/{name.text()}") }
+  }
+
+  _ = file_changes.remove_temps(folder)
 }
 
 test "only a layer's exact name is taken for one" {

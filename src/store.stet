@@ -122,7 +122,21 @@ pub fn Store.withdraw(edit self, number: Number, reason: Remark?) -> Claim? {
 fn Store.update_layers(edit self) {
   @view.write_overlay(@end) catch e {
     io.print_error("warning: the change is saved, but its overlay isn't yet: {e}")
+    return
   }
+
+  if not @view.layers.is_due_for_seal() { return }
+  _ = @view.layers.seal() catch e {
+    io.print_error("warning: the change is saved, but the overlays couldn't be sealed: {e}")
+  }
+}
+
+// Returns the new snapshot's name.
+pub fn Store.seal(edit self) -> Text {
+  require @proposed.is_empty()
+
+  @view.write_overlay(@end)
+  @view.layers.seal()
 }
 
 fn View.write_overlay(edit self, end: Position) {
