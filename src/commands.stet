@@ -1,5 +1,7 @@
 // What each command does. They return their output, so that it's printed after the store's lock
 // has been released.
+import io
+import ./claim_file
 import ./claims { Claim, Number, Record, Remark }
 import ./cluster { Numbered }
 import ./report
@@ -8,6 +10,8 @@ import ./workspace { Refusal }
 
 // A command that was understood, and whose answer is no.
 pub data Declined { message: Text }
+
+pub data BadInput { message: Text }
 
 pub fn init(folder: Path) -> Text {
   store.create(folder)
@@ -25,6 +29,41 @@ pub fn add(folder: Path, stated: Claim) -> Text {
     :accepted(number) => "added {report.line(Numbered { number, stated })}"
     :already_stands(number) => "already standing: {report.line(Numbered { number, stated })}"
   }
+}
+
+data ClaimLine { line_number: Int, stated: Claim }
+
+fn read_claims(file: Path?) -> List<ClaimLine> {
+  var lines = List<ClaimLine>(), line_number = 0
+  io.reader_or_stdin(file).each_line(line => {
+    line_number += 1
+    parsed = claim_file.parse_line(line) catch problem {
+      fail BadInput { message: "line {line_number}: {problem.message}" }
+    }
+
+    if parsed is some(stated) { lines.push(ClaimLine { line_number, stated }) }
+  }) catch io.Error(reason) {
+    fail BadInput { message: reason.unquoted() }
+  }
+
+  lines
+}
+
+// Adds all of a file's claims, or none. With no file, it reads standard input.
+pub fn add_all(folder: Path, file: Path?) -> Text {
+  lines = read_claims(file)  // This comes first, so that a slow pipe doesn't hold the lock.
+  var opened = store.open(folder, :read_write), added = List<Number>()
+  for each in lines {
+    proposal = opened.propose(each.stated) catch Refusal(refusal) {
+      why = report.describe_refusal(refusal, each.stated)
+      fail Declined { message: "line {each.line_number}: {why}nothing was imported\n" }
+    }
+
+    if proposal is :accepted(number) { added.push(number) }
+  }
+
+  opened.commit()
+  report.describe_import(added, lines.size - added.size)
 }
 
 pub fn withdraw(folder: Path, number: Number, reason: Remark?) -> Text {

@@ -4,7 +4,7 @@
 import cli
 import io
 import ./claims { Claim, Kind, Number, Record, Remark }
-import ./commands { Declined }
+import ./commands { BadInput, Declined }
 import ./journal
 import ./layer
 import ./store
@@ -21,6 +21,7 @@ type Command =
   | init  // make an empty store
   | same(first: Record, second: Record, Evidence)  // claim that two records are one person
   | different(first: Record, second: Record, Evidence)  // claim that they are different people
+  | import_file(file: cli.FileOrDash)  // add all of a file's claims, or none
   | withdraw(number: Number, Retraction)  // withdraw a claim
   | cluster(record: Record)  // show a record's cluster
   | chain(first: Record, second: Record)  // show the shortest chain that joins two records
@@ -35,6 +36,7 @@ data Retraction {
 }
 
 Options is cli.Cli { folder as "STORE", command as "COMMAND" }
+Command is cli.Cli { import_file as "import" }
 Evidence is cli.Cli { source as "-s --source TEXT" }
 Retraction is cli.Cli { reason as "-r --reason TEXT" }
 
@@ -43,8 +45,6 @@ table Exit  | code: u8 {
   bad_input | 2
   failed    | 3
 }
-
-data BadInput { message: Text }
 
 fn claim_of(kind: Kind, first: Record, second: Record, evidence: Evidence) -> Claim {
   if first == second {
@@ -62,6 +62,7 @@ fn run(options: Options) -> Text {
     :different(first, second, evidence) => {
       commands.add(folder, claim_of(:different, first, second, evidence))
     }
+    :import_file(file) => commands.add_all(folder, file.path())
     :withdraw(number, retraction) => commands.withdraw(folder, number, retraction.reason)
     :cluster(record) => commands.show_cluster(folder, record)
     :chain(first, second) => commands.show_chain(folder, first, second)

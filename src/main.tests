@@ -221,3 +221,31 @@ test "overlays are sealed without being asked, once there are 64" with scenarios
     expect ok("chain r1 r66").contains("by 65 links")
   })
 }
+
+test "an import numbers its new claims, and skips those that stand" with scenarios {
+  with_family(() => {
+    file = "# notes\r\nsame\twill\tdeed\tseal\r\n\nsame\tdeed\twill\tseal\ndifferent\ta\tb\tx"
+    expect ok("import -", file) == "added 2 claims (#4 to #5); 1 already standing\n"
+    expect ok("chain baptism deed").contains("by 3 links")
+
+    write_file("claims.tsv", file)
+    expect ok("import claims.tsv") == "added 0 claims; 3 already standing\n"
+  })
+}
+
+test "one bad or refused line stops the whole import" with scenarios {
+  with_family(() => {
+    before = contents("claims.log")
+    expect run_command("store import -", input: "same\ta\tb\tx\nsame\ta\n")
+      == failure(2, "idlinks: line 2: expected four fields, with tabs between them")
+    expect run_command("store import -", input: "different\ta\tb\tx\n\nsame\tb\ta\ty\n")
+      == failure(1, """
+        line 3: refused: #4 a is a different person from b [x]
+        and this link would join them:
+          (new) a is the same person as b [y]
+        nothing was imported
+        """)
+    expect run_command("store import missing.tsv").exit_code == 2
+    expect contents("claims.log") == before
+  })
+}

@@ -1,5 +1,5 @@
 // Words the answers. Each text ends with a line break.
-import ./claims { Claim, Record }
+import ./claims { Claim, Number, Record }
 import ./cluster { Cluster, Numbered }
 import ./workspace { Refusal }
 
@@ -67,3 +67,13 @@ pub fn describe_withdrawal(withdrawn: Numbered, first: Cluster, second: Cluster)
 }
 
 fn names(of: Cluster) -> Text { of.records.keys().sorted().join(", ") }
+
+pub fn describe_import(added: [Number], repeat_count: Int) -> Text {
+  numbers = match added {
+    [] => ""
+    [only] => " (#{only})"
+    [first, .., last] => " (#{first} to #{last})"
+  }
+
+  "added {added.size.with_noun("claim", "claims")}{numbers}; {repeat_count} already standing\n"
+}

@@ -30,3 +30,9 @@ expect_exit 2 cluster "$(printf 'not UTF-8 \377')"
 expect_exit 0 withdraw 1 --reason 'wrong parish'
 expect_text 'the cluster split in two'
 expect_exit 0 same will burial --source hunch
+printf 'same\tdeed\twill\tseal\n' > claims.tsv
+expect_exit 0 import claims.tsv
+expect_text 'added 1 claim (#5)'
+expect_exit 0 seal
+expect_exit 0 chain deed burial
+expect_text 'by 2 links'
