@@ -78,6 +78,15 @@ pub fn seal(folder: Path) -> Text {
   "sealed {opened.seal()}\n"
 }
 
+pub fn verify(folder: Path) -> Text {
+  census = store.open(folder, :read_only).verify()
+  clusters = census.cluster_count.with_noun("cluster", "clusters")
+  standing = census.standing_count.with_noun("standing claim", "standing claims")
+  "ok: the files match a rebuild of {clusters} from {standing}\n"
+}
+
+pub fn rebuild(folder: Path) -> Text { "rebuilt {store.rebuild_layers(folder)} from the log\n" }
+
 pub fn show_cluster(folder: Path, record: Record) -> Text {
   var opened = store.open(folder, :read_only)
   report.describe_cluster(opened.cluster_of(record))

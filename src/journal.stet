@@ -38,7 +38,8 @@ pub const start = Position {
 pub type Damage =
   | not_a_log
   | bad_change(number: Int)
-  | out_of_step  // The log lacks changes that a snapshot or an overlay was made from.
+  | contradictory(Number)  // This claim should have been refused.
+  | out_of_step            // The log lacks changes that a snapshot or an overlay was made from.
 
 fn Position.after(self, change: Change, payload: [u8]) -> Position {
   new_claims = if change is :made(made) { made.size } else { 0 }

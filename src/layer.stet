@@ -7,6 +7,7 @@
 import bytes { Bytes }
 import crc
 import io
+import system
 import ./claims { Number, Record }
 import ./cluster { Cluster }
 import ./frames
@@ -51,7 +52,7 @@ fn bucket_of(hash: u32, bucket_count: Size) -> Size { (Int(hash) * bucket_count)
 pub data Damaged { name: Text }
 
 pub Damaged is Shown {
-  fn text(self) -> LogLine { "{@name} is damaged" }
+  fn text(self) -> LogLine { "{system.unquoted_line(@name)} is damaged" }
 }
 
 data Slot { hash: u32, offset: Size }
@@ -66,9 +67,7 @@ pub fn write<E>(
   io.save_with("{folder}/{name}", add => {
     var size: Size = 0, cluster_count = 0, slots = List<Slot>()
     fill(each => {
-      offset = put_frame(add, edit size, bytes.encode(each))
-      for record in each.records { slots.push(Slot { hash: Key.record(record).hash(), offset }) }
-      for _, number in each.claims { slots.push(Slot { hash: Key.number(number).hash(), offset }) }
+      add_slots(edit slots, each, put_frame(add, edit size, bytes.encode(each)))
       cluster_count += 1
     })
 
@@ -86,6 +85,11 @@ fn put_frame(add: fn([u8]) fails io.Error, edit size: Size, payload: [u8]) -> Si
   add(frame)
   size += frame.size
   offset
+}
+
+fn add_slots(edit slots: List<Slot>, of: Cluster, offset: Size) {
+  for record in of.records { slots.push(Slot { hash: Key.record(record).hash(), offset }) }
+  for _, number in of.claims { slots.push(Slot { hash: Key.number(number).hash(), offset }) }
 }
 
 fn into_buckets(take slots: List<Slot>) -> List<Bucket> {
@@ -149,11 +153,20 @@ pub fn Layer.find(edit self, key: Key) -> Cluster? {
   none
 }
 
-pub fn Layer.each_cluster<E>(self, visit: fn(Cluster) fails E) {
+// Visits each cluster, with its offset.
+pub fn Layer.each_cluster<E>(self, visit: fn(Cluster, Size) fails E) {
   var offset: Size = 0
   for _ in 0..@contents.cluster_count {
     payload = @payload_at(offset)
-    visit(@decode<Cluster>(payload))
+    visit(@decode<Cluster>(payload), offset)
     offset += frames.header_size + payload.size
   }
+}
+
+// Reads every frame, and checks that the index is the one for these clusters.
+pub fn Layer.check(self) {
+  var slots = List<Slot>()
+  @each_cluster((each, offset) => add_slots(edit slots, each, offset))
+  stored = @contents.bucket_offsets.map(offset => @decode<Bucket>(@payload_at(offset)))
+  if stored != into_buckets(slots) { fail Damaged { name: @name } }
 }

@@ -17,7 +17,7 @@ fn written(clusters: [Cluster]) -> Layer {
 
 fn all_of(source: Layer) -> List<Cluster> {
   var found = List<Cluster>()
-  source.each_cluster(each => found.push(each))
+  source.each_cluster((each, _) => found.push(each))
   found
 }
 

@@ -26,6 +26,8 @@ type Command =
   | cluster(record: Record)  // show a record's cluster
   | chain(first: Record, second: Record)  // show the shortest chain that joins two records
   | seal  // fold the overlays into a new snapshot
+  | verify  // check the snapshot and overlays against the log
+  | rebuild  // replace them with a snapshot made from the log
 
 data Evidence {
   source: Remark,  // where the evidence comes from
@@ -67,6 +69,8 @@ fn run(options: Options) -> Text {
     :cluster(record) => commands.show_cluster(folder, record)
     :chain(first, second) => commands.show_chain(folder, first, second)
     :seal => commands.seal(folder)
+    :verify => commands.verify(folder)
+    :rebuild => commands.rebuild(folder)
   }
 }
 
@@ -92,7 +96,13 @@ fn main() -> u8 {
         stop(:failed, "{journal.file_name} is damaged at change {number}. Restore it from a backup")
       }
       journal.Damage(:out_of_step) => stop(:failed, out_of_step)
-      layer.Damaged(damaged) => stop(:failed, "{damaged}")
+      journal.Damage(:contradictory(number)) => {
+        stop(:failed, "{journal.file_name} is damaged: claim #{number} contradicts others")
+      }
+      layer.Damaged(damaged) => stop(:failed, "{damaged}. Run rebuild")
+      store.Problem(:clusters_differ) => {
+        stop(:failed, "the stored clusters differ from the log's. Run rebuild")
+      }
       io.Error(reason) => stop(:failed, reason.unquoted())
     }
   }

@@ -175,7 +175,7 @@ test "a log that has lost changes isn't read or added to" with scenarios {
     _ = ok("withdraw 2")
     write_file("store/claims.log", backup)
     if each(false, true) { remove_file("store/overlay-00000002") }
-    for command in ["cluster will", "same a b -s x"] {
+    for command in ["cluster will", "same a b -s x", "rebuild"] {
       expect run_command("store {command}") == failure(3, "idlinks: {out_of_step}")
     }
 
@@ -247,5 +247,43 @@ test "one bad or refused line stops the whole import" with scenarios {
         """)
     expect run_command("store import missing.tsv").exit_code == 2
     expect contents("claims.log") == before
+  })
+}
+
+test "a missing log isn't taken for a new store" with scenarios {
+  with_family(() => {
+    remove_file("store/claims.log")
+    expect run_command("store cluster will") == failure(3, "idlinks: {out_of_step}")
+    expect run_command("store init").exit_code == 2
+  })
+}
+
+fn flip_byte(name: Str, at: Size) {
+  var damaged = contents(name)
+  damaged[at] ^= 1
+  write_file("store/{name}", damaged)
+}
+
+test "rebuild mends a damaged snapshot or overlay" with scenarios {
+  with_family(() => {
+    _ = ok("seal")
+    _ = ok("withdraw 2")
+    expected = ok("cluster baptism")
+    name = each("snapshot-00000003", "overlay-00000004")
+    flip_byte(name, each(20, contents(name).size - 1))
+    expect run_command("store verify") == failure(3, "idlinks: {name} is damaged. Run rebuild")
+
+    expect ok("rebuild") == "rebuilt snapshot-00000004 from the log\n"
+    expect ok("verify") == "ok: the files match a rebuild of 2 clusters from 2 standing claims\n"
+    expect ok("cluster baptism") == expected
+  })
+}
+
+test "a damaged last change isn't dropped as if a crash had torn it" with scenarios {
+  with_family(() => {
+    flip_byte("claims.log", contents("claims.log").size - 1)
+    expect run_command("store verify")
+      == failure(3, "idlinks: claims.log is damaged at change 3. Restore it from a backup")
+    expect run_command("store rebuild") == failure(3, "idlinks: {out_of_step}")
   })
 }

@@ -86,7 +86,7 @@ pub fn Stack.add_overlay(
 pub fn Stack.each_cluster<E>(self, visit: fn(Cluster) fails E) {
   var replaced = Set<Record>()
   for at, source in reverse @layers {
-    source.each_cluster(each => {
+    source.each_cluster((each, _) => {
       if each.records.has_any(replaced) { return }
       if at > 0 { replaced.add_all(each.records) }  // No layer is older than the first.
 
@@ -94,6 +94,10 @@ pub fn Stack.each_cluster<E>(self, visit: fn(Cluster) fails E) {
       if not each.claims.is_empty() { visit(each) }
     })
   }
+}
+
+pub fn Stack.check(self) {
+  for each in @layers { each.check() }
 }
 
 pub fn Stack.is_due_for_seal(self) -> Bool {
@@ -109,6 +113,18 @@ pub fn Stack.seal(edit self) -> Text {
   }
 
   remove_layers_except(@folder, name)
+  name
+}
+
+// Replaces the layers, without reading them, by a snapshot of `fill`'s clusters. Returns its name.
+pub fn replace_all(
+  folder: Path,
+  to: Position,
+  fill: fn(fn(Cluster) fails io.Error) fails io.Error,
+) -> Text {
+  name = LayerName { kind: :snapshot, change_count: to.change_count }.text()
+  layer.write(folder, name, Span { from: journal.start, to }, fill)
+  remove_layers_except(folder, name)
   name
 }
 

@@ -7,6 +7,7 @@ import io
 import ./claims { Claim, Number, Record, Remark }
 import ./cluster { Cluster }
 import ./journal { Change, Damage, Journal, Position, Withdrawal }
+import ./rebuild
 import ./stack { Stack }
 import ./workspace { Workspace }
 
@@ -23,7 +24,7 @@ pub type Store {
 // The workspace has every cluster that has changed since the layers were written.
 type View { layers: Stack, work: Workspace }
 
-pub type Problem = no_store | already_a_store | no_such_claim(Number)
+pub type Problem = no_store | already_a_store | no_such_claim(Number) | clusters_differ
 
 pub fn create(folder: Path) {
   io.make_folders(folder)
@@ -31,9 +32,17 @@ pub fn create(folder: Path) {
   journal.create(folder) catch io.Error { reason: :exists, .. } { fail Problem.already_a_store }
 }
 
+fn lock_store(folder: Path, access: Access) -> io.Lock {
+  if not io.exists("{folder}/{journal.file_name}") {
+    if io.exists(folder) and stack.changes_witnessed(folder) > 0 { fail Damage.out_of_step }
+    fail Problem.no_store
+  }
+
+  io.lock("{folder}/", shared: access is :read_only)
+}
+
 pub fn open(folder: Path, access: Access) -> Store {
-  if not io.exists("{folder}/{journal.file_name}") { fail Problem.no_store }
-  lock = io.lock("{folder}/", shared: access is :read_only)
+  lock = lock_store(folder, access)
   log = journal.open(folder)
   var view = View { layers: stack.open(folder), work: Workspace.new() }
   layers_end = view.layers.end()
@@ -141,4 +150,43 @@ pub fn Store.seal(edit self) -> Text {
 
 fn View.write_overlay(edit self, end: Position) {
   if @layers.end() != end { @layers.add_overlay(end, put => @work.each_cluster(put)) }
+}
+
+// Visits the current cluster of each record that a standing claim names.
+fn View.each_cluster<E>(self, visit: fn(Cluster) fails E) {
+  @work.each_cluster(each => if not each.claims.is_empty() { visit(each) })
+  @layers.each_cluster(each => if not each.records.any(record => @work.holds(record)) {
+    visit(each)
+  })
+}
+
+pub data Census { cluster_count: Size, standing_count: Size }
+
+// Reads every file, and fails unless the stored clusters are exactly those that the log gives.
+pub fn Store.verify(self) -> Census {
+  rebuilt = rebuild.from_log(@log)
+  if rebuilt.end != @end { fail Damage.bad_change(rebuilt.end.change_count + 1) }
+  @view.layers.check()
+
+  var unseen = Set<Record>()  // The first record of each rebuilt cluster.
+  rebuilt.work.each_cluster(each => _ = unseen.add(each.records.key_at(0)))
+  census = Census { cluster_count: unseen.size, standing_count: rebuilt.standing_count }
+  @view.each_cluster(stored => {
+    record =
+      stored.records.keys().first_where(each => unseen.has(each)) else fail Problem.clusters_differ
+    if stored != rebuilt.work.cluster_of(record) { fail Problem.clusters_differ }
+    unseen.swap_remove(record)
+  })
+
+  if not unseen.is_empty() { fail Problem.clusters_differ }
+  census
+}
+
+// Replaces the layers, which may be damaged, by a snapshot that's made from the log alone. Returns
+// its name.
+pub fn rebuild_layers(folder: Path) -> Text {
+  _lock = lock_store(folder, :read_write)
+  rebuilt = rebuild.from_log(journal.open(folder))
+  if rebuilt.end.change_count < stack.changes_witnessed(folder) { fail Damage.out_of_step }
+  stack.replace_all(folder, rebuilt.end, put => rebuilt.work.each_cluster(put))
 }

@@ -1,5 +1,6 @@
 import system { FakeDisk }
 import ./claims { Kind }
+import ./helpers { different, same }
 import ./model { Model, Name, Source, make_claim }
 
 with Fs, Disk, FileInfo, FileControl = FakeDisk.new()
@@ -10,6 +11,7 @@ type Step =
   | add(List<(Kind, Name, Name, Source)>)
   | withdraw(which: u8)
   | seal
+  | rebuild_all
   | lose_layer(which: u8)
 
 // Adds all of the claims, or none if one is refused.
@@ -51,6 +53,7 @@ fn take_step(edit expected: Model, step: Step) {
       var opened = open("store", :read_write)
       _ = opened.seal()
     }
+    :rebuild_all => _ = rebuild_layers("store")
     :lose_layer(which) => {
       names = io.list_names("store").filter(name => name != journal.file_name)
       if not names.is_empty() { io.remove("store/{names[Int(which) % names.size]}") }
@@ -60,6 +63,7 @@ fn take_step(edit expected: Model, step: Step) {
 
 fn expect_clusters_of(expected: Model) {
   var opened = open("store", :read_only)
+  expect opened.verify().standing_count == expected.standing().size
   for each in Name.all {
     found = opened.cluster_of(each.name)
     expect found.records.keys().sorted().join(" ") == expected.records_with(each.name).join(" ")
@@ -78,4 +82,51 @@ test "clusters read from the files equal those rebuilt from the standing claims"
     take_step(edit expected, step)
     expect_clusters_of(expected)
   }
+}
+
+// Makes a store that has a snapshot and an overlay, and returns its model.
+fn sample_store() -> Model {
+  create("store")
+  var expected = Model {}
+  add_to_both(edit expected, [same("a", "b"), same("b", "c"), different("d", "e")])
+  take_step(edit expected, :seal)
+  take_step(edit expected, :withdraw(0))
+  expected
+}
+
+fn open_and_verify() -> Census { open("store", :read_only).verify() }
+
+fn read_cluster(record: Record) -> Cluster {
+  var opened = open("store", :read_only)
+  opened.cluster_of(record)
+}
+
+test "verify notices any changed byte, and no lookup gives a wrong cluster" {
+  set_time_limit(120s)
+  _ = sample_store()
+  right = ["a", "b", "d"].map(record => (record, read_cluster(record)))
+  for name in io.list_names("store") {
+    path = "store/{name}"
+    for at in 0..Fs.files[path].size {
+      Fs.files[path][at] ^= 0x10
+      expect open_and_verify() fails _
+      for (record, expected) in right {
+        found = read_cluster(record) catch _ { continue }
+        expect found == expected
+      }
+
+      Fs.files[path][at] ^= 0x10
+    }
+  }
+}
+
+test "verify notices a well-formed snapshot that lacks, repeats or changes a cluster" {
+  _ = sample_store()
+  end = open("store", :read_only).end
+  right = ["b", "d", "e"].map(record => read_cluster(record))
+  var changed = copy right
+  changed[0].claims[same("c", "b")] = 1
+  wrong = each(copy right[1..], right + [right[0]], changed)
+  _ = stack.replace_all("store", end, put => for stored in wrong { put(stored) })
+  expect open_and_verify() fails Problem.clusters_differ
 }
