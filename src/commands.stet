@@ -98,3 +98,10 @@ pub fn show_chain(folder: Path, from: Record, to: Record) -> Text {
     else fail Declined { message: "no chain joins {from} to {to}\n" }
   report.describe_chain(chain, from, to)
 }
+
+pub fn show_history(folder: Path) -> Text {
+  var text = ""
+  store.open(folder, :read_only)
+    .each_change((before, change) => { text.add(report.describe_change(before, change)) })
+  text
+}

@@ -25,6 +25,7 @@ type Command =
   | withdraw(number: Number, Retraction)  // withdraw a claim
   | cluster(record: Record)  // show a record's cluster
   | chain(first: Record, second: Record)  // show the shortest chain that joins two records
+  | history  // list every claim and withdrawal, oldest first
   | seal  // fold the overlays into a new snapshot
   | verify  // check the snapshot and overlays against the log
   | rebuild  // replace them with a snapshot made from the log
@@ -68,6 +69,7 @@ fn run(options: Options) -> Text {
     :withdraw(number, retraction) => commands.withdraw(folder, number, retraction.reason)
     :cluster(record) => commands.show_cluster(folder, record)
     :chain(first, second) => commands.show_chain(folder, first, second)
+    :history => commands.show_history(folder)
     :seal => commands.seal(folder)
     :verify => commands.verify(folder)
     :rebuild => commands.rebuild(folder)

@@ -287,3 +287,21 @@ test "a damaged last change isn't dropped as if a crash had torn it" with scenar
     expect run_command("store rebuild") == failure(3, "idlinks: {out_of_step}")
   })
 }
+
+test "the history keeps withdrawn claims, even after a seal" with scenarios {
+  with_family(() => {
+    before = contents("claims.log")
+    _ = ok("withdraw 1 --reason 'wrong parish'")
+    _ = ok("seal")
+    _ = ok("withdraw 3")
+    expect contents("claims.log").starts_with(before)
+    expect ok("history") == """
+      #1 baptism is the same person as passenger [age and parish]
+      #2 will is the same person as passenger [signature]
+      #3 baptism is a different person from burial [died an infant]
+      withdrew #1: wrong parish
+      withdrew #3
+
+      """
+  })
+}

@@ -1,6 +1,7 @@
 // Words the answers. Each text ends with a line break.
 import ./claims { Claim, Number, Record }
 import ./cluster { Cluster, Numbered }
+import ./journal { Change, Position }
 import ./workspace { Refusal }
 
 fn sentence(stated: Claim) -> Text {
@@ -76,4 +77,19 @@ pub fn describe_import(added: [Number], repeat_count: Int) -> Text {
   }
 
   "added {added.size.with_noun("claim", "claims")}{numbers}; {repeat_count} already standing\n"
+}
+
+pub fn describe_change(before: Position, change: Change) -> Text {
+  var text = ""
+  match change {
+    :made(made) => for at, stated in made {
+      text.add(line(Numbered { number: before.claim_count + at + 1, stated }))
+    }
+    :withdrawn(withdrawal) => {
+      why = if withdrawal.reason is some(reason) { ": {reason}" } else { "" }
+      text.add("withdrew #{withdrawal.number}{why}\n")
+    }
+  }
+
+  text
 }

@@ -190,3 +190,9 @@ pub fn rebuild_layers(folder: Path) -> Text {
   if rebuilt.end.change_count < stack.changes_witnessed(folder) { fail Damage.out_of_step }
   stack.replace_all(folder, rebuilt.end, put => rebuilt.work.each_cluster(put))
 }
+
+// Visits every change, oldest first, with the position before it.
+pub fn Store.each_change(self, visit: fn(Position, Change)) {
+  reached = @log.read_from(journal.start, visit)
+  if reached != @end { fail Damage.bad_change(reached.change_count + 1) }
+}
