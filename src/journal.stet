@@ -94,6 +94,17 @@ pub fn Journal.read_from<E>(self, from: Position, visit: fn(Position, Change) fa
   position
 }
 
+// Makes the change that ends at `end` durable, in case its writer was killed before it could. The
+// same bytes are written again, since a sync that failed leaves them readable but marked as saved.
+pub fn Journal.secure(self, end: Position) {
+  if end == start { return }
+  frame = @file.read_exact(end.last_frame_at, end.size - end.last_frame_at)
+    else fail @file.error(:changed)
+  writable = io.open_to_write(@path)
+  writable.write_at(end.last_frame_at, frame)
+  writable.sync()
+}
+
 // Durably adds a change at `end`, which `read_from` returned, and returns the new end.
 pub fn Journal.append(self, end: Position, change: Change) -> Position {
   payload = bytes.encode(Entry { previous: end.last_checksum, change })

@@ -1,5 +1,8 @@
 // These tests run the real main on a simulated machine.
-import server/scenarios { CommandResult, read_file_bytes, remove_file, run_command, write_file }
+import server/scenarios {
+  CommandResult, check_all_or_nothing, check_concurrent, power_loss, read_file_bytes, remove_file,
+  run_command, write_file,
+}
 
 // Runs a command on the test's store, and returns its output. It has to succeed, with no warning.
 fn ok(command: Str, input: Str = "") -> Text {
@@ -303,5 +306,66 @@ test "the history keeps withdrawn claims, even after a seal" with scenarios {
       withdrew #3
 
       """
+  })
+}
+
+// The commands that write. Each of the two links is allowed alone, and they clash with each other.
+table Writer  | arguments: Str {
+  link_will   | "store same will deed -s x"
+  link_burial | "store same deed burial -s x"
+  withdraw    | "store withdraw 2"
+  import_file | "store import claims.tsv"
+  seal        | "store seal"
+  rebuild     | "store rebuild"
+}
+
+const state_readers: List<Text> = [
+  "store history", "store cluster will", "store cluster deed", "store verify",
+]
+
+// The family's store, with a snapshot, an overlay and a file to import.
+fn with_layers(scene: fn()) {
+  with_family(() => {
+    _ = ok("seal")
+    _ = ok("same deed tithe -s x")
+    write_file("claims.tsv", "same\twill\tcensus\tx\ndifferent\tdeed\tcensus\tx\n")
+    scene()
+  })
+}
+
+test "whatever fails, a command happens completely or not at all" with scenarios {
+  set_time_limit(300s)
+  writer = each(Writer.all)
+  with_layers(() => check_all_or_nothing(writer.arguments, reads: state_readers))
+}
+
+test "whatever fails, init can be run again" with scenarios {
+  scenarios.run(main, autostart: false, () => {
+    check_all_or_nothing("store init", reads: ["store verify"])
+  })
+}
+
+test "two commands at once act as if one ran after the other" (first: Writer, second: Writer)
+    with scenarios {
+  set_time_limit(300s)
+  with_layers(() => check_concurrent(first.arguments, second.arguments, reads: state_readers))
+}
+
+test "a reader sees the store before a command or after it" with scenarios {
+  set_time_limit(300s)
+  (reader, writer) = ("store cluster will", each(Writer.all).arguments)
+  (first, second) = each((reader, writer), (writer, reader))
+  with_layers(() => check_concurrent(first, second, reads: state_readers))
+}
+
+test "a claim that's acknowledged after an interrupted one survives a power cut" with scenarios {
+  set_time_limit(300s)
+  with_layers(() => {
+    simulate(() => _ = run_command("store withdraw 2"))
+    expect run_command("store same will census -s x").exit_code == 0
+    expected = ok("history")
+    power_loss()
+    expect ok("history") == expected
+    expect ok("verify").starts_with("ok")
   })
 }

@@ -50,6 +50,9 @@ pub fn open(folder: Path, access: Access) -> Store {
 
   end = log.read_from(layers_end, (before, change) => view.replay(before, change))
   if end.change_count < stack.changes_witnessed(folder) { fail Damage.out_of_step }
+
+  // A change that has no overlay may not have been synced, and a writer is about to build on it.
+  if access is :read_write and end != layers_end { log.secure(end) }
   Store { lock, log, end, view }
 }
 
@@ -186,8 +189,11 @@ pub fn Store.verify(self) -> Census {
 // its name.
 pub fn rebuild_layers(folder: Path) -> Text {
   _lock = lock_store(folder, :read_write)
-  rebuilt = rebuild.from_log(journal.open(folder))
-  if rebuilt.end.change_count < stack.changes_witnessed(folder) { fail Damage.out_of_step }
+  log = journal.open(folder)
+  rebuilt = rebuild.from_log(log)
+  witnessed = stack.changes_witnessed(folder)
+  if rebuilt.end.change_count < witnessed { fail Damage.out_of_step }
+  if rebuilt.end.change_count > witnessed { log.secure(rebuilt.end) }
   stack.replace_all(folder, rebuilt.end, put => rebuilt.work.each_cluster(put))
 }
 
