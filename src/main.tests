@@ -236,6 +236,14 @@ test "an import numbers its new claims, and skips those that stand" with scenari
   })
 }
 
+test "an import's overlay leaves out the clusters that it only read" with scenarios {
+  with_family(() => {
+    _ = ok("import -", "same\twill\tpassenger\tsignature\nsame\tdeed\ttithe\tx\n")
+    expect contents("overlay-00000004").contains("deed")
+    expect not contents("overlay-00000004").contains("passenger")
+  })
+}
+
 test "one bad or refused line stops the whole import" with scenarios {
   with_family(() => {
     before = contents("claims.log")

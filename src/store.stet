@@ -152,7 +152,9 @@ pub fn Store.seal(edit self) -> Text {
 }
 
 fn View.write_overlay(edit self, end: Position) {
-  if @layers.end() != end { @layers.add_overlay(end, put => @work.each_cluster(put)) }
+  if @layers.end() != end {
+    @layers.add_overlay(end, put => @work.each_changed_cluster(put))
+  }
 }
 
 // Visits the current cluster of each record that a standing claim names.

@@ -7,6 +7,7 @@ pub type Workspace {
   clusters: Map<Int, Cluster> = Map(),
   homes: Map<Record, Int> = Map(),  // Each record's key in `clusters`.
   next_home: Int = 0,
+  changed: Set<Int> = Set(),  // The homes of the clusters that differ from what was loaded.
 }
 
 // The chain that a refused link would have completed: `before`, the link, and then `after`. It runs
@@ -33,6 +34,12 @@ pub fn Workspace.each_cluster<E>(self, visit: fn(Cluster) fails E) {
   for _, each in @clusters { visit(each) }
 }
 
+pub fn Workspace.each_changed_cluster<E>(self, visit: fn(Cluster) fails E) {
+  for home, each in @clusters {
+    if @changed.has(home) { visit(each) }
+  }
+}
+
 pub fn Workspace.load(edit self, take loaded: Cluster) {
   for record in loaded.records { @homes[record] = @next_home }
   @clusters[@next_home] = loaded
@@ -50,6 +57,8 @@ pub fn Workspace.add(edit self, stated: Claim, number: Number) {
     }
     :different => for home in [first, second] { @clusters[home].claims[stated] = number }
   }
+
+  @mark_changed(stated)
 }
 
 // The smaller cluster is the one that's searched and moved, so that n links take O(n log n) time.
@@ -88,4 +97,11 @@ pub fn Workspace.withdraw(edit self, stated: Claim) {
     :same => if @clusters[first].unlink(stated) is some(far_side) { @load(far_side) }
     :different => for home in [first, second] { @clusters[home].claims.swap_remove(stated) }
   }
+
+  @mark_changed(stated)
+}
+
+fn Workspace.mark_changed(edit self, by_claim: Claim) {
+  @changed.add(@homes[by_claim.first])
+  @changed.add(@homes[by_claim.second])
 }
