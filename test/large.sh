@@ -1,0 +1,51 @@
+#!/bin/sh
+# Runs the built program, $PROGRAM, on a million claims, on one very long cluster, and with many
+# researchers at once. It runs in an empty folder.
+set -eu
+
+# Runs a command, which has to succeed and print the given text.
+expect() {
+  text=$1
+  shift
+  "$PROGRAM" "$@" > out
+  grep -qF -- "$text" out || { echo "$*: expected '$text', but got: $(head -n 5 out)"; exit 1; }
+}
+
+# 200,000 people with five records each, and each claimed to be different from the next.
+awk 'BEGIN {
+  for (p = 0; p < 200000; p++) {
+    for (r = 1; r < 5; r++) printf "same\tp%d-r%d\tp%d-r%d\tregister\n", p, r - 1, p, r
+    printf "different\tp%d-r0\tp%d-r4\tages differ\n", p, p + 1
+  }
+}' > people.tsv
+expect 'empty' people init
+expect '(#1 to #1000000)' people import people.tsv
+expect 'snapshot-00000001' people seal
+sealed=$(cksum < people/snapshot-00000001)
+expect 'by 4 links' people chain p100-r0 p100-r4
+expect 'split in two' people withdraw 502
+expect '3 records' people cluster p100-r4
+[ "$(wc -c < people/overlay-00000002)" -lt 1000 ]
+[ "$(cksum < people/snapshot-00000001)" = "$sealed" ]
+expect '200,002 clusters from 999,999 standing claims' people verify
+
+awk 'BEGIN { for (r = 1; r <= 200000; r++) printf "same\tr%d\tr%d\tx\n", r - 1, r }' > line.tsv
+expect 'empty' line init
+expect 'added 200,000 claims' line import line.tsv
+expect 'by 200,000 links' line chain r0 r200000
+expect 'split in two' line withdraw 100000
+expect '2 clusters' line verify
+
+# Two researchers link each of 50 records, at the same time, to people who are different. Exactly
+# one of each pair has to be refused.
+expect 'empty' busy init
+expect 'added' busy different left right --source x
+for side in left right; do
+  for n in $(seq 50); do
+    "$PROGRAM" busy same "r$n" "$side" --source x 2>&1 || true
+  done > "$side.out" &
+done
+wait
+[ "$(cat left.out right.out | grep -c '^added')" -eq 50 ]
+[ "$(cat left.out right.out | grep -c '^refused')" -eq 50 ]
+expect '2 clusters from 51 standing claims' busy verify
