@@ -1,18 +1,36 @@
 // Searches along links, which are same-person claims. A link can be followed in either direction.
 import ./claims { Claim }
 
+part proofs/chains
+
+// Whether each link of the chain begins where the one before it ends.
+pub spec fn leads(chain: [Claim], from: Str, to: Str) -> Bool {
+  last = chain.last() else return from == to
+  before = chain[..chain.size - 1]
+  (last.second == to and leads(before, from, last.first))
+    or (last.first == to and leads(before, from, last.second))
+}
+
+pub spec fn is_chain(links: [Claim], chain: [Claim], from: Str, to: Str) -> Bool {
+  leads(chain, from, to) and every link in chain { links.has(link) }
+}
+
 // How a search first came to a record: by `links[link]`, as the last of `distance` links.
 type Arrival { distance: Size, link: Size? }
 
 // The record at the other end of a link.
-pub fn far_end(link: Claim, from: Str) -> Str {
+fn far_end(link: Claim, from: Str) -> Str {
   if link.first == from { link.second } else { link.first }
 }
 
 // For each record, the positions of the links that name it.
 fn index_by_record(links: [Claim]) -> Map<Text, List<Size>> {
+  claim is_index(result, links, links.size)
+
   var index = Map<Text, List<Size>>()
   for at, link in links {
+    invariant is_index(index, links, at)
+
     index.get_or_insert(link.first, []).push(at)
     index.get_or_insert(link.second, []).push(at)
   }
@@ -22,14 +40,29 @@ fn index_by_record(links: [Claim]) -> Map<Text, List<Size>> {
 
 // A breadth-first search. The map keeps its entries in order, so it's also the queue.
 fn search(links: [Claim], start: Str) -> Map<Text, Arrival> {
+  claim is_tree(result, links, start)
+  claim is_expanded(result, links, result.size)
+
   index = index_by_record(links)
   var arrivals = Map<Text, Arrival>(), done = 0
   arrivals[start] = Arrival { distance: 0, link: none }
   while done < arrivals.size {
+    invariant 0 <= done <= arrivals.size
+    invariant is_tree(arrivals, links, start)
+    invariant is_expanded(arrivals, links, done)
+    invariant is_queue(arrivals, done)
+
     record = copy arrivals.key_at(done)
     distance = arrivals.value_at(done).distance
     if index.get(record) is some(positions) {
-      for at in positions {
+      for count, at in positions {
+        invariant done < arrivals.size and arrivals.key_at(done) == record
+        invariant arrivals.value_at(done).distance == distance
+        invariant is_tree(arrivals, links, start)
+        invariant is_expanded(arrivals, links, done)
+        invariant is_queue(arrivals, done)
+        invariant every seen in positions[..count] { arrivals.has(far_end(links[seen], record)) }
+
         next = far_end(links[at], record)
         if not arrivals.has(next) {
           arrivals[next] = Arrival { distance: distance + 1, link: at }
@@ -49,14 +82,31 @@ pub fn joined_to(links: [Claim], start: Str) -> Set<Text> { Set.of(search(links,
 // A chain with the fewest links, in order from `from` to `to`. Ties depend only on the links'
 // order.
 pub fn shortest(links: [Claim], from: Str, to: Str) -> List<Claim>? {
-  arrivals = search(links, from)
-  if not arrivals.has(to) { return none }
+  claim if result is some(chain) { is_chain(links, chain, from, to) }
+  claim every other: List<Claim> {
+    if is_chain(links, other, from, to) { result is some(chain) and chain.size <= other.size }
+  }
 
-  var chain = List<Claim>(), record: Text = to
+  // The search starts at `to`, so that each record's link leads toward it.
+  arrivals = search(links, to)
+  prove every other: List<Claim> {
+    if is_chain(links, other, from, to) {
+      arrivals.has(from) and arrivals[from].distance <= other.size
+    }
+  } by {
+    no_shortcut(arrivals, links, other, from, to)
+  }
+
+  if not arrivals.has(from) { return none }
+
+  var chain = List<Claim>(), record: Text = from
   while arrivals[record].link is some(at) {
+    invariant arrivals.has(record) and is_chain(links, chain, from, record)
+    invariant chain.size + arrivals[record].distance == arrivals[from].distance
+
     chain.push(links[at])
     record = far_end(links[at], record)
   }
 
-  chain.reversed()
+  chain
 }

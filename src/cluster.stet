@@ -34,14 +34,31 @@ pub fn Cluster.numbered(self) -> List<Numbered> {
   @claims.map((stated, number) => Numbered { number, stated }).sorted_by(each => each.number)
 }
 
+pub spec fn Cluster.has_link(self, link: Claim) -> Bool { link.kind is :same and @claims.has(link) }
+
+pub spec fn Cluster.has_chain(self, chain: [Claim], from: Str, to: Str) -> Bool {
+  chains.leads(chain, from, to) and every link in chain { @has_link(link) }
+}
+
 // The same-person claims, oldest first, so that no answer depends on how the cluster was put
 // together.
 fn Cluster.links(self) -> List<Claim> {
+  claim every each: Claim { result.has(each) == @has_link(each) }
+
   @claims.keys().filter(each => each.kind is :same).sorted_by(each => @claims[each])
 }
 
 // A shortest chain of links between two records.
 pub fn Cluster.chain(self, from: Str, to: Str) -> List<Numbered>? {
+  claim if result is some(found) { @has_chain(found.map(each => each.stated), from, to) }
+  claim if result is some(found) {
+    every each in found { @claims.get(each.stated) == each.number }
+  }
+
+  claim every other: List<Claim> {
+    if @has_chain(other, from, to) { result is some(found) and found.size <= other.size }
+  }
+
   chain = try chains.shortest(@links(), from, to)
   chain.map(link => Numbered { number: @claims[link], stated: link })
 }
