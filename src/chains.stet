@@ -1,7 +1,7 @@
 // Searches along links, which are same-person claims. A link can be followed in either direction.
 import ./claims { Claim }
 
-part proofs/chains
+part proofs/chains, proofs/joining
 
 // Whether each link of the chain begins where the one before it ends.
 pub spec fn leads(chain: [Claim], from: Str, to: Str) -> Bool {
@@ -13,6 +13,17 @@ pub spec fn leads(chain: [Claim], from: Str, to: Str) -> Bool {
 
 pub spec fn is_chain(links: [Claim], chain: [Claim], from: Str, to: Str) -> Bool {
   leads(chain, from, to) and every link in chain { links.has(link) }
+}
+
+pub spec data Route { links: List<Claim> }
+
+pub spec fn is_joined(links: [Claim], from: Str, to: Str) -> Bool {
+  any route: Route { is_chain(links, route.links, from, to) }
+}
+
+// Whether no link leads out of these records.
+pub spec fn is_closed(records: Set<Text>, links: [Claim]) -> Bool {
+  every link in links { records.has(link.first) == records.has(link.second) }
 }
 
 // How a search first came to a record: by `links[link]`, as the last of `distance` links.
@@ -77,7 +88,17 @@ fn search(links: [Claim], start: Str) -> Map<Text, Arrival> {
 }
 
 // Every record that some chain joins to `start`, including `start` itself.
-pub fn joined_to(links: [Claim], start: Str) -> Set<Text> { Set.of(search(links, start).keys()) }
+pub fn joined_to(links: [Claim], start: Str) -> Set<Text> {
+  claim result.has(start) and is_closed(result, links)
+  claim every record in result { is_joined(links, start, record) }
+
+  arrivals = search(links, start)
+  prove every record, _ in arrivals { is_joined(links, start, record) } by {
+    reached_is_joined(arrivals, links, start, record)
+  }
+
+  Set.of(arrivals.keys())
+}
 
 // A chain with the fewest links, in order from `from` to `to`. Ties depend only on the links'
 // order.

@@ -77,3 +77,17 @@ proof fn no_shortcut(
     no_shortcut(arrivals, links, before, from, far_end(last, to))
   }
 }
+
+proof fn reached_is_joined(arrivals: Map<Text, Arrival>, links: [Claim], start: Str, record: Str) {
+  require is_tree(arrivals, links, start), arrivals.has(record)
+  claim is_joined(links, start, record)
+  decreases arrivals[record].distance
+
+  if arrivals[record].link is some(at) {
+    nearer = far_end(links[at], record)
+    reached_is_joined(arrivals, links, start, nearer)
+    joined_by_one_more(links, start, nearer, record, links[at])
+  } else {
+    joined_to_itself(links, start)
+  }
+}
