@@ -1,5 +1,5 @@
 // Searches along links, which are same-person claims. A link can be followed in either direction.
-import ./claims { Claim }
+import ./claims { Claim, Record }
 
 part proofs/chains, proofs/joining
 
@@ -22,7 +22,7 @@ pub spec fn is_joined(links: [Claim], from: Str, to: Str) -> Bool {
 }
 
 // Whether no link leads out of these records.
-pub spec fn is_closed(records: Set<Text>, links: [Claim]) -> Bool {
+pub spec fn is_closed(records: Set<Record>, links: [Claim]) -> Bool {
   every link in links { records.has(link.first) == records.has(link.second) }
 }
 
@@ -30,7 +30,7 @@ pub spec fn is_closed(records: Set<Text>, links: [Claim]) -> Bool {
 type Arrival { distance: Size, link: Size? }
 
 // The record at the other end of a link.
-fn far_end(link: Claim, from: Str) -> Str {
+fn far_end(link: Claim, from: Str) -> read Record {
   if link.first == from { link.second } else { link.first }
 }
 
@@ -50,12 +50,12 @@ fn index_by_record(links: [Claim]) -> Map<Text, List<Size>> {
 }
 
 // A breadth-first search. The map keeps its entries in order, so it's also the queue.
-fn search(links: [Claim], start: Str) -> Map<Text, Arrival> {
+fn search(links: [Claim], start: Record) -> Map<Record, Arrival> {
   claim is_tree(result, links, start)
   claim is_expanded(result, links, result.size)
 
   index = index_by_record(links)
-  var arrivals = Map<Text, Arrival>(), done = 0
+  var arrivals = Map<Record, Arrival>(), done = 0
   arrivals[start] = Arrival { distance: 0, link: none }
   while done < arrivals.size {
     invariant 0 <= done <= arrivals.size
@@ -88,7 +88,7 @@ fn search(links: [Claim], start: Str) -> Map<Text, Arrival> {
 }
 
 // Every record that some chain joins to `start`, including `start` itself.
-pub fn joined_to(links: [Claim], start: Str) -> Set<Text> {
+pub fn joined_to(links: [Claim], start: Record) -> Set<Record> {
   claim result.has(start) and is_closed(result, links)
   claim every record in result { is_joined(links, start, record) }
 
@@ -102,7 +102,7 @@ pub fn joined_to(links: [Claim], start: Str) -> Set<Text> {
 
 // A chain with the fewest links, in order from `from` to `to`. Ties depend only on the links'
 // order.
-pub fn shortest(links: [Claim], from: Str, to: Str) -> List<Claim>? {
+pub fn shortest(links: [Claim], from: Record, to: Record) -> List<Claim>? {
   claim if result is some(chain) { is_chain(links, chain, from, to) }
   claim every other: List<Claim> {
     if is_chain(links, other, from, to) { result is some(chain) and chain.size <= other.size }

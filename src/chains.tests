@@ -10,7 +10,7 @@ test "a record is joined to itself by no links, and to a stranger by no chain" {
   links = [same("a", "b"), same("c", "d")]
   expect shortest(links, "z", "z") is some(chain) and chain.is_empty()
   expect shortest(links, "a", "d") is none
-  expect joined_to(links, "b") == Set.of<Text>(["a", "b"])
+  expect joined_to(links, "b") == Set.of<Record>(["a", "b"])
 }
 
 test "the earlier of two equal links is the one that's shown" {

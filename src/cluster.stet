@@ -3,10 +3,37 @@ import bytes { Bytes }
 import ./chains
 import ./claims { Claim, Number, Record }
 
+part proofs/cluster
+
 // A different-person claim names records of two clusters, so both of them hold it.
 pub data Cluster { records: Set<Record>, claims: Map<Claim, Number> }
 
 pub Cluster is Bytes { is_saved = true }
+
+// What every cluster should be. No link leads out of it, no two of its records are claimed to be
+// different people, and its links join all of its records.
+pub spec fn Cluster.is_whole(self) -> Bool { @is_consistent() and @is_connected() }
+
+pub spec fn Cluster.is_consistent(self) -> Bool {
+  every stated, _ in @claims {
+    match stated.kind {
+      :same => @records.has(stated.first) and @records.has(stated.second)
+      :different => @records.has(stated.first) != @records.has(stated.second)
+    }
+  }
+}
+
+pub spec fn Cluster.is_connected(self) -> Bool {
+  every from in @records {
+    every to in @records { chains.is_joined(@all_links(), from, to) }
+  }
+}
+
+pub spec fn Cluster.all_links(self) -> [Claim] {
+  claim every each: Claim { result.has(each) == @has_link(each) }
+
+  @claims.keys().filter(each => each.kind is :same)
+}
 
 // A claim with its number.
 pub data Numbered { number: Number, stated: Claim }
@@ -49,7 +76,7 @@ fn Cluster.links(self) -> List<Claim> {
 }
 
 // A shortest chain of links between two records.
-pub fn Cluster.chain(self, from: Str, to: Str) -> List<Numbered>? {
+pub fn Cluster.chain(self, from: Record, to: Record) -> List<Numbered>? {
   claim if result is some(found) { @has_chain(found.map(each => each.stated), from, to) }
   claim if result is some(found) {
     every each in found { @claims.get(each.stated) == each.number }
@@ -67,9 +94,19 @@ fn names_any(stated: Claim, records: Set<Record>) -> Bool {
   records.has(stated.first) or records.has(stated.second)
 }
 
+pub spec fn keeps_out(stated: Claim, other: Cluster) -> Bool {
+  stated.kind is :different
+    and (other.records.has(stated.first) or other.records.has(stated.second))
+}
+
 // The oldest claim that one of these records is a different person from one of `other`'s. It takes
 // time in proportion to this cluster, so ask the smaller one.
 pub fn Cluster.objection_to(self, other: Cluster) -> Numbered? {
+  claim if result is some(found) { @claims.has(found.stated) and keeps_out(found.stated, other) }
+  claim if result is none {
+    every stated, _ in @claims { not keeps_out(stated, other) }
+  }
+
   var oldest: Numbered? = none
   for stated, number in @claims {
     if stated.kind is :different and names_any(stated, other.records) {
@@ -81,27 +118,100 @@ pub fn Cluster.objection_to(self, other: Cluster) -> Numbered? {
   oldest
 }
 
+pub spec fn is_union(union: Cluster, one: Cluster, other: Cluster, link: Claim) -> Bool {
+  (every record: Text {
+    union.records.has(record) == (one.records.has(record) or other.records.has(record))
+  })
+    and every each: Claim {
+      union.claims.has(each) == (one.claims.has(each) or other.claims.has(each) or each == link)
+    }
+}
+
 // Takes in the cluster at the other end of a new link.
 pub fn Cluster.absorb(edit self, other: Cluster, link: Claim, number: Number) {
+  claim is_union(self, old self, other, link)
+
   @records.add_all(other.records)
-  for stated, its_number in other.claims { @claims[stated] = its_number }
+  for stated, its_number in other.claims {
+    invariant every each: Claim {
+      @claims.has(each)
+        == ((old @claims).has(each) or (other.claims.has(each) and not _rest.has(each)))
+    }
+
+    @claims[stated] = its_number
+  }
+
   @claims[link] = number
 }
 
 // Keeps only these records, and the claims that name them.
 fn Cluster.part(self, take records: Set<Record>) -> Cluster {
+  claim identical(result.records, old records)
+  claim every each: Claim {
+    result.claims.has(each) == (@claims.has(each) and names_any(each, result.records))
+  }
+
   named = @claims.filter((stated, _) => names_any(stated, records))
   Cluster { records, claims: named }
+}
+
+// Whether `side` has every claim of `whole`'s that names its records, apart from `removed`.
+pub spec fn is_remainder(side: Cluster, whole: Cluster, removed: Claim) -> Bool {
+  every each: Claim {
+    side.claims.has(each)
+      == (whole.claims.has(each) and each != removed and names_any(each, side.records))
+  }
+}
+
+// Whether each of the records is on exactly one side, and nothing else is.
+pub spec fn is_division(all: Set<Record>, one: Set<Record>, other: Set<Record>) -> Bool {
+  every record: Text {
+    all.has(record) == (one.has(record) or other.has(record))
+      and not (one.has(record) and other.has(record))
+  }
 }
 
 // Removes a link. If nothing else joins its two records, this keeps the side that has the first,
 // and returns the other side.
 pub fn Cluster.unlink(edit self, link: Claim) -> Cluster? {
-  @claims.swap_remove(link)
-  near = chains.joined_to(@links(), link.first)
-  if near.has(link.second) { return none }
+  claim if (old self).is_whole() and (old self).has_link(link) {
+    @is_whole()
+      and is_remainder(self, old self, link)
+      and if result is some(far_side) {
+        far_side.is_whole()
+          and is_remainder(far_side, old self, link)
+          and @records.has(link.first)
+          and far_side.records.has(link.second)
+          and is_division(old @records, @records, far_side.records)
+      } else {
+        identical(@records, old @records)
+      }
+  }
 
-  far_side = @part(@records.filter(record => not near.has(record)))
-  self = @part(@records.filter(record => near.has(record)))
+  spec before = self
+  spec was_whole = @is_whole() and @has_link(link)
+  @claims.swap_remove(link)
+  spec after = self
+  links = @links()
+  near = chains.joined_to(links, link.first)
+  if near.has(link.second) {
+    prove if was_whole { @is_connected() } by { still_connected(before, after, link, links) }
+    return none
+  }
+
+  far_side = @part(@records.difference(near))
+  self = @part(@records.intersection(near))
+  prove if was_whole { @is_connected() } by { side_connected(self, links, link.first) }
+  prove if was_whole { far_side.is_connected() } by {
+    prove every record in far_side.records { chains.is_joined(links, link.second, record) } by {
+      chains.joined_to_an_end(before.all_links(), link, links, record)
+      if chains.is_joined(links, link.first, record) {
+        chains.joined_inside(links, near, links, link.first, record)
+      }
+    }
+
+    side_connected(far_side, links, link.second)
+  }
+
   far_side
 }

@@ -19,7 +19,7 @@ spec fn is_listed(index: Map<Text, List<Size>>, record: Str, at: Int) -> Bool {
 }
 
 // Each record but the start was reached by a link, from a record that's one link nearer.
-spec fn is_tree(arrivals: Map<Text, Arrival>, links: [Claim], start: Str) -> Bool {
+spec fn is_tree(arrivals: Map<Record, Arrival>, links: [Claim], start: Str) -> Bool {
   arrivals.has(start) and arrivals[start].distance == 0 and every record, arrival in arrivals {
     if arrival.link is some(at) {
       at < links.size
@@ -33,21 +33,21 @@ spec fn is_tree(arrivals: Map<Text, Arrival>, links: [Claim], start: Str) -> Boo
 }
 
 // Every link of the first `done` records has been followed.
-spec fn is_expanded(arrivals: Map<Text, Arrival>, links: [Claim], done: Int) -> Bool {
+spec fn is_expanded(arrivals: Map<Record, Arrival>, links: [Claim], done: Int) -> Bool {
   every link in links {
     is_followed(arrivals, link.first, link.second, done)
       and is_followed(arrivals, link.second, link.first, done)
   }
 }
 
-spec fn is_followed(arrivals: Map<Text, Arrival>, from: Str, to: Str, done: Int) -> Bool {
+spec fn is_followed(arrivals: Map<Record, Arrival>, from: Str, to: Str, done: Int) -> Bool {
   if arrivals.position(from) is some(at) and at < done {
     arrivals.has(to) and arrivals[to].distance <= arrivals[from].distance + 1
   }
 }
 
 // Records wait in order of distance, and none is more than one link beyond any that's waiting.
-spec fn is_queue(arrivals: Map<Text, Arrival>, done: Size) -> Bool {
+spec fn is_queue(arrivals: Map<Record, Arrival>, done: Size) -> Bool {
   every i in done..arrivals.size {
     every j in 0..arrivals.size {
       arrivals.value_at(j).distance <= arrivals.value_at(i).distance + 1
@@ -58,7 +58,7 @@ spec fn is_queue(arrivals: Map<Text, Arrival>, done: Size) -> Bool {
 
 // A finished search has both ends of a chain or neither, and each link gains at most one.
 proof fn no_shortcut(
-  arrivals: Map<Text, Arrival>,
+  arrivals: Map<Record, Arrival>,
   links: [Claim],
   chain: [Claim],
   from: Str,
@@ -78,7 +78,12 @@ proof fn no_shortcut(
   }
 }
 
-proof fn reached_is_joined(arrivals: Map<Text, Arrival>, links: [Claim], start: Str, record: Str) {
+proof fn reached_is_joined(
+  arrivals: Map<Record, Arrival>,
+  links: [Claim],
+  start: Str,
+  record: Str,
+) {
   require is_tree(arrivals, links, start), arrivals.has(record)
   claim is_joined(links, start, record)
   decreases arrivals[record].distance

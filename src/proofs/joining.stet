@@ -68,7 +68,7 @@ proof fn put_in_front(links: [Claim], link: Claim, chain: [Claim], from: Str, vi
 }
 
 // A chain that starts inside a closed set stays there, so it needs only that set's links.
-pub proof fn joined_inside(links: [Claim], inside: Set<Text>, kept: [Claim], from: Str, to: Str) {
+pub proof fn joined_inside(links: [Claim], inside: Set<Record>, kept: [Claim], from: Str, to: Str) {
   require is_joined(links, from, to), is_closed(inside, links), inside.has(from)
   require every link in links {
     if inside.has(link.first) { kept.has(link) }
@@ -83,7 +83,7 @@ pub proof fn joined_inside(links: [Claim], inside: Set<Text>, kept: [Claim], fro
   }
 }
 
-proof fn walk_inside(links: [Claim], inside: Set<Text>, chain: [Claim], from: Str, to: Str) {
+proof fn walk_inside(links: [Claim], inside: Set<Record>, chain: [Claim], from: Str, to: Str) {
   require is_chain(links, chain, from, to), is_closed(inside, links), inside.has(from)
   claim inside.has(to) and every link in chain { inside.has(link.first) }
   decreases chain.size

@@ -1,0 +1,62 @@
+// Why a cluster's links still join all of its records after each change.
+part of cluster
+
+// More links can't part two records.
+proof fn joined_by_more(links: [Claim], more: [Claim], from: Str, to: Str) {
+  require chains.is_joined(links, from, to), every link in links { more.has(link) }
+  claim chains.is_joined(more, from, to)
+}
+
+proof fn connected_through(whole: Cluster, hub: Str) {
+  require every record in whole.records { chains.is_joined(whole.all_links(), hub, record) }
+  claim whole.is_connected()
+
+  prove every from in whole.records {
+    every to in whole.records { chains.is_joined(whole.all_links(), from, to) }
+  } by {
+    chains.joined_through(whole.all_links(), hub, from, to)
+  }
+}
+
+proof fn still_connected(before: Cluster, after: Cluster, removed: Claim, links: [Claim]) {
+  require before.is_connected(), before.records.has(removed.first)
+  require identical(after.records, before.records)
+  require every each: Claim { links.has(each) == after.has_link(each) }
+  require every each: Claim {
+    if before.has_link(each) { each == removed or links.has(each) }
+  }
+
+  require chains.is_joined(links, removed.first, removed.second)
+  claim after.is_connected()
+
+  chains.joined_to_itself(links, removed.first)
+  chains.joined_through(links, removed.first, removed.second, removed.first)
+  prove every record in after.records {
+    chains.is_joined(after.all_links(), removed.first, record)
+  } by {
+    chains.joined_to_an_end(before.all_links(), removed, links, record)
+    if not chains.is_joined(links, removed.first, record) {
+      chains.joined_through(links, removed.second, removed.first, record)
+    }
+
+    joined_by_more(links, after.all_links(), removed.first, record)
+  }
+
+  connected_through(after, removed.first)
+}
+
+proof fn side_connected(side: Cluster, links: [Claim], hub: Str) {
+  require side.records.has(hub), chains.is_closed(side.records, links)
+  require every link in links {
+    if side.records.has(link.first) { side.has_link(link) }
+  }
+
+  require every record in side.records { chains.is_joined(links, hub, record) }
+  claim side.is_connected()
+
+  prove every record in side.records { chains.is_joined(side.all_links(), hub, record) } by {
+    chains.joined_inside(links, side.records, side.all_links(), hub, record)
+  }
+
+  connected_through(side, hub)
+}
