@@ -40,6 +40,9 @@ pub data Numbered { number: Number, stated: Claim }
 
 // The cluster of a record that no standing claim names.
 pub fn Cluster.alone(record: Record) -> Cluster {
+  claim result.is_whole()
+
+  proof chains.joined_to_itself([], record)
   Cluster { records: Set.of([record]), claims: Map() }
 }
 
@@ -130,7 +133,9 @@ pub spec fn is_union(union: Cluster, one: Cluster, other: Cluster, link: Claim) 
 // Takes in the cluster at the other end of a new link.
 pub fn Cluster.absorb(edit self, other: Cluster, link: Claim, number: Number) {
   claim is_union(self, old self, other, link)
+  claim if can_be_bridged(old self, other, link) { @is_connected() }
 
+  spec before = self
   @records.add_all(other.records)
   for stated, its_number in other.claims {
     invariant every each: Claim {
@@ -142,6 +147,43 @@ pub fn Cluster.absorb(edit self, other: Cluster, link: Claim, number: Number) {
   }
 
   @claims[link] = number
+  prove if can_be_bridged(before, other, link) { @is_connected() } by {
+    union_connected(self, before, other, link)
+  }
+}
+
+// Whether both clusters are connected, and the link has an end in each.
+pub spec fn can_be_bridged(one: Cluster, other: Cluster, link: Claim) -> Bool {
+  one.is_connected()
+    and other.is_connected()
+    and link.kind is :same
+    and ((one.records.has(link.first) and other.records.has(link.second))
+      or (one.records.has(link.second) and other.records.has(link.first)))
+}
+
+// Adds a claim that brings in no new record.
+pub fn Cluster.note(edit self, stated: Claim, number: Number) {
+  claim identical(@records, old @records)
+  claim every each: Claim {
+    @claims.has(each) == ((old @claims).has(each) or each == stated)
+  }
+
+  claim if (old self).is_connected() { @is_connected() }
+
+  @claims[stated] = number
+}
+
+// Removes a different-person claim.
+pub fn Cluster.forget(edit self, stated: Claim) {
+  require stated.kind is :different
+  claim identical(@records, old @records)
+  claim every each: Claim {
+    @claims.has(each) == ((old @claims).has(each) and each != stated)
+  }
+
+  claim if (old self).is_connected() { @is_connected() }
+
+  @claims.swap_remove(stated)
 }
 
 // Keeps only these records, and the claims that name them.

@@ -3,11 +3,70 @@
 import ./claims { Claim, Number, Record }
 import ./cluster { Cluster, Numbered }
 
+part proofs/workspace
+
 pub type Workspace {
   clusters: Map<Int, Cluster> = Map(),
   homes: Map<Record, Int> = Map(),  // Each record's key in `clusters`.
   next_home: Int = 0,
   changed: Set<Int> = Set(),  // The homes of the clusters that differ from what was loaded.
+}
+
+// Each record is in one cluster, each cluster is whole, and a claim is held by the clusters of both
+// of its records. So two records share a cluster exactly when a chain of standing links joins them.
+pub spec fn Workspace.is_sound(self) -> Bool {
+  (every record, home in @homes { @clusters.has(home) and @clusters[home].records.has(record) })
+    and every home, each in @clusters {
+      home < @next_home
+        and each.is_whole()
+        and (every record in each.records { @homes.get(record) == home })
+        and every stated, _ in each.claims {
+          @is_held_at(stated.first, stated) and @is_held_at(stated.second, stated)
+        }
+    }
+}
+
+spec fn Workspace.is_held_at(self, record: Str, stated: Claim) -> Bool {
+  if @homes.get(record) is some(home) { @clusters.has(home) and @clusters[home].claims.has(stated) }
+}
+
+pub spec fn Workspace.stands(self, stated: Claim) -> Bool {
+  any _, each in @clusters { each.claims.has(stated) }
+}
+
+pub spec fn Workspace.are_together(self, one: Str, other: Str) -> Bool {
+  @homes.has(one) and @homes.get(one) == @homes.get(other)
+}
+
+// Whether this claim would leave two records in one cluster that are claimed to be different.
+pub spec fn Workspace.is_contradicted_by(self, stated: Claim) -> Bool {
+  match stated.kind {
+    :different => @are_together(stated.first, stated.second)
+    :same => any apart: Claim {
+      apart.kind is :different
+        and @stands(apart)
+        and ((@are_together(apart.first, stated.first)
+            and @are_together(apart.second, stated.second))
+          or (@are_together(apart.first, stated.second)
+            and @are_together(apart.second, stated.first)))
+    }
+  }
+}
+
+// Whether no record has come or gone, and each cluster that the claim doesn't name is as it was.
+pub spec fn Workspace.is_same_away_from(self, stated: Claim, before: Workspace) -> Bool {
+  (every record: Text { @homes.has(record) == before.homes.has(record) })
+    and every home, each in before.clusters {
+      each.records.has(stated.first)
+        or each.records.has(stated.second)
+        or (@clusters.get(home) is some(now) and identical(now, each))
+    }
+}
+
+// The harm that the refusals are there to prevent.
+pub proof fn different_people_are_apart(work: Workspace, stated: Claim) {
+  require work.is_sound(), work.stands(stated), stated.kind is :different
+  claim not work.are_together(stated.first, stated.second)
 }
 
 // The chain that a refused link would have completed: `before`, the link, and then `after`. It runs
@@ -16,7 +75,11 @@ pub data Clash { objection: Numbered, before: List<Numbered>, after: List<Number
 
 pub type Refusal = claimed_different(Clash) | already_joined(chain: List<Numbered>)
 
-pub fn Workspace.new() -> Workspace { Workspace {} }
+pub fn Workspace.new() -> Workspace {
+  claim result.is_sound()
+
+  Workspace {}
+}
 
 pub fn Workspace.holds(self, record: Record) -> Bool { @homes.has(record) }
 
@@ -40,22 +103,66 @@ pub fn Workspace.each_changed_cluster<E>(self, visit: fn(Cluster) fails E) {
   }
 }
 
+// Whether a cluster is whole, has no record that's held, and agrees with the held clusters on the
+// claims between them. This is what the proofs ask of the clusters that come from the files.
+pub spec fn Workspace.has_room_for(self, loaded: Cluster) -> Bool {
+  loaded.is_whole()
+    and (every record in loaded.records { not @homes.has(record) })
+    and (every stated, _ in loaded.claims {
+      @is_held_at(stated.first, stated) and @is_held_at(stated.second, stated)
+    })
+    and every stated: Claim {
+      if @stands(stated)
+          and (loaded.records.has(stated.first) or loaded.records.has(stated.second)) {
+        loaded.claims.has(stated)
+      }
+    }
+}
+
 pub fn Workspace.load(edit self, take loaded: Cluster) {
-  for record in loaded.records { @homes[record] = @next_home }
+  claim if (old self).is_sound() and (old self).has_room_for(old loaded) { @is_sound() }
+
+  move_homes(edit @homes, loaded.records, @next_home)
   @clusters[@next_home] = loaded
   @next_home += 1
 }
 
+fn move_homes(edit homes: Map<Record, Int>, records: Set<Record>, to: Int) {
+  claim every record: Text {
+    homes.get(record) == if records.has(record) { some(to) } else { (old homes).get(record) }
+  }
+
+  for moved in records {
+    invariant every record: Text {
+      is_moved = records.has(record) and not _rest.has(record)
+      homes.get(record) == if is_moved { some(to) } else { (old homes).get(record) }
+    }
+
+    homes[moved] = to
+  }
+}
+
 // Adds a claim that isn't standing yet, or fails with a Refusal and changes nothing.
 pub fn Workspace.add(edit self, stated: Claim, number: Number) {
+  require @holds(stated.first), @holds(stated.second)
+  claim if fails { identical(self, old self) }
+  claim if (old self).is_sound() { fails == (old self).is_contradicted_by(stated) }
+  claim if (old self).is_sound() { @is_sound() }
+  claim if (old self).is_sound() and succeeds {
+    every each: Claim { @stands(each) == ((old self).stands(each) or each == stated) }
+  }
+
   (first, second) = (@homes[stated.first], @homes[stated.second])
   match stated.kind {
-    :same if first == second => @clusters[first].claims[stated] = number
+    :same if first == second => @clusters[first].note(stated, number)
     :same => @join(first, second, stated, number)
     :different if first == second => {
       fail Refusal.already_joined(chain_within(@clusters[first], stated.first, stated.second))
     }
-    :different => for home in [first, second] { @clusters[home].claims[stated] = number }
+    :different => {
+      @clusters[first].note(stated, number)
+      @clusters[second].note(stated, number)
+    }
   }
 
   @mark_changed(stated)
@@ -63,15 +170,30 @@ pub fn Workspace.add(edit self, stated: Claim, number: Number) {
 
 // The smaller cluster is the one that's searched and moved, so that n links take O(n log n) time.
 fn Workspace.join(edit self, first: Int, second: Int, link: Claim, number: Number) {
+  require link.kind is :same, first != second
+  require @homes.get(link.first) == first, @homes.get(link.second) == second
+  claim if fails { identical(self, old self) }
+  claim if (old self).is_sound() { fails == (old self).is_contradicted_by(link) }
+  claim if (old self).is_sound() { @is_sound() }
+  claim if (old self).is_sound() and succeeds {
+    every each: Claim { @stands(each) == ((old self).stands(each) or each == link) }
+  }
+
+  spec before = self
   is_first_smaller = weight(@clusters[first]) < weight(@clusters[second])
   (small, large) = if is_first_smaller { (first, second) } else { (second, first) }
   if @clusters[small].objection_to(@clusters[large]) is some(objection) {
+    prove if @is_sound() { @is_contradicted_by(link) } by {
+      objection_contradicts(self, link, small, large, objection.stated)
+    }
+
     fail Refusal.claimed_different(@clash(objection, link))
   }
 
   absorbed = @clusters.swap_remove(small) else panic("every home has a cluster")
-  for record in absorbed.records { @homes[record] = large }
+  move_homes(edit @homes, absorbed.records, large)
   @clusters[large].absorb(absorbed, link, number)
+  prove if before.is_sound() { @is_sound() } by { join_is_sound(before, self, link, small, large) }
 }
 
 fn weight(of: Cluster) -> Int { of.records.size + of.claims.size }
@@ -92,13 +214,59 @@ fn chain_within(within: Cluster, from: Record, to: Record) -> List<Numbered> {
 
 // Withdraws a standing claim. Only a link's own cluster is recomputed.
 pub fn Workspace.withdraw(edit self, stated: Claim) {
+  require @holds(stated.first), @holds(stated.second)
+  claim if (old self).is_sound() and (old self).stands(stated) {
+    @is_sound() and @is_same_away_from(stated, old self)
+  }
+
+  claim if (old self).is_sound() and (old self).stands(stated) {
+    every each: Claim {
+      @stands(each) == ((old self).stands(each) and each != stated)
+    }
+  }
+
   (first, second) = (@homes[stated.first], @homes[stated.second])
   match stated.kind {
-    :same => if @clusters[first].unlink(stated) is some(far_side) { @load(far_side) }
-    :different => for home in [first, second] { @clusters[home].claims.swap_remove(stated) }
+    :same => @cut(first, stated)
+    :different => {
+      spec before = self
+      @clusters[first].forget(stated)
+      @clusters[second].forget(stated)
+      prove if before.is_sound() { is_sound_without(self, before, stated) } by {
+        forgetting_is_sound(before, self, stated, first, second)
+      }
+    }
   }
 
   @mark_changed(stated)
+}
+
+fn Workspace.cut(edit self, home: Int, link: Claim) {
+  require link.kind is :same, @homes.get(link.first) == home, @holds(link.second)
+  claim if (old self).is_sound() and (old self).stands(link) {
+    @is_sound() and @is_same_away_from(link, old self)
+  }
+
+  claim if (old self).is_sound() and (old self).stands(link) {
+    every each: Claim { @stands(each) == ((old self).stands(each) and each != link) }
+  }
+
+  spec before = self
+  spec was_sound = @is_sound() and @stands(link)
+  prove if was_sound {
+    @clusters[home].is_whole() and @clusters[home].has_link(link)
+  }
+
+  if @clusters[home].unlink(link) is some(far_side) {
+    @load(far_side)
+    prove if was_sound { is_sound_without(self, before, link) } by {
+      split_is_sound(before, self, link, home, before.next_home)
+    }
+  } else {
+    prove if was_sound { is_sound_without(self, before, link) } by {
+      unsplit_is_sound(before, self, link, home)
+    }
+  }
 }
 
 fn Workspace.mark_changed(edit self, by_claim: Claim) {

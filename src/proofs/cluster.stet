@@ -60,3 +60,28 @@ proof fn side_connected(side: Cluster, links: [Claim], hub: Str) {
 
   connected_through(side, hub)
 }
+
+proof fn union_connected(union: Cluster, one: Cluster, other: Cluster, link: Claim) {
+  require is_union(union, one, other, link), can_be_bridged(one, other, link)
+  claim union.is_connected()
+
+  links = union.all_links()
+  (near, far) = if one.records.has(link.first) and other.records.has(link.second) {
+    (link.first, link.second)
+  } else {
+    (link.second, link.first)
+  }
+
+  chains.joined_to_itself(links, far)
+  chains.joined_by_one_more(links, far, far, near, link)
+  prove every record in union.records { chains.is_joined(links, near, record) } by {
+    if one.records.has(record) {
+      joined_by_more(one.all_links(), links, near, record)
+    } else {
+      joined_by_more(other.all_links(), links, far, record)
+      chains.joined_through(links, far, near, record)
+    }
+  }
+
+  connected_through(union, near)
+}

@@ -1,0 +1,159 @@
+// Why a workspace is still sound after two clusters are joined, or one loses a link.
+part of workspace
+
+// The link has one end in each of two clusters.
+spec fn bridges(work: Workspace, link: Claim, small: Int, large: Int) -> Bool {
+  link.kind is :same
+    and small != large
+    and ((work.homes.get(link.first) == small and work.homes.get(link.second) == large)
+      or (work.homes.get(link.first) == large and work.homes.get(link.second) == small))
+}
+
+spec fn keeps_other_clusters(after: Workspace, before: Workspace, one: Int, other: Int) -> Bool {
+  every home: Int {
+    home == one or home == other or identical(after.clusters.get(home), before.clusters.get(home))
+  }
+}
+
+// These records, and no others, have moved to this home.
+spec fn has_moved(after: Workspace, before: Workspace, records: Set<Record>, home: Int) -> Bool {
+  every record: Text {
+    after.homes.get(record)
+      == if records.has(record) { some(home) } else { before.homes.get(record) }
+  }
+}
+
+spec fn is_sound_without(after: Workspace, before: Workspace, link: Claim) -> Bool {
+  after.is_sound()
+    and every each: Claim { after.stands(each) == (before.stands(each) and each != link) }
+}
+
+proof fn objection_contradicts(work: Workspace, link: Claim, small: Int, large: Int, apart: Claim) {
+  require work.is_sound(), bridges(work, link, small, large)
+  require work.clusters[small].claims.has(apart), cluster.keeps_out(apart, work.clusters[large])
+  claim work.is_contradicted_by(link)
+
+  prove work.stands(apart)
+  prove work.clusters[small].is_consistent()
+  prove (work.homes.get(apart.first) == small and work.homes.get(apart.second) == large)
+    or (work.homes.get(apart.first) == large and work.homes.get(apart.second) == small)
+}
+
+proof fn join_is_sound(before: Workspace, after: Workspace, link: Claim, small: Int, large: Int) {
+  require before.is_sound(), bridges(before, link, small, large)
+  require every stated, _ in before.clusters[small].claims {
+    not cluster.keeps_out(stated, before.clusters[large])
+  }
+
+  require after.next_home == before.next_home, keeps_other_clusters(after, before, small, large)
+  require after.clusters.has(large), not after.clusters.has(small)
+  require has_moved(after, before, before.clusters[small].records, large)
+  require cluster.is_union(
+    after.clusters[large],
+    before.clusters[large],
+    before.clusters[small],
+    link,
+  )
+  require after.clusters[large].is_connected()
+  claim after.is_sound()
+
+  prove before.clusters[small].is_consistent() and before.clusters[large].is_consistent()
+  prove every stated, _ in before.clusters[large].claims {
+    not cluster.keeps_out(stated, before.clusters[small])
+  }
+
+  prove after.clusters[large].is_consistent()
+  prove every _, each in after.clusters { each.is_whole() }
+  prove every home, each in after.clusters {
+    every record in each.records { after.homes.get(record) == home }
+  }
+
+  prove every _, each in after.clusters {
+    every stated, _ in each.claims {
+      after.is_held_at(stated.first, stated) and after.is_held_at(stated.second, stated)
+    }
+  }
+}
+
+proof fn unsplit_is_sound(before: Workspace, after: Workspace, link: Claim, cut: Int) {
+  require before.is_sound(), before.clusters.has(cut), before.clusters[cut].has_link(link)
+  require after.next_home == before.next_home, identical(after.homes, before.homes)
+  require keeps_other_clusters(after, before, cut, cut), after.clusters.has(cut)
+  require after.clusters[cut].is_whole()
+  require identical(after.clusters[cut].records, before.clusters[cut].records)
+  require cluster.is_remainder(after.clusters[cut], before.clusters[cut], link)
+  claim is_sound_without(after, before, link)
+
+  prove before.clusters[cut].is_consistent()
+  prove every home, each in before.clusters { home == cut or not each.claims.has(link) }
+  prove every each: Claim {
+    after.clusters[cut].claims.has(each) == (before.clusters[cut].claims.has(each) and each != link)
+  }
+}
+
+proof fn split_is_sound(before: Workspace, after: Workspace, link: Claim, near: Int, far: Int) {
+  require before.is_sound(), before.clusters.has(near), before.clusters[near].has_link(link)
+  require far == before.next_home, after.next_home == far + 1
+  require keeps_other_clusters(after, before, near, far)
+  require after.clusters.has(near), after.clusters.has(far)
+  require has_moved(after, before, after.clusters[far].records, far)
+  require after.clusters[near].is_whole(), after.clusters[far].is_whole()
+  require cluster.is_remainder(after.clusters[near], before.clusters[near], link)
+  require cluster.is_remainder(after.clusters[far], before.clusters[near], link)
+  require cluster.is_division(
+    before.clusters[near].records,
+    after.clusters[near].records,
+    after.clusters[far].records,
+  )
+  claim is_sound_without(after, before, link)
+
+  prove before.clusters[near].is_consistent() and not before.clusters.has(far)
+  prove every home, each in before.clusters { home == near or not each.claims.has(link) }
+  prove every each: Claim {
+    (after.clusters[near].claims.has(each) or after.clusters[far].claims.has(each))
+      == (before.clusters[near].claims.has(each) and each != link)
+  }
+
+  prove every _, each in after.clusters { each.is_whole() }
+  prove every home, each in after.clusters {
+    every record in each.records { after.homes.get(record) == home }
+  }
+
+  prove every _, each in after.clusters {
+    every stated, _ in each.claims {
+      after.is_held_at(stated.first, stated) and after.is_held_at(stated.second, stated)
+    }
+  }
+}
+
+proof fn forgetting_is_sound(
+  before: Workspace,
+  after: Workspace,
+  apart: Claim,
+  one: Int,
+  other: Int,
+) {
+  require before.is_sound(), apart.kind is :different
+  require before.homes.get(apart.first) == one, before.homes.get(apart.second) == other
+  require after.next_home == before.next_home, identical(after.homes, before.homes)
+  require keeps_other_clusters(after, before, one, other)
+  require has_forgotten(after, before, apart, one), has_forgotten(after, before, apart, other)
+  claim is_sound_without(after, before, apart)
+
+  prove every home, each in before.clusters {
+    if each.claims.has(apart) { each.is_consistent() and (home == one or home == other) }
+  }
+
+  prove every _, each in after.clusters { not each.claims.has(apart) }
+  prove every _, each in after.clusters { each.is_whole() }
+}
+
+spec fn has_forgotten(after: Workspace, before: Workspace, apart: Claim, home: Int) -> Bool {
+  after.clusters.get(home) is some(now)
+    and before.clusters.get(home) is some(was)
+    and now.is_connected()
+    and identical(now.records, was.records)
+    and every each: Claim {
+      now.claims.has(each) == (was.claims.has(each) and each != apart)
+    }
+}
