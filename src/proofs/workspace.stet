@@ -25,6 +25,7 @@ spec fn has_moved(after: Workspace, before: Workspace, records: Set<Record>, hom
 
 spec fn is_sound_without(after: Workspace, before: Workspace, link: Claim) -> Bool {
   after.is_sound()
+    and after.is_same_away_from(link, before)
     and every each: Claim { after.stands(each) == (before.stands(each) and each != link) }
 }
 
