@@ -36,12 +36,15 @@ proof fn still_connected(before: Cluster, after: Cluster, removed: Claim, links:
   } by {
     chains.joined_to_an_end(before.all_links(), removed, links, record)
     if not chains.is_joined(links, removed.first, record) {
+      // The record is joined to the second end, which is still joined to the first.
       chains.joined_through(links, removed.second, removed.first, record)
     }
 
+    // `links` are the cluster's own, in another order.
     joined_by_more(links, after.all_links(), removed.first, record)
   }
 
+  // Any two records are joined through the first end.
   connected_through(after, removed.first)
 }
 
@@ -83,5 +86,6 @@ proof fn union_connected(union: Cluster, one: Cluster, other: Cluster, link: Cla
     }
   }
 
+  // Any two records are joined through the link's near end.
   connected_through(union, near)
 }

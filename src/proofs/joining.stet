@@ -63,6 +63,8 @@ proof fn put_in_front(links: [Claim], link: Claim, chain: [Claim], from: Str, vi
     joined_by_one_more(links, from, far_end(last, to), to, last)
   } else {
     joined_to_itself(links, from)
+
+    // The chain is empty, so the link is all of the new one.
     joined_by_one_more(links, from, from, to, link)
   }
 }
