@@ -19,3 +19,19 @@
 5. Once a claim or a withdrawal is acknowledged, it's never lost or rewritten, whatever crashes and
    whoever else is working. One that's interrupted happens completely or not at all.
 6. A damaged file gets me an error, and never a wrong cluster.
+
+## Other rules
+- Names are compared byte for byte, so case and the Unicode form of an accent both matter.
+- A record needs no registering. One that no standing claim names is a cluster by itself.
+- Repeating a standing claim (the same kind and source, and the same records in either order) adds
+  nothing, and succeeds with its number. Once it's withdrawn, a repeat is a new claim, so importing
+  an old file again brings back its withdrawn claims.
+- Withdrawing a claim twice succeeds, and logs nothing the second time.
+- Refused claims aren't logged, and take no number. In a refused import, the file's earlier lines are
+  shown with the numbers that they would have had.
+- If several different-person claims forbid a link, the refusal shows the oldest. Among equally short
+  chains, the choice depends only on the standing claims and their order.
+- If a change is logged and its overlay or an automatic seal can't be written, the command warns and
+  exits with 0. The next command that writes catches up.
+- A bad last change in the log is dropped as a crash's leftover, unless a snapshot's or an overlay's
+  name shows that it had been saved. Then it's reported as damage, as is any earlier bad change.
