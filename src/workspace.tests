@@ -44,6 +44,7 @@ fn add_to_both(edit work: Workspace, edit expected: Model, proposed: Claim?) {
 }
 
 test "clusters, chains and refusals match the model's" (steps: List<Step>) {
+  set_time_limit(120s)
   var work = Workspace.new(), expected = Model {}
   for each in Name.all { work.load(Cluster.alone(each.name)) }
   for step in steps {
