@@ -33,5 +33,11 @@
   chains, the choice depends only on the standing claims and their order.
 - If a change is logged and its overlay or an automatic seal can't be written, the command warns and
   exits with 0. The next command that writes catches up.
-- A bad last change in the log is dropped as a crash's leftover, unless a snapshot's or an overlay's
-  name shows that it had been saved. Then it's reported as damage, as is any earlier bad change.
+- A change is acknowledged only after a 16-byte receipt has been synced behind it in the log. A bad
+  change is damage if anything follows it, or if a layer's name shows that it had been saved.
+  Otherwise it's a crash's leftover: commands warn of it, and the next change takes its place.
+- A bad last receipt loses nothing. Commands warn of it, and any that writes mends it. `verify` also
+  fails if a layer shows that the change had been saved.
+- A log from before receipts is read as it is, and gets one from the next command that writes. Until
+  then, its last change is taken for a crash's leftover only if it's cut short. Builds from before
+  receipts report a log that has them as damaged.

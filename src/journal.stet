@@ -1,5 +1,10 @@
 // The log of every claim and withdrawal, which is the store's only source of truth. It begins with
 // a line that names its format, and then has one frame for each command that changed something.
+//
+// Once a change is synced, a receipt is added after it and synced too, and only then is the change
+// acknowledged. So the log alone tells a change that was damaged from one that a crash tore. The
+// first line has a receipt as well. A log that was begun before receipts has none in its older
+// part.
 import bytes { Bytes }
 import io
 import ./claims { Claim, Number, Remark }
@@ -7,6 +12,11 @@ import ./frames
 
 pub const file_name = "claims.log"
 const signature = "identity-links log 1\n"
+
+// A receipt is a frame with nothing in it.
+const receipt_size = frames.header_size
+
+fn receipt_for(position: Position) -> List<u8> { frames.encode(position.size, []) }
 
 pub data Withdrawal { number: Number, stated: Claim, reason: Remark? }
 
@@ -18,7 +28,7 @@ data Entry { previous: u32, change: Change }
 
 Entry is Bytes { is_saved = true }
 
-// A point in the log's history. It's between two frames, at offset `size`.
+// A point in the log's history. It's at offset `size`, between a change and its receipt.
 pub data Position {
   size: Size,
   change_count: Size,
@@ -38,22 +48,25 @@ pub const start = Position {
 pub type Damage =
   | not_a_log
   | bad_change(number: Int)
+  | bad_receipt            // The last one is damaged, and no change is.
   | contradictory(Number)  // This claim should have been refused.
   | out_of_step            // The log lacks changes that a snapshot or an overlay was made from.
 
-fn Position.after(self, change: Change, payload: [u8]) -> Position {
+fn Position.after(self, change: Change, frame_at: Size, payload: [u8]) -> Position {
   new_claims = if change is :made(made) { made.size } else { 0 }
   Position {
-    size: @size + frames.header_size + payload.size,
+    size: frame_at + frames.header_size + payload.size,
     change_count: @change_count + 1,
     claim_count: @claim_count + new_claims,
-    last_frame_at: @size,
+    last_frame_at: frame_at,
     last_checksum: frames.Header.of(payload).checksum,
   }
 }
 
 // Fails with `exists` if the folder already has a log.
-pub fn create(folder: Path) { io.save_new("{folder}/{file_name}", signature) }
+pub fn create(folder: Path) {
+  io.save_new("{folder}/{file_name}", concat([signature, receipt_for(start)]))
+}
 
 pub type Journal { path: Path, file: io.File }
 
@@ -72,45 +85,92 @@ pub fn Journal.reaches(self, position: Position) -> Bool {
   header.checksum == position.last_checksum and position.size <= @file.size()
 }
 
+fn Journal.has_receipt(self, position: Position) -> Bool {
+  @file.read_exact(position.size, receipt_size) == receipt_for(position)
+}
+
+// Where the change that follows this position begins.
+fn Journal.next_frame_at(self, position: Position) -> Size {
+  if @has_receipt(position) { position.size + receipt_size } else { position.size }
+}
+
 // Visits each change after `from`, with the position before it, and returns where they end.
-//
-// Each frame is synced before the next is added, so a crash can tear only the last. A bad frame
-// with another after it is therefore damage, and not the end of the log.
 pub fn Journal.read_from<E>(self, from: Position, visit: fn(Position, Change) fails E) -> Position {
   var position = from
-  while frames.read_payload(@file, position.size) is some(payload) {
+  loop {
+    frame_at = @next_frame_at(position)
     damage = Damage.bad_change(position.change_count + 1)
+    payload = frames.read_payload(@file, frame_at) else {
+      if not @could_be_torn(frame_at, follows_receipt: frame_at > position.size) { fail damage }
+      return position
+    }
+
     entry = bytes.try_decode<Entry>(payload) else fail damage
     if entry.previous != position.last_checksum { fail damage }
 
     visit(position, entry.change)
-    position = position.after(entry.change, payload)
+    position = position.after(entry.change, frame_at, payload)
   }
-
-  if frames.any_begins_after(@file, position.size) {
-    fail Damage.bad_change(position.change_count + 1)
-  }
-
-  position
 }
 
-// Makes the change that ends at `end` durable, in case its writer was killed before it could. The
-// same bytes are written again, since a sync that failed leaves them readable but marked as saved.
-pub fn Journal.secure(self, end: Position) {
-  if end == start { return }
-  frame = @file.read_exact(end.last_frame_at, end.size - end.last_frame_at)
-    else fail @file.error(:changed)
+// Whether a crash could have left the bytes from `at` on, which don't begin with a whole frame.
+// Each frame is synced before the next is added, so a crash can tear only the last.
+fn Journal.could_be_torn(self, at: Size, follows_receipt: Bool) -> Bool {
+  left = @file.size() - at
+  if left <= receipt_size { return true }
+  header = frames.read_header(@file, at)
+    else return follows_receipt and not frames.any_begins_after(@file, at)
+
+  // A change from before receipts may have been acknowledged, if all of its length is there.
+  frame_size = frames.header_size + header.size
+  left < frame_size or (left == frame_size and follows_receipt)
+}
+
+// How many bytes follow `end` and its receipt.
+pub fn Journal.leftover_size(self, end: Position) -> Size { @file.size() - @next_frame_at(end) }
+
+// Whether what follows `end` is as long as a receipt, and isn't one.
+pub fn Journal.has_bad_receipt(self, end: Position) -> Bool {
+  @file.size() == end.size + receipt_size and not @has_receipt(end)
+}
+
+// Makes the change that ends at `end` durable, with its receipt, in case its writer was killed
+// before it could. `is_witnessed` says that a layer was made from it, which is done after that.
+//
+// Bytes that look right are written again, since a sync that failed leaves them readable but marked
+// as saved.
+pub fn Journal.secure(self, end: Position, is_witnessed: Bool) {
+  has_receipt = @has_receipt(end)
+  if has_receipt and is_witnessed { return }
+
   writable = io.open_to_write(@path)
-  writable.write_at(end.last_frame_at, frame)
+  if not has_receipt {
+    writable.resize(end.size)
+    if not is_witnessed {
+      frame = @file.read_exact(end.last_frame_at, end.size - end.last_frame_at)
+        else fail @file.error(:changed)
+      writable.write_at(end.last_frame_at, frame)
+    }
+
+    writable.sync()
+  }
+
+  writable.write_at(end.size, receipt_for(end))
   writable.sync()
 }
 
-// Durably adds a change at `end`, which `read_from` returned, and returns the new end.
+// Durably adds a change at `end`, which has been secured, and returns the new end.
 pub fn Journal.append(self, end: Position, change: Change) -> Position {
   payload = bytes.encode(Entry { previous: end.last_checksum, change })
+  frame_at = end.size + receipt_size
+  after = end.after(change, frame_at, payload)
+
   var log = io.open_appender(@path)
-  log.cut_to(end.size)  // A crash may have left part of a frame.
-  log.add(frames.encode(end.size, payload))
+  log.cut_to(frame_at)  // A crash may have left part of a frame.
+  log.file.sync()       // Otherwise a second crash could leave some of it after the new one.
+  log.add(frames.encode(frame_at, payload))
   log.sync()
-  end.after(change, payload)
+  log.add(receipt_for(after))
+  log.sync()
+  after
 }

@@ -33,28 +33,93 @@ test "changes read back in order" {
   expect ends[1].change_count == 2 and ends[1].claim_count == 2
 }
 
+// What a writer does: it reads to the end, secures that, and appends.
+fn write(change: Change) {
+  end = read_all().1
+  open("store").secure(end, is_witnessed: false)
+  _ = open("store").append(end, change)
+}
+
 test "a torn last change is left out, and the next one takes its place" {
   ends = write_sample()
   whole = copy Fs.files[log_path]
+  is_padded = each(false, true)  // A power cut may keep the file's new size without its new bytes.
   for size in ends[0].size..ends[1].size {
     Fs.files[log_path] = copy whole[..size]
+    write_end = if size < ends[1].last_frame_at { ends[1].last_frame_at } else { ends[1].size }
+    if is_padded { Fs.files[log_path].grow_to(write_end, 0xee) }
     expect read_all().1 == ends[0]
 
-    _ = open("store").append(ends[0], sample_changes()[1])
+    write(sample_changes()[1])
     expect Fs.files[log_path] == whole
   }
 }
 
-test "damage before the last change isn't taken for the end of the log" {
+test "a change whose receipt is torn is kept, and gets a new one" {
   ends = write_sample()
-  for at in 0..ends[0].size {
+  whole = copy Fs.files[log_path]
+  is_witnessed = each(false, true)
+  for size in ends[1].size..whole.size {
+    Fs.files[log_path] = copy whole[..size]
+    expect read_all() == (sample_changes(), ends[1])
+
+    open("store").secure(ends[1], is_witnessed)
+    expect Fs.files[log_path] == whole
+  }
+}
+
+test "damage to any change, even the last, isn't taken for the end of the log" {
+  ends = write_sample()
+  for at in 0..ends[1].size {
     Fs.files[log_path][at] ^= 1
     if at < start.size {
       expect read_all() fails Damage.not_a_log
-    } else {
+    } else if at < ends[0].size {
       expect read_all() fails Damage.bad_change(1)
+    } else {
+      expect read_all() fails Damage.bad_change(2)
     }
 
     Fs.files[log_path][at] ^= 1
+  }
+}
+
+test "a change is known to have been saved even if its receipt is wiped out with it" {
+  ends = write_sample()
+  for at in ends[1].size - 8..Fs.files[log_path].size { Fs.files[log_path][at] = 0 }
+  expect read_all() fails Damage.bad_change(2)
+}
+
+// Writes the sample as it was written before there were receipts, and returns its end.
+fn write_old_sample() -> Position {
+  var log = copy signature.bytes, end = start
+  for change in sample_changes() {
+    payload = bytes.encode(Entry { previous: end.last_checksum, change })
+    log.extend(frames.encode(end.size, payload))
+    end = end.after(change, end.size, payload)
+  }
+
+  Fs.files[log_path] = log
+  end
+}
+
+test "a log from before receipts is read, and added to" {
+  end = write_old_sample()
+  expect read_all() == (sample_changes(), end)
+
+  write(:made([same("c", "d")]))
+  expect read_all().0 == sample_changes() + [:made([same("c", "d")])]
+}
+
+test "in a log from before receipts, only a change that's cut short is taken to be torn" {
+  end = write_old_sample()
+  whole = copy Fs.files[log_path]
+  for at in end.last_frame_at..end.size {
+    Fs.files[log_path] = copy whole
+    Fs.files[log_path][at] ^= 1
+    expect read_all() fails Damage.bad_change(2)
+
+    Fs.files[log_path] = copy whole[..at]
+    expect read_all().0 == sample_changes()[..1]
   }
 }

@@ -97,6 +97,9 @@ fn main() -> u8 {
       journal.Damage(:bad_change(number)) => {
         stop(:failed, "{journal.file_name} is damaged at change {number}. Restore it from a backup")
       }
+      journal.Damage(:bad_receipt) => {
+        stop(:failed, "{journal.file_name} is damaged after its last change. Run rebuild")
+      }
       journal.Damage(:out_of_step) => stop(:failed, out_of_step)
       journal.Damage(:contradictory(number)) => {
         stop(:failed, "{journal.file_name} is damaged: claim #{number} contradicts others")

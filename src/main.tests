@@ -290,12 +290,80 @@ test "rebuild mends a damaged snapshot or overlay" with scenarios {
   })
 }
 
+const receipt_size = 16
+
+// Each of them works on the family's store.
+const every_command: List<Text> = [
+  "same a b -s x",
+  "different c d -s x",
+  "import -",
+  "withdraw 1",
+  "seal",
+  "rebuild",
+  "verify",
+  "history",
+  "cluster will",
+  "chain will passenger",
+]
+
+fn damaged_at(change: Int) -> CommandResult {
+  failure(3, "idlinks: claims.log is damaged at change {change}. Restore it from a backup")
+}
+
 test "a damaged last change isn't dropped as if a crash had torn it" with scenarios {
   with_family(() => {
-    flip_byte("claims.log", contents("claims.log").size - 1)
-    expect run_command("store verify")
-      == failure(3, "idlinks: claims.log is damaged at change 3. Restore it from a backup")
-    expect run_command("store rebuild") == failure(3, "idlinks: {out_of_step}")
+    flip_byte("claims.log", contents("claims.log").size - receipt_size - 1)
+    for command in ["verify", "rebuild"] { expect run_command("store {command}") == damaged_at(3) }
+  })
+}
+
+// Leaves what a backup has.
+fn keep_only_the_log() {
+  for number in 1..=3 { remove_file("store/overlay-0000000{number}") }
+}
+
+test "with the log alone, every command reports a damaged change, and none cuts it off"
+    with scenarios {
+  with_family(() => {
+    keep_only_the_log()
+    flip_byte("claims.log", contents("claims.log").size - receipt_size - 1)
+    damaged = contents("claims.log")
+    for command in every_command { expect run_command("store {command}") == damaged_at(3) }
+
+    expect contents("claims.log") == damaged
+  })
+}
+
+fn leftover_warning(size: Int) -> Text {
+  "warning: claims.log ends with {size} bytes of an unfinished write. Unless a command was "
+    + "interrupted, the file is damaged or was cut short\n"
+}
+
+test "a damaged last receipt is reported, loses nothing, and is mended by rebuild" with scenarios {
+  with_family(() => {
+    (log, history) = (contents("claims.log"), ok("history"))
+    flip_byte("claims.log", log.size - 1)
+    expect run_command("store verify") == failure(
+      3,
+      leftover_warning(receipt_size)
+        + "idlinks: claims.log is damaged after its last change. Run rebuild",
+    )
+
+    if each(false, true) { keep_only_the_log() }
+    expect run_command("store history")
+      == CommandResult { stdout: history, stderr: leftover_warning(receipt_size) }
+    expect run_command("store rebuild").exit_code == 0
+    expect contents("claims.log") == log
+  })
+}
+
+test "a copy of the log that stops partway through a change is never used silently" with scenarios {
+  with_family(() => {
+    whole_size = contents("claims.log").size
+    _ = ok("same census tithe -s address")
+    write_file("copy/claims.log", contents("claims.log")[..whole_size + 20])
+    outcome = run_command("copy {each(every_command)}")
+    expect (outcome.exit_code, outcome.stderr) == (0, leftover_warning(20))
   })
 }
 
@@ -345,6 +413,14 @@ test "whatever fails, a command happens completely or not at all" with scenarios
   set_time_limit(300s)
   writer = each(Writer.all)
   with_layers(() => check_all_or_nothing(writer.arguments, reads: state_readers))
+}
+
+test "whatever fails, a store that has only its log keeps it" with scenarios {
+  set_time_limit(300s)
+  with_family(() => {
+    keep_only_the_log()
+    check_all_or_nothing(Writer.link_will.arguments, reads: state_readers)
+  })
 }
 
 test "whatever fails, init can be run again" with scenarios {

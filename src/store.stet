@@ -51,9 +51,19 @@ pub fn open(folder: Path, access: Access) -> Store {
   end = log.read_from(layers_end, (before, change) => view.replay(before, change))
   if end.change_count < stack.changes_witnessed(folder) { fail Damage.out_of_step }
 
-  // A change that has no overlay may not have been synced, and a writer is about to build on it.
-  if access is :read_write and end != layers_end { log.secure(end) }
+  warn_of_leftover(log, end)
+  if access is :read_write { log.secure(end, is_witnessed: end == layers_end) }
   Store { lock, log, end, view }
+}
+
+// A copy of the log that was cut short looks just like one that a crash tore, so the user is told.
+fn warn_of_leftover(log: Journal, end: Position) {
+  size = log.leftover_size(end)
+  if size == 0 { return }
+  io.print_error(
+    "warning: {journal.file_name} ends with {size.with_noun("byte", "bytes")} of an unfinished "
+      + "write. Unless a command was interrupted, the file is damaged or was cut short"
+  )
 }
 
 fn View.replay(edit self, before: Position, change: Change) {
@@ -171,6 +181,7 @@ pub data Census { cluster_count: Size, standing_count: Size }
 pub fn Store.verify(self) -> Census {
   rebuilt = rebuild.from_log(@log)
   if rebuilt.end != @end { fail Damage.bad_change(rebuilt.end.change_count + 1) }
+  if @view.layers.end() == @end and @log.has_bad_receipt(@end) { fail Damage.bad_receipt }
   @view.layers.check()
 
   var unseen = Set<Record>()  // The first record of each rebuilt cluster.
@@ -195,7 +206,8 @@ pub fn rebuild_layers(folder: Path) -> Text {
   rebuilt = rebuild.from_log(log)
   witnessed = stack.changes_witnessed(folder)
   if rebuilt.end.change_count < witnessed { fail Damage.out_of_step }
-  if rebuilt.end.change_count > witnessed { log.secure(rebuilt.end) }
+  warn_of_leftover(log, rebuilt.end)
+  log.secure(rebuilt.end, is_witnessed: rebuilt.end.change_count == witnessed)
   stack.replace_all(folder, rebuilt.end, put => rebuilt.work.each_cluster(put))
 }
 

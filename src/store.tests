@@ -130,3 +130,25 @@ test "verify notices a well-formed snapshot that lacks, repeats or changes a clu
   _ = stack.replace_all("store", end, put => for stored in wrong { put(stored) })
   expect open_and_verify() fails Problem.clusters_differ
 }
+
+test "with the log alone, a changed byte is an error, unless it's in the last receipt" {
+  set_time_limit(120s)
+  expected = sample_store()
+  for name in io.list_names("store") {
+    if name != journal.file_name { io.remove("store/{name}") }
+  }
+
+  whole = copy Fs.files["store/claims.log"]
+  changes_end = open("store", :read_only).end.size
+  for at in 0..whole.size {
+    Fs.files["store/claims.log"][at] ^= 0x10
+    if at < changes_end {
+      for access in Access.all { expect open("store", access) fails Damage(_) }
+    } else {
+      expect_clusters_of(expected)
+    }
+
+    Fs.files["store/claims.log"][at] ^= 0x10
+    expect Fs.files["store/claims.log"] == whole
+  }
+}
