@@ -6,6 +6,11 @@
   too, with the chain, so that the researcher chooses which link to withdraw first.
 - The spec names overlays only for withdrawals. A new claim also changes clusters that a sealed
   snapshot holds, so it writes an overlay in the same way.
+- A command that writes first checks every checksum in the log, so that nothing is acknowledged into
+  a log that can't be read back. So its time grows with the log, and a damaged log with no backup
+  leaves a store that can only answer `cluster` and `chain`. Should there be a way to salvage one?
+- With the log alone, a copy that was cut short can't be told from a log that a crash tore, or from
+  an older backup. If it ends partway through a change, commands warn and go on without that change.
 
 ## Rules that must always hold
 1. Two records that are claimed to be different people are never in one cluster. A claim that would

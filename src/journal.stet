@@ -85,6 +85,16 @@ pub fn Journal.reaches(self, position: Position) -> Bool {
   header.checksum == position.last_checksum and position.size <= @file.size()
 }
 
+// Checks every byte before `to` against its checksum. That's far quicker than reading the changes.
+pub fn Journal.check_up_to(self, to: Position) {
+  var input = @file.reader(at: start.size), change_count = 0
+  while input.position() < to.size {
+    frame_at = input.position()
+    if not frames.skip_checked(edit input) { fail Damage.bad_change(change_count + 1) }
+    if input.position() > frame_at + receipt_size { change_count += 1 }
+  }
+}
+
 fn Journal.has_receipt(self, position: Position) -> Bool {
   @file.read_exact(position.size, receipt_size) == receipt_for(position)
 }

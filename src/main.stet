@@ -14,6 +14,10 @@ const program = "idlinks"
 const out_of_step = "claims.log lacks changes that the other files were made from. Restore it, or "
   + "remove the snapshots and overlays to go on without those changes"
 
+// A backup is an earlier part of the log, so putting it in the log's place would lose the rest.
+const how_to_mend = "Keep a copy of it. Then write a backup over its start, which keeps the later "
+  + "changes: dd if=BACKUP of=STORE/claims.log conv=notrunc"
+
 // Keeps claims that two records describe the same person, and the clusters that they make.
 data Options { folder: cli.File, command: Command }
 
@@ -95,7 +99,7 @@ fn main() -> u8 {
       store.Problem(:no_such_claim(number)) => stop(:bad_input, "there's no claim #{number}")
       journal.Damage(:not_a_log) => stop(:failed, "{journal.file_name} isn't a log of claims")
       journal.Damage(:bad_change(number)) => {
-        stop(:failed, "{journal.file_name} is damaged at change {number}. Restore it from a backup")
+        stop(:failed, "{journal.file_name} is damaged at change {number}. {how_to_mend}")
       }
       journal.Damage(:bad_receipt) => {
         stop(:failed, "{journal.file_name} is damaged after its last change. Run rebuild")

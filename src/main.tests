@@ -293,27 +293,43 @@ test "rebuild mends a damaged snapshot or overlay" with scenarios {
 const receipt_size = 16
 
 // Each of them works on the family's store.
-const every_command: List<Text> = [
-  "same a b -s x",
-  "different c d -s x",
-  "import -",
-  "withdraw 1",
-  "seal",
-  "rebuild",
-  "verify",
+const lookups: List<Text> = ["cluster will", "chain will passenger"]
+
+const whole_log_commands: List<Text> = [
+  "same a b -s x", "different c d -s x", "import -", "withdraw 1", "seal", "rebuild", "verify",
   "history",
-  "cluster will",
-  "chain will passenger",
 ]
 
+const every_command: List<Text> = lookups + whole_log_commands
+
 fn damaged_at(change: Int) -> CommandResult {
-  failure(3, "idlinks: claims.log is damaged at change {change}. Restore it from a backup")
+  failure(3, "idlinks: claims.log is damaged at change {change}. {how_to_mend}")
 }
 
 test "a damaged last change isn't dropped as if a crash had torn it" with scenarios {
   with_family(() => {
     flip_byte("claims.log", contents("claims.log").size - receipt_size - 1)
     for command in ["verify", "rebuild"] { expect run_command("store {command}") == damaged_at(3) }
+  })
+}
+
+test "nothing is added to a log that's damaged under its layers, until it's mended" with scenarios {
+  with_family(() => {
+    backup = contents("claims.log")
+    _ = ok("same census tithe -s address")
+    if each(false, true) { _ = ok("seal") }
+    (history, answers) = (ok("history"), lookups.map(command => ok(command)))
+
+    flip_byte("claims.log", backup.find_bytes("signature") else panic("claim 2 is in the log"))
+    damaged = contents("claims.log")
+    for command in whole_log_commands { expect run_command("store {command}") == damaged_at(2) }
+    expect contents("claims.log") == damaged
+    expect lookups.map(command => ok(command)) == answers
+
+    // This is what the message says to do.
+    write_file("store/claims.log", concat([backup, damaged[backup.size..]]))
+    expect ok("history") == history
+    expect ok("same a b -s x").starts_with("added #5")
   })
 }
 

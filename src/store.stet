@@ -48,6 +48,9 @@ pub fn open(folder: Path, access: Access) -> Store {
   layers_end = view.layers.end()
   if not log.reaches(layers_end) { fail Damage.out_of_step }
 
+  // The layers can answer a reader, but a change is only safe in a log that can be read up to it.
+  if access is :read_write { log.check_up_to(layers_end) }
+
   end = log.read_from(layers_end, (before, change) => view.replay(before, change))
   if end.change_count < stack.changes_witnessed(folder) { fail Damage.out_of_step }
 

@@ -120,6 +120,17 @@ test "verify notices any changed byte, and no lookup gives a wrong cluster" {
   }
 }
 
+test "a writer notices a changed byte in any change that the layers cover" {
+  set_time_limit(120s)
+  _ = sample_store()
+  changes_end = open("store", :read_only).end.size
+  for at in 0..changes_end {
+    Fs.files["store/claims.log"][at] ^= 0x10
+    expect open("store", :read_write) fails Damage(_)
+    Fs.files["store/claims.log"][at] ^= 0x10
+  }
+}
+
 test "verify notices a well-formed snapshot that lacks, repeats or changes a cluster" {
   _ = sample_store()
   end = open("store", :read_only).end
