@@ -225,6 +225,25 @@ test "overlays are sealed without being asked, once there are 64" with scenarios
   })
 }
 
+test "an automatic seal that fails loses neither the change nor a layer" with scenarios {
+  with_empty_store(() => {
+    for number in 1..=63 { _ = ok("same a{number} b{number} -s x") }
+    flip_byte("overlay-00000005", 20)
+    expect run_command("store withdraw 1") == CommandResult {
+      stdout: "withdrew #1 a1 is the same person as b1 [x]\nthe cluster split in two:\n  a1\n  b1\n",
+      stderr: "warning: the change is saved, but the overlays couldn't be sealed: "
+        + "overlay-00000005 is damaged\n",
+    }
+
+    expect not has_file("snapshot-00000064")
+
+    flip_byte("overlay-00000005", 20)
+    _ = ok("withdraw 2")
+    expect has_file("snapshot-00000065")
+    expect ok("verify") == "ok: the files match a rebuild of 61 clusters from 61 standing claims\n"
+  })
+}
+
 test "an import numbers its new claims, and skips those that stand" with scenarios {
   with_family(() => {
     file = "# notes\r\nsame\twill\tdeed\tseal\r\n\nsame\tdeed\twill\tseal\ndifferent\ta\tb\tx"

@@ -23,31 +23,26 @@ pub fn Model.standing(self) -> List<(Int, Claim)> {
   found
 }
 
-// The fewest links from one record to another.
-pub fn Model.distance(self, from: Str, to: Str) -> Int? {
-  var near: List<Text> = [from]
-  for steps in 0..Name.all.size {
-    if near.has(to) { return steps }
-    before = copy near
-    for (_, stated) in @standing() {
-      if stated.kind is :same and (before.has(stated.first) or before.has(stated.second)) {
-        near.push_unique(stated.first)
-        near.push_unique(stated.second)
-      }
+// The fewest links from a record to each one that's joined to it.
+fn Model.distances(self, from: Str) -> Map<Text, Int> {
+  links = @standing().map(((_, stated)) => stated).filter(stated => stated.kind is :same)
+  var found = Map<Text, Int>(), steps = 0
+  found[from] = 0
+  while found.any((_, distance) => distance == steps) {
+    for link in links {
+      if found.get(link.first) == steps { _ = found.get_or_insert(link.second, steps + 1) }
+      if found.get(link.second) == steps { _ = found.get_or_insert(link.first, steps + 1) }
     }
-  }
 
-  none
-}
-
-pub fn Model.records_with(self, record: Str) -> List<Text> {
-  var found = List<Text>()
-  for each in Name.all {
-    if @distance(record, each.name) is not none { found.push(each.name) }
+    steps += 1
   }
 
   found
 }
+
+pub fn Model.distance(self, from: Str, to: Str) -> Int? { @distances(from).get(to) }
+
+pub fn Model.records_with(self, record: Str) -> List<Text> { @distances(record).keys().sorted() }
 
 pub fn Model.claims_about(self, record: Str) -> List<(Int, Claim)> {
   records = @records_with(record)

@@ -1,3 +1,4 @@
+import random
 import system { FakeDisk }
 import ./claims { Kind }
 import ./helpers { different, same }
@@ -36,6 +37,12 @@ fn add_to_both(edit expected: Model, batch: [Claim]) {
   expected = then
 }
 
+fn withdraw_from_both(edit expected: Model, number: Number) {
+  var opened = open("store", :read_write)
+  expect opened.withdraw(number, none) == expected.made[number - 1]
+  expected.made[number - 1] = none
+}
+
 fn take_step(edit expected: Model, step: Step) {
   match step {
     :link(one, other) => if make_claim(:same, one, other, :will) is some(stated) {
@@ -44,10 +51,7 @@ fn take_step(edit expected: Model, step: Step) {
     :add(batch) =>
       add_to_both(edit expected, batch.filter_map(it => make_claim(it.0, it.1, it.2, it.3)))
     :withdraw(which) => if not expected.made.is_empty() {
-      at = Int(which) % expected.made.size
-      var opened = open("store", :read_write)
-      expect opened.withdraw(at + 1, none) == expected.made[at]
-      expected.made[at] = none
+      withdraw_from_both(edit expected, Int(which) % expected.made.size + 1)
     }
     :seal => {
       var opened = open("store", :read_write)
@@ -61,15 +65,18 @@ fn take_step(edit expected: Model, step: Step) {
   }
 }
 
-fn expect_clusters_of(expected: Model) {
+fn expect_clusters_at(records: [Record], expected: Model) {
   var opened = open("store", :read_only)
   expect opened.verify().standing_count == expected.standing().size
-  for each in Name.all {
-    found = opened.cluster_of(each.name)
-    expect found.records.keys().sorted().join(" ") == expected.records_with(each.name).join(" ")
-    expect found.numbered().map(it => (Int(it.number), it.stated))
-      == expected.claims_about(each.name)
+  for record in records {
+    found = opened.cluster_of(record)
+    expect found.records.keys().sorted().join(" ") == expected.records_with(record).join(" ")
+    expect found.numbered().map(it => (Int(it.number), it.stated)) == expected.claims_about(record)
   }
+}
+
+fn expect_clusters_of(expected: Model) {
+  expect_clusters_at(["a", "b", "c", "d", "e", "f"], expected)
 }
 
 test "clusters read from the files equal those rebuilt from the standing claims" (
@@ -82,6 +89,58 @@ test "clusters read from the files equal those rebuilt from the standing claims"
     take_step(edit expected, step)
     expect_clusters_of(expected)
   }
+}
+
+const record_count = 150
+
+fn nth_record(number: Int) -> Record { "r{number % record_count}" }
+
+// It names records that are close, so that there are many clusters, and some have rings.
+fn random_claim(edit rng: random.Rng) -> Claim {
+  at = rng.below(record_count)
+  (first, second) = (nth_record(at), nth_record(at + 1 + rng.below(3)))
+  if rng.below(6) == 0 { different(first, second) } else { same(first, second) }
+}
+
+// Makes a claim, imports a few or withdraws one, and returns the claims that it tried.
+fn change_at_random(edit expected: Model, edit rng: random.Rng) -> List<Claim> {
+  if rng.below(5) < 2 and rng.choice(expected.standing()) is some((number, stated)) {
+    withdraw_from_both(edit expected, number)
+    return [stated]
+  }
+
+  batch = List.filled_by(if rng.below(4) == 0 { 4 } else { 1 }, _ => random_claim(edit rng))
+  add_to_both(edit expected, batch)
+  batch
+}
+
+fn layers_named(kind: Str) -> List<Text> {
+  io.list_names("store").filter(name => name.starts_with(kind))
+}
+
+// Nothing here asks for a seal. The second one folds overlays that hide parts of the first.
+test "they stay equal through two automatic seals of 150 records" (seed: u8) {
+  set_time_limit(300s)
+  create("store")
+  everyone = List.filled_by(record_count, number => nth_record(number))
+  var rng = random.new(seed), expected = Model {}, seal_count = 0
+  for step in 0..400 {
+    snapshots = layers_named("snapshot")
+    tried = change_at_random(edit expected, edit rng)
+    if step == 80 and rng.choice(layers_named("overlay")) is some(lost) {
+      io.remove("store/{lost}")
+    }
+
+    expect_clusters_at([tried[0].first, tried[0].second], expected)
+    if layers_named("snapshot") != snapshots {
+      expect layers_named("overlay").is_empty()
+      expect_clusters_at(everyone, expected)
+      seal_count += 1
+      if seal_count == 2 { break }
+    }
+  }
+
+  expect seal_count == 2
 }
 
 // Makes a store that has a snapshot and an overlay, and returns its model.
