@@ -123,3 +123,12 @@ test "in a log from before receipts, only a change that's cut short is taken to 
     expect read_all().0 == sample_changes()[..1]
   }
 }
+
+test "the start of one log isn't joined to the rest of another" {
+  _ = write_sample()
+  io.make_folders("other")
+  create("other")
+  _ = open("other").append(start, :made([same("x", "y"), different("y", "z")]))
+  io.open_to_write(log_path).write_at(0, io.read("other/claims.log"))
+  expect read_all() fails Damage.bad_change(2)
+}

@@ -44,7 +44,9 @@ pub fn open(folder: Path) -> Stack {
   var stack = Stack { folder }
   names = list_layers(folder)
   if names.last_where(name => name.kind is :snapshot) is some(newest) {
-    stack.layers.push(layer.open(folder, newest.text()))
+    snapshot = layer.open(folder, newest.text())
+    if snapshot.span().from != journal.start { fail layer.Damaged { name: snapshot.name } }
+    stack.layers.push(snapshot)
   }
 
   for name in names {

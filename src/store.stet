@@ -78,7 +78,10 @@ fn View.replay(edit self, before: Position, change: Change) {
       }
     }
     :withdrawn(withdrawal) => {
-      @fetch_both(withdrawal.stated)
+      if not @is_standing(withdrawal.stated, withdrawal.number) {
+        fail Damage.bad_change(before.change_count + 1)
+      }
+
       @work.withdraw(withdrawal.stated)
     }
   }
@@ -94,11 +97,16 @@ fn View.fetch_both(edit self, stated: Claim) {
   @fetch(stated.second)
 }
 
+// Whether this claim stands with this number. Its records' clusters are then in the workspace.
+fn View.is_standing(edit self, stated: Claim, number: Number) -> Bool {
+  @fetch_both(stated)
+  @work.cluster_of(stated.first).claims.get(stated) == number
+}
+
 // The claim with this number, if it's standing. Its records' clusters are then in the workspace.
 fn View.fetch_standing(edit self, number: Number) -> Claim? {
   stated = try (@work.find(number) else @layers.find(:number(number))?.find(number))
-  @fetch_both(stated)
-  if @work.cluster_of(stated.first).number_of(stated) != number { return none }
+  if not @is_standing(stated, number) { return none }
   stated
 }
 

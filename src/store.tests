@@ -3,6 +3,7 @@ import system { FakeDisk }
 import ./claims { Kind }
 import ./helpers { different, same }
 import ./model { Model, Name, Source, make_claim }
+import ./layer
 
 with Fs, Disk, FileInfo, FileControl = FakeDisk.new()
 
@@ -118,8 +119,10 @@ fn layers_named(kind: Str) -> List<Text> {
   io.list_names("store").filter(name => name.starts_with(kind))
 }
 
+type Seed = Int where 0 <= it < 32
+
 // Nothing here asks for a seal. The second one folds overlays that hide parts of the first.
-test "they stay equal through two automatic seals of 150 records" (seed: u8) {
+test "they stay equal through two automatic seals of 150 records" (seed: Seed) {
   set_time_limit(300s)
   create("store")
   everyone = List.filled_by(record_count, number => nth_record(number))
@@ -221,4 +224,23 @@ test "with the log alone, a changed byte is an error, unless it's in the last re
     Fs.files["store/claims.log"][at] ^= 0x10
     expect Fs.files["store/claims.log"] == whole
   }
+}
+
+test "an overlay under a snapshot's name isn't taken for all of the clusters" {
+  _ = sample_store()
+  io.rename("store/overlay-00000002", "store/snapshot-00000002")
+  expect read_cluster("d") fails layer.Damaged { name: "snapshot-00000002" }
+}
+
+test "a well-formed change that the rules don't allow is damage" {
+  _ = sample_store()
+  change = each<Change>(
+    :made([same("d", "e")]),
+    :withdrawn(Withdrawal { number: 1, stated: same("a", "b"), reason: none }),
+    :withdrawn(Withdrawal { number: 3, stated: same("b", "c"), reason: none }),
+  )
+  end = open("store", :read_only).end
+  _ = journal.open("store").append(end, change)
+  expect read_cluster("b") fails Damage.bad_change(3)
+  expect rebuild_layers("store") fails Damage(_)
 }
