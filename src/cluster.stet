@@ -134,6 +134,10 @@ pub spec fn is_union(union: Cluster, one: Cluster, other: Cluster, link: Claim) 
 pub fn Cluster.absorb(edit self, other: Cluster, link: Claim, number: Number) {
   claim is_union(self, old self, other, link)
   claim if can_be_bridged(old self, other, link) { @is_connected() }
+  claim @claims.get(link) == number
+  claim every each: Claim {
+    each == link or @claims.get(each) == (other.claims.get(each) else (old @claims).get(each))
+  }
 
   spec before = self
   @records.add_all(other.records)
@@ -141,6 +145,11 @@ pub fn Cluster.absorb(edit self, other: Cluster, link: Claim, number: Number) {
     invariant every each: Claim {
       @claims.has(each)
         == ((old @claims).has(each) or (other.claims.has(each) and not _rest.has(each)))
+    }
+
+    invariant every each: Claim {
+      is_done = other.claims.has(each) and not _rest.has(each)
+      @claims.get(each) == if is_done { other.claims.get(each) } else { (old @claims).get(each) }
     }
 
     @claims[stated] = its_number
@@ -165,7 +174,7 @@ pub spec fn can_be_bridged(one: Cluster, other: Cluster, link: Claim) -> Bool {
 pub fn Cluster.note(edit self, stated: Claim, number: Number) {
   claim identical(@records, old @records)
   claim every each: Claim {
-    @claims.has(each) == ((old @claims).has(each) or each == stated)
+    @claims.get(each) == if each == stated { some(number) } else { (old @claims).get(each) }
   }
 
   claim if (old self).is_connected() { @is_connected() }
@@ -178,12 +187,17 @@ pub fn Cluster.forget(edit self, stated: Claim) {
   require stated.kind is :different
   claim identical(@records, old @records)
   claim every each: Claim {
-    @claims.has(each) == ((old @claims).has(each) and each != stated)
+    @claims.get(each) == if each == stated { none } else { (old @claims).get(each) }
   }
 
   claim if (old self).is_connected() { @is_connected() }
 
   @claims.swap_remove(stated)
+}
+
+// Whether each of its claims has the number that it has in `whole`.
+pub spec fn Cluster.has_numbers_of(self, whole: Cluster) -> Bool {
+  every stated, number in @claims { whole.claims.get(stated) == number }
 }
 
 // Keeps only these records, and the claims that name them.
@@ -192,6 +206,8 @@ fn Cluster.part(self, take records: Set<Record>) -> Cluster {
   claim every each: Claim {
     result.claims.has(each) == (@claims.has(each) and names_any(each, result.records))
   }
+
+  claim result.has_numbers_of(self)
 
   named = @claims.filter((stated, _) => names_any(stated, records))
   Cluster { records, claims: named }
@@ -229,6 +245,9 @@ pub fn Cluster.unlink(edit self, link: Claim) -> Cluster? {
         identical(@records, old @records)
       }
   }
+
+  claim @has_numbers_of(old self)
+  claim if result is some(far_side) { far_side.has_numbers_of(old self) }
 
   spec before = self
   spec was_whole = @is_whole() and @has_link(link)

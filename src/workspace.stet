@@ -2,6 +2,7 @@
 // the clusters of a claim's two records before it adds or withdraws the claim.
 import ./claims { Claim, Number, Record }
 import ./cluster { Cluster, Numbered }
+import ./standing { Standing }
 
 part proofs/workspace
 
@@ -38,6 +39,31 @@ pub spec fn Workspace.are_together(self, one: Str, other: Str) -> Bool {
   @homes.has(one) and @homes.get(one) == @homes.get(other)
 }
 
+// Whether each of its clusters is the one that the standing claims make, with their numbers.
+pub spec fn Workspace.agrees_with(self, truth: Standing) -> Bool {
+  opaque
+  @is_sound() and @has_numbers_of(truth) and @lacks_none_of(truth)
+}
+
+spec fn Workspace.has_numbers_of(self, truth: Standing) -> Bool {
+  every _, each in @clusters {
+    every stated, number in each.claims { truth.numbers.get(stated) == number }
+  }
+}
+
+spec fn Workspace.lacks_none_of(self, truth: Standing) -> Bool {
+  every stated, _ in truth.numbers {
+    @is_held_at(stated.first, stated) and @is_held_at(stated.second, stated)
+  }
+}
+
+pub proof fn held_cluster_is_right(work: Workspace, truth: Standing, record: Record) {
+  require work.agrees_with(truth), work.holds(record)
+  claim work.cluster_of(record).records.has(record) and truth.has_cluster(work.cluster_of(record))
+
+  clusters_are_right(work, truth, work.homes[record])
+}
+
 // Whether this claim would leave two records in one cluster that are claimed to be different.
 pub spec fn Workspace.is_contradicted_by(self, stated: Claim) -> Bool {
   match stated.kind {
@@ -63,6 +89,10 @@ pub spec fn Workspace.is_same_away_from(self, stated: Claim, before: Workspace) 
     }
 }
 
+pub spec fn Workspace.holds_the_same_as(self, before: Workspace) -> Bool {
+  every record: Text { @homes.has(record) == before.homes.has(record) }
+}
+
 // The harm that the refusals are there to prevent.
 pub proof fn different_people_are_apart(work: Workspace, stated: Claim) {
   require work.is_sound(), work.stands(stated), stated.kind is :different
@@ -77,6 +107,7 @@ pub type Refusal = claimed_different(Clash) | already_joined(chain: List<Numbere
 
 pub fn Workspace.new() -> Workspace {
   claim result.is_sound()
+  claim every truth: Standing { result.agrees_with(truth) }
 
   Workspace {}
 }
@@ -119,8 +150,21 @@ pub spec fn Workspace.has_room_for(self, loaded: Cluster) -> Bool {
     }
 }
 
+pub spec fn Workspace.lacks(self, loaded: Cluster) -> Bool {
+  any record in loaded.records { not @homes.has(record) }
+}
+
 pub fn Workspace.load(edit self, take loaded: Cluster) {
   claim if (old self).is_sound() and (old self).has_room_for(old loaded) { @is_sound() }
+  claim every truth: Standing {
+    if (old self).agrees_with(truth)
+        and truth.has_cluster(old loaded)
+        and (old self).lacks(old loaded) {
+      @agrees_with(truth)
+    }
+  } by {
+    loading_agrees(old self, self, truth, old loaded)
+  }
 
   move_homes(edit @homes, loaded.records, @next_home)
   @clusters[@next_home] = loaded
@@ -152,9 +196,38 @@ pub fn Workspace.add(edit self, stated: Claim, number: Number) {
     every each: Claim { @stands(each) == ((old self).stands(each) or each == stated) }
   }
 
+  claim if (old self).is_sound() { @holds_the_same_as(old self) }
+  claim every truth: Standing {
+    if (old self).agrees_with(truth) and succeeds { @agrees_with(truth.plus(stated, number)) }
+  }
+
+  spec before = self
+  @insert(stated, number)
+  prove every truth: Standing {
+    if before.agrees_with(truth) { @agrees_with(truth.plus(stated, number)) }
+  } by {
+    unfold before.agrees_with(truth)
+    adding_agrees(before, self, truth, stated, number)
+  }
+
+  @mark_changed(stated)
+}
+
+fn Workspace.insert(edit self, stated: Claim, number: Number) {
+  require @holds(stated.first), @holds(stated.second)
+  claim if fails { identical(self, old self) }
+  claim if (old self).is_sound() { fails == (old self).is_contradicted_by(stated) }
+  claim if (old self).is_sound() and succeeds { is_sound_with(self, old self, stated, number) }
+
+  spec before = self
   (first, second) = (@homes[stated.first], @homes[stated.second])
   match stated.kind {
-    :same if first == second => @clusters[first].note(stated, number)
+    :same if first == second => {
+      @clusters[first].note(stated, number)
+      prove if before.is_sound() { is_sound_with(self, before, stated, number) } by {
+        noting_is_sound(before, self, stated, number, first, second)
+      }
+    }
     :same => @join(first, second, stated, number)
     :different if first == second => {
       fail Refusal.already_joined(chain_within(@clusters[first], stated.first, stated.second))
@@ -162,10 +235,11 @@ pub fn Workspace.add(edit self, stated: Claim, number: Number) {
     :different => {
       @clusters[first].note(stated, number)
       @clusters[second].note(stated, number)
+      prove if before.is_sound() { is_sound_with(self, before, stated, number) } by {
+        noting_is_sound(before, self, stated, number, first, second)
+      }
     }
   }
-
-  @mark_changed(stated)
 }
 
 // The smaller cluster is the one that's searched and moved, so that n links take O(n log n) time.
@@ -174,10 +248,7 @@ fn Workspace.join(edit self, first: Int, second: Int, link: Claim, number: Numbe
   require @homes.get(link.first) == first, @homes.get(link.second) == second
   claim if fails { identical(self, old self) }
   claim if (old self).is_sound() { fails == (old self).is_contradicted_by(link) }
-  claim if (old self).is_sound() { @is_sound() }
-  claim if (old self).is_sound() and succeeds {
-    every each: Claim { @stands(each) == ((old self).stands(each) or each == link) }
-  }
+  claim if (old self).is_sound() and succeeds { is_sound_with(self, old self, link, number) }
 
   spec before = self
   is_first_smaller = weight(@clusters[first]) < weight(@clusters[second])
@@ -194,6 +265,9 @@ fn Workspace.join(edit self, first: Int, second: Int, link: Claim, number: Numbe
   move_homes(edit @homes, absorbed.records, large)
   @clusters[large].absorb(absorbed, link, number)
   prove if before.is_sound() { @is_sound() } by { join_is_sound(before, self, link, small, large) }
+  prove if before.is_sound() { is_sound_with(self, before, link, number) } by {
+    join_keeps_claims(before, self, link, number, small, large)
+  }
 }
 
 fn weight(of: Cluster) -> Int { of.records.size + of.claims.size }
@@ -225,11 +299,17 @@ pub fn Workspace.withdraw(edit self, stated: Claim) {
     }
   }
 
+  claim every truth: Standing {
+    if (old self).agrees_with(truth) and truth.numbers.has(stated) {
+      @agrees_with(truth.minus(stated)) and @holds_the_same_as(old self)
+    }
+  }
+
+  spec before = self
   (first, second) = (@homes[stated.first], @homes[stated.second])
   match stated.kind {
     :same => @cut(first, stated)
     :different => {
-      spec before = self
       @clusters[first].forget(stated)
       @clusters[second].forget(stated)
       prove if before.is_sound() { is_sound_without(self, before, stated) } by {
@@ -239,6 +319,15 @@ pub fn Workspace.withdraw(edit self, stated: Claim) {
   }
 
   @mark_changed(stated)
+  prove keeps_numbers(self, before)
+  prove every truth: Standing {
+    if before.agrees_with(truth) and truth.numbers.has(stated) {
+      @agrees_with(truth.minus(stated)) and @holds_the_same_as(before)
+    }
+  } by {
+    standing_claim_is_held(before, truth, stated)
+    withdrawing_agrees(before, self, truth, stated)
+  }
 }
 
 fn Workspace.cut(edit self, home: Int, link: Claim) {
@@ -251,6 +340,8 @@ fn Workspace.cut(edit self, home: Int, link: Claim) {
     every each: Claim { @stands(each) == ((old self).stands(each) and each != link) }
   }
 
+  claim keeps_numbers(self, old self)
+
   spec before = self
   spec was_sound = @is_sound() and @stands(link)
   prove if was_sound {
@@ -259,10 +350,15 @@ fn Workspace.cut(edit self, home: Int, link: Claim) {
 
   if @clusters[home].unlink(link) is some(far_side) {
     @load(far_side)
+    prove keeps_numbers(self, before) by {
+      splitting_keeps_numbers(before, self, home, before.next_home)
+    }
+
     prove if was_sound { is_sound_without(self, before, link) } by {
       split_is_sound(before, self, link, home, before.next_home)
     }
   } else {
+    prove keeps_numbers(self, before) by { splitting_keeps_numbers(before, self, home, home) }
     prove if was_sound { is_sound_without(self, before, link) } by {
       unsplit_is_sound(before, self, link, home)
     }
@@ -270,6 +366,12 @@ fn Workspace.cut(edit self, home: Int, link: Claim) {
 }
 
 fn Workspace.mark_changed(edit self, by_claim: Claim) {
+  claim identical(self, Workspace { ..old self, changed: @changed })
+  claim if (old self).is_sound() { @is_sound() }
+  claim every truth: Standing {
+    if (old self).agrees_with(truth) { @agrees_with(truth) }
+  }
+
   @changed.add(@homes[by_claim.first])
   @changed.add(@homes[by_claim.second])
 }

@@ -158,3 +158,183 @@ spec fn has_forgotten(after: Workspace, before: Workspace, apart: Claim, home: I
       now.claims.has(each) == (was.claims.has(each) and each != apart)
     }
 }
+
+proof fn clusters_are_right(work: Workspace, truth: Standing, home: Int) {
+  require work.agrees_with(truth), work.clusters.has(home)
+  claim truth.has_cluster(work.clusters[home])
+
+  unfold work.agrees_with(truth)
+  prove work.clusters[home].is_consistent()
+}
+
+spec fn gives_number(work: Workspace, stated: Claim, number: Number) -> Bool {
+  any _, each in work.clusters { each.claims.get(stated) == number }
+}
+
+// Each claim has a number that it had before.
+spec fn keeps_numbers(after: Workspace, before: Workspace) -> Bool {
+  every _, each in after.clusters {
+    every stated, number in each.claims { gives_number(before, stated, number) }
+  }
+}
+
+// The same, except that `added` has the number `given`.
+spec fn numbers_only(after: Workspace, before: Workspace, added: Claim, given: Number) -> Bool {
+  every _, each in after.clusters {
+    every stated, number in each.claims {
+      if stated == added { number == given } else { gives_number(before, stated, number) }
+    }
+  }
+}
+
+spec fn is_sound_with(after: Workspace, before: Workspace, added: Claim, number: Number) -> Bool {
+  after.is_sound()
+    and after.holds_the_same_as(before)
+    and numbers_only(after, before, added, number)
+    and every each: Claim { after.stands(each) == (before.stands(each) or each == added) }
+}
+
+spec fn has_noted(
+  after: Workspace,
+  before: Workspace,
+  added: Claim,
+  number: Number,
+  home: Int,
+) -> Bool {
+  after.clusters.get(home) is some(now)
+    and before.clusters.get(home) is some(was)
+    and now.is_connected()
+    and identical(now.records, was.records)
+    and every each: Claim {
+      now.claims.get(each) == if each == added { some(number) } else { was.claims.get(each) }
+    }
+}
+
+// A link within one cluster, or a different-person claim between two.
+proof fn noting_is_sound(
+  before: Workspace,
+  after: Workspace,
+  added: Claim,
+  number: Number,
+  one: Int,
+  other: Int,
+) {
+  require before.is_sound(), (added.kind is :same) == (one == other)
+  require before.homes.get(added.first) == one, before.homes.get(added.second) == other
+  require after.next_home == before.next_home, identical(after.homes, before.homes)
+  require keeps_other_clusters(after, before, one, other)
+  require has_noted(after, before, added, number, one),
+    has_noted(after, before, added, number, other)
+  claim is_sound_with(after, before, added, number)
+
+  prove every home, each in before.clusters {
+    if each.claims.has(added) { each.is_consistent() and (home == one or home == other) }
+  }
+
+  prove before.clusters[one].is_consistent() and before.clusters[other].is_consistent()
+  prove after.clusters[one].is_consistent() and after.clusters[other].is_consistent()
+  prove every _, each in after.clusters { each.is_whole() }
+  prove after.is_sound()
+  prove numbers_only(after, before, added, number)
+}
+
+proof fn join_keeps_claims(
+  before: Workspace,
+  after: Workspace,
+  link: Claim,
+  number: Number,
+  small: Int,
+  large: Int,
+) {
+  require before.is_sound(), after.is_sound(), bridges(before, link, small, large)
+  require keeps_other_clusters(after, before, small, large)
+  require after.clusters.has(large), not after.clusters.has(small)
+  require has_moved(after, before, before.clusters[small].records, large)
+  require after.clusters[large].claims.get(link) == number
+  require every each: Claim {
+    each == link
+      or after.clusters[large].claims.get(each)
+        == (before.clusters[small].claims.get(each) else before.clusters[large].claims.get(each))
+  }
+
+  claim is_sound_with(after, before, link, number)
+
+  prove every _, each in before.clusters { each.is_consistent() and not each.claims.has(link) }
+  prove after.holds_the_same_as(before)
+  prove numbers_only(after, before, link, number)
+}
+
+proof fn splitting_keeps_numbers(before: Workspace, after: Workspace, near: Int, far: Int) {
+  require before.clusters.has(near), keeps_other_clusters(after, before, near, far)
+  require after.clusters.has(near), after.clusters[near].has_numbers_of(before.clusters[near])
+  require after.clusters.has(far), after.clusters[far].has_numbers_of(before.clusters[near])
+  claim keeps_numbers(after, before)
+}
+
+proof fn standing_claim_is_held(work: Workspace, truth: Standing, stated: Claim) {
+  require work.agrees_with(truth), truth.numbers.has(stated), work.homes.has(stated.first)
+  claim work.is_sound() and work.stands(stated)
+}
+
+proof fn adding_agrees(
+  before: Workspace,
+  after: Workspace,
+  truth: Standing,
+  added: Claim,
+  number: Number,
+) {
+  require before.agrees_with(truth), is_sound_with(after, before, added, number)
+  claim after.agrees_with(truth.plus(added, number))
+
+  unfold before.agrees_with(truth)
+  prove after.has_numbers_of(truth.plus(added, number))
+  prove every stated, _ in truth.numbers {
+    if after.homes.has(stated.first) or after.homes.has(stated.second) { before.stands(stated) }
+  }
+
+  prove after.lacks_none_of(truth.plus(added, number))
+}
+
+proof fn withdrawing_agrees(before: Workspace, after: Workspace, truth: Standing, removed: Claim) {
+  require before.agrees_with(truth), after.is_sound(), after.holds_the_same_as(before)
+  require every each: Claim {
+    after.stands(each) == (before.stands(each) and each != removed)
+  }
+
+  require keeps_numbers(after, before)
+  claim after.agrees_with(truth.minus(removed))
+
+  unfold before.agrees_with(truth)
+  prove after.has_numbers_of(truth.minus(removed))
+  prove every stated, _ in truth.numbers {
+    if after.homes.has(stated.first) or after.homes.has(stated.second) { before.stands(stated) }
+  }
+
+  prove after.lacks_none_of(truth.minus(removed))
+}
+
+// A cluster that shared a record with a held one would be that one.
+proof fn missing_cluster_has_room(work: Workspace, truth: Standing, loaded: Cluster) {
+  require work.agrees_with(truth), truth.has_cluster(loaded), work.lacks(loaded)
+  claim work.is_sound() and work.has_room_for(loaded)
+
+  unfold work.agrees_with(truth)
+  prove every record in loaded.records { not work.homes.has(record) } by {
+    clusters_are_right(work, truth, work.homes[record])
+    standing.only_one_cluster(truth, loaded, work.clusters[work.homes[record]], record)
+  }
+}
+
+proof fn loading_agrees(before: Workspace, after: Workspace, truth: Standing, loaded: Cluster) {
+  require before.agrees_with(truth), truth.has_cluster(loaded), before.lacks(loaded)
+  require if before.is_sound() and before.has_room_for(loaded) { after.is_sound() }
+  require has_moved(after, before, loaded.records, before.next_home)
+  require keeps_other_clusters(after, before, before.next_home, before.next_home)
+  require identical(after.clusters.get(before.next_home), some(loaded))
+  claim after.agrees_with(truth)
+
+  missing_cluster_has_room(before, truth, loaded)
+  unfold before.agrees_with(truth)
+  prove after.has_numbers_of(truth)
+  prove after.lacks_none_of(truth)
+}

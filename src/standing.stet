@@ -1,0 +1,74 @@
+// What the standing claims say, in the spec's words. Claims elsewhere compare the clusters in
+// memory and in the files with this. None of it runs.
+import ./chains { Route }
+import ./claims { Claim, Number, Record }
+import ./cluster { Cluster, Numbered }
+
+part proofs/standing
+
+// Every claim that has been made and not withdrawn, with its number.
+pub spec data Standing { numbers: SpecMap<Claim, Number> }
+
+pub spec fn Standing.plus(self, stated: Claim, number: Number) -> Standing {
+  Standing { numbers: @numbers.with_entry(stated, number) }
+}
+
+pub spec fn Standing.minus(self, stated: Claim) -> Standing {
+  Standing { numbers: @numbers.without(stated) }
+}
+
+pub spec fn Standing.has_chain(self, chain: [Claim], from: Str, to: Str) -> Bool {
+  chains.leads(chain, from, to)
+    and every link in chain { link.kind is :same and @numbers.has(link) }
+}
+
+pub spec fn Standing.joins(self, from: Str, to: Str) -> Bool {
+  any route: Route { @has_chain(route.links, from, to) }
+}
+
+pub spec fn touches(stated: Claim, found: Cluster) -> Bool {
+  found.records.has(stated.first) or found.records.has(stated.second)
+}
+
+// Whether this is one of the clusters that the claims make: it's whole, and has just the claims
+// that name its records, each with its own number.
+pub spec fn Standing.has_cluster(self, found: Cluster) -> Bool {
+  found.is_whole() and every each: Claim {
+    found.claims.get(each) == if touches(each, found) { @numbers.get(each) } else { none }
+  }
+}
+
+// A record's cluster has exactly the records that a chain of standing links joins to it.
+pub proof fn cluster_is_all_that_is_joined(standing: Standing, found: Cluster, from: Str, to: Str) {
+  require standing.has_cluster(found), found.records.has(from)
+  claim found.records.has(to) == standing.joins(from, to)
+
+  prove every route: Route {
+    if standing.has_chain(route.links, from, to) { found.records.has(to) }
+  } by {
+    chain_stays_inside(standing, found, route.links, from, to)
+  }
+
+  if found.records.has(to) {
+    prove chains.is_joined(found.all_links(), from, to)
+    prove every route: Route {
+      if chains.is_chain(found.all_links(), route.links, from, to) {
+        standing.has_chain(route.links, from, to)
+      }
+    }
+  }
+}
+
+// The claims give a record only one cluster. So however two of them were worked out, such as from
+// the files and by a rebuild, they're equal.
+pub proof fn only_one_cluster(standing: Standing, one: Cluster, other: Cluster, record: Str) {
+  require standing.has_cluster(one), standing.has_cluster(other)
+  require one.records.has(record), other.records.has(record)
+  claim every each: Text { one.records.has(each) == other.records.has(each) }
+  claim every each: Claim { one.claims.get(each) == other.claims.get(each) }
+
+  prove every each: Text { one.records.has(each) == other.records.has(each) } by {
+    cluster_is_all_that_is_joined(standing, one, record, each)
+    cluster_is_all_that_is_joined(standing, other, record, each)
+  }
+}
