@@ -108,6 +108,8 @@ pub fn shortest(links: [Claim], from: Record, to: Record) -> List<Claim>? {
     if is_chain(links, other, from, to) { result is some(chain) and chain.size <= other.size }
   }
 
+  claim if result is none { not is_joined(links, from, to) }
+
   // The search starts at `to`, so that each record's link leads toward it.
   arrivals = search(links, to)
   prove every other: List<Claim> {
@@ -116,6 +118,12 @@ pub fn shortest(links: [Claim], from: Record, to: Record) -> List<Claim>? {
     }
   } by {
     no_shortcut(arrivals, links, other, from, to)
+  }
+
+  prove every route: Route {
+    if is_chain(links, route.links, from, to) { arrivals.has(from) }
+  } by {
+    no_shortcut(arrivals, links, route.links, from, to)
   }
 
   if not arrivals.has(from) { return none }

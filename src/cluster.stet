@@ -2,6 +2,7 @@
 import bytes { Bytes }
 import ./chains
 import ./claims { Claim, Number, Record }
+import ./standing { Standing }
 
 part proofs/cluster
 
@@ -89,7 +90,30 @@ pub fn Cluster.chain(self, from: Record, to: Record) -> List<Numbered>? {
     if @has_chain(other, from, to) { result is some(found) and found.size <= other.size }
   }
 
-  chain = try chains.shortest(@links(), from, to)
+  // The same holds among all of the standing links, and not just this cluster's.
+  claim every truth: Standing {
+    if truth.has_cluster(self) and @records.has(from) {
+      if result is some(found) {
+        truth.is_shortest(found, from, to)
+      } else {
+        not truth.joins(from, to)
+      }
+    }
+  } by {
+    shortest_of_all(truth, self, result, from, to)
+  }
+
+  links = @links()
+  prove every truth: Standing {
+    if truth.has_cluster(self) and @records.has(from) and truth.joins(from, to) {
+      chains.is_joined(links, from, to)
+    }
+  } by {
+    standing.cluster_is_all_that_is_joined(truth, self, from, to)
+    joined_by_more(@all_links(), links, from, to)
+  }
+
+  chain = try chains.shortest(links, from, to)
   chain.map(link => Numbered { number: @claims[link], stated: link })
 }
 
@@ -110,8 +134,24 @@ pub fn Cluster.objection_to(self, other: Cluster) -> Numbered? {
     every stated, _ in @claims { not keeps_out(stated, other) }
   }
 
+  claim if result is some(found) {
+    @claims.get(found.stated) == found.number and every stated, number in @claims {
+      if keeps_out(stated, other) { found.number <= number }
+    }
+  }
+
   var oldest: Numbered? = none
   for stated, number in @claims {
+    invariant if oldest is some(found) {
+      @claims.get(found.stated) == found.number and keeps_out(found.stated, other)
+    }
+
+    invariant every each, its_number in @claims {
+      if keeps_out(each, other) and not _rest.has(each) {
+        oldest is some(found) and found.number <= its_number
+      }
+    }
+
     if stated.kind is :different and names_any(stated, other.records) {
       if oldest is some(found) and found.number < number { continue }
       oldest = Numbered { number, stated }

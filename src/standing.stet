@@ -23,7 +23,35 @@ pub spec fn Standing.has_chain(self, chain: [Claim], from: Str, to: Str) -> Bool
 }
 
 pub spec fn Standing.joins(self, from: Str, to: Str) -> Bool {
+  opaque
   any route: Route { @has_chain(route.links, from, to) }
+}
+
+// Whether these are standing links, with their own numbers, that lead from one record to the other,
+// and no fewer do.
+pub spec fn Standing.is_shortest(self, found: [Numbered], from: Str, to: Str) -> Bool {
+  opaque
+  @has_chain(found.map(each => each.stated), from, to)
+    and (every each in found { @numbers.get(each.stated) == each.number })
+    and every other: List<Claim> {
+      if @has_chain(other, from, to) { found.size <= other.size }
+    }
+}
+
+// Whether `apart` says that two records are different people, and the link would join them.
+pub spec fn Standing.objects(self, apart: Claim, link: Claim) -> Bool {
+  apart.kind is :different
+    and @numbers.has(apart)
+    and ((@joins(link.first, apart.first) and @joins(link.second, apart.second))
+      or (@joins(link.second, apart.first) and @joins(link.first, apart.second)))
+}
+
+// Whether this claim would leave two records joined that are claimed to be different people.
+pub spec fn Standing.refuses(self, stated: Claim) -> Bool {
+  match stated.kind {
+    :different => @joins(stated.first, stated.second)
+    :same => any apart: Claim { @objects(apart, stated) }
+  }
 }
 
 pub spec fn touches(stated: Claim, found: Cluster) -> Bool {

@@ -105,6 +105,34 @@ pub data Clash { objection: Numbered, before: List<Numbered>, after: List<Number
 
 pub type Refusal = claimed_different(Clash) | already_joined(chain: List<Numbered>)
 
+// Whether the refusal shows a shortest chain, and for a link, the oldest claim that forbids it.
+pub spec fn Refusal.explains(self, refused: Claim, truth: Standing) -> Bool {
+  match self {
+    :already_joined(chain) => {
+      refused.kind is :different and truth.is_shortest(chain, refused.first, refused.second)
+    }
+    :claimed_different(clash) => {
+      refused.kind is :same
+        and is_oldest_objection(clash.objection, refused, truth)
+        and (clash.runs_through(refused.first, refused.second, truth)
+          or clash.runs_through(refused.second, refused.first, truth))
+    }
+  }
+}
+
+pub spec fn is_oldest_objection(objection: Numbered, link: Claim, truth: Standing) -> Bool {
+  truth.objects(objection.stated, link)
+    and truth.numbers.get(objection.stated) == objection.number
+    and every apart, number in truth.numbers {
+      if truth.objects(apart, link) { objection.number <= number }
+    }
+}
+
+pub spec fn Clash.runs_through(self, near: Str, far: Str, truth: Standing) -> Bool {
+  truth.is_shortest(@before, @objection.stated.first, near)
+    and truth.is_shortest(@after, far, @objection.stated.second)
+}
+
 pub fn Workspace.new() -> Workspace {
   claim result.is_sound()
   claim every truth: Standing { result.agrees_with(truth) }
@@ -201,6 +229,16 @@ pub fn Workspace.add(edit self, stated: Claim, number: Number) {
     if (old self).agrees_with(truth) and succeeds { @agrees_with(truth.plus(stated, number)) }
   }
 
+  claim every truth: Standing {
+    if (old self).agrees_with(truth) { fails == truth.refuses(stated) }
+  } by {
+    contradiction_is_refusal(old self, truth, stated)
+  }
+
+  claim every truth: Standing {
+    if (old self).agrees_with(truth) and fails Refusal(refusal) { refusal.explains(stated, truth) }
+  }
+
   spec before = self
   @insert(stated, number)
   prove every truth: Standing {
@@ -218,6 +256,9 @@ fn Workspace.insert(edit self, stated: Claim, number: Number) {
   claim if fails { identical(self, old self) }
   claim if (old self).is_sound() { fails == (old self).is_contradicted_by(stated) }
   claim if (old self).is_sound() and succeeds { is_sound_with(self, old self, stated, number) }
+  claim every truth: Standing {
+    if (old self).agrees_with(truth) and fails Refusal(refusal) { refusal.explains(stated, truth) }
+  }
 
   spec before = self
   (first, second) = (@homes[stated.first], @homes[stated.second])
@@ -230,7 +271,7 @@ fn Workspace.insert(edit self, stated: Claim, number: Number) {
     }
     :same => @join(first, second, stated, number)
     :different if first == second => {
-      fail Refusal.already_joined(chain_within(@clusters[first], stated.first, stated.second))
+      fail Refusal.already_joined(@chain_between(stated.first, stated.second))
     }
     :different => {
       @clusters[first].note(stated, number)
@@ -249,6 +290,9 @@ fn Workspace.join(edit self, first: Int, second: Int, link: Claim, number: Numbe
   claim if fails { identical(self, old self) }
   claim if (old self).is_sound() { fails == (old self).is_contradicted_by(link) }
   claim if (old self).is_sound() and succeeds { is_sound_with(self, old self, link, number) }
+  claim every truth: Standing {
+    if (old self).agrees_with(truth) and fails Refusal(refusal) { refusal.explains(link, truth) }
+  }
 
   spec before = self
   is_first_smaller = weight(@clusters[first]) < weight(@clusters[second])
@@ -256,6 +300,14 @@ fn Workspace.join(edit self, first: Int, second: Int, link: Claim, number: Numbe
   if @clusters[small].objection_to(@clusters[large]) is some(objection) {
     prove if @is_sound() { @is_contradicted_by(link) } by {
       objection_contradicts(self, link, small, large, objection.stated)
+    }
+
+    prove every truth: Standing {
+      if @agrees_with(truth) {
+        is_oldest_objection(objection, link, truth) and spans(self, objection.stated, link)
+      }
+    } by {
+      objection_is_oldest(self, truth, link, small, large, objection)
     }
 
     fail Refusal.claimed_different(@clash(objection, link))
@@ -273,17 +325,31 @@ fn Workspace.join(edit self, first: Int, second: Int, link: Claim, number: Numbe
 fn weight(of: Cluster) -> Int { of.records.size + of.claims.size }
 
 fn Workspace.clash(self, objection: Numbered, link: Claim) -> Clash {
+  claim result.objection == objection
+  claim every truth: Standing {
+    if @agrees_with(truth) and spans(self, objection.stated, link) {
+      result.runs_through(link.first, link.second, truth)
+        or result.runs_through(link.second, link.first, truth)
+    }
+  }
+
   (start, end) = (objection.stated.first, objection.stated.second)
   onward = if @homes[link.first] == @homes[start] { link } else { link.reversed() }
   Clash {
     objection,
-    before: chain_within(@cluster_of(start), start, onward.first),
-    after: chain_within(@cluster_of(end), onward.second, end),
+    before: @chain_between(start, onward.first),
+    after: @chain_between(onward.second, end),
   }
 }
 
-fn chain_within(within: Cluster, from: Record, to: Record) -> List<Numbered> {
-  within.chain(from, to) else panic("a cluster's links join all of its records")
+fn Workspace.chain_between(self, from: Record, to: Record) -> List<Numbered> {
+  claim every truth: Standing {
+    if @agrees_with(truth) { truth.is_shortest(result, from, to) }
+  } by {
+    held_cluster_is_right(self, truth, from)
+  }
+
+  @cluster_of(from).chain(from, to) else panic("a cluster's links join all of its records")
 }
 
 // Withdraws a standing claim. Only a link's own cluster is recomputed.

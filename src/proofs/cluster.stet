@@ -89,3 +89,29 @@ proof fn union_connected(union: Cluster, one: Cluster, other: Cluster, link: Cla
   // Any two records are joined through the link's near end.
   connected_through(union, near)
 }
+
+proof fn shortest_of_all(
+  truth: Standing,
+  within: Cluster,
+  answer: List<Numbered>?,
+  from: Str,
+  to: Str,
+) {
+  require truth.has_cluster(within), within.records.has(from)
+  require if answer is some(found) {
+    within.has_chain(found.map(each => each.stated), from, to)
+      and every each in found { within.claims.get(each.stated) == each.number }
+  }
+
+  require every other: List<Claim> {
+    if within.has_chain(other, from, to) { answer is some(found) and found.size <= other.size }
+  }
+
+  claim if answer is some(found) { truth.is_shortest(found, from, to) }
+
+  prove every other: List<Claim> {
+    if truth.has_chain(other, from, to) { within.has_chain(other, from, to) }
+  } by {
+    standing.chain_stays_inside(truth, within, other, from, to)
+  }
+}

@@ -1,7 +1,7 @@
 // Why a cluster has every chain that begins in it.
 part of standing
 
-proof fn chain_stays_inside(
+pub proof fn chain_stays_inside(
   standing: Standing,
   found: Cluster,
   chain: [Claim],

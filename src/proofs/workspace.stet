@@ -338,3 +338,75 @@ proof fn loading_agrees(before: Workspace, after: Workspace, truth: Standing, lo
   prove after.has_numbers_of(truth)
   prove after.lacks_none_of(truth)
 }
+
+proof fn together_is_joined(work: Workspace, truth: Standing, from: Str) {
+  require work.agrees_with(truth), work.homes.has(from)
+  claim work.is_sound()
+  claim every to: Text { work.are_together(to, from) == truth.joins(from, to) }
+
+  unfold work.agrees_with(truth)
+  clusters_are_right(work, truth, work.homes[from])
+  prove every to: Text { work.are_together(to, from) == truth.joins(from, to) } by {
+    standing.cluster_is_all_that_is_joined(truth, work.clusters[work.homes[from]], from, to)
+  }
+}
+
+// The claim has one record with each end of the link.
+spec fn spans(work: Workspace, apart: Claim, link: Claim) -> Bool {
+  (work.are_together(apart.first, link.first) and work.are_together(apart.second, link.second))
+    or (work.are_together(apart.first, link.second) and work.are_together(apart.second, link.first))
+}
+
+proof fn objection_spans(work: Workspace, truth: Standing, link: Claim, apart: Claim) {
+  require work.agrees_with(truth), work.homes.has(link.first), work.homes.has(link.second)
+  claim truth.objects(apart, link)
+    == (apart.kind is :different and work.stands(apart) and spans(work, apart, link))
+
+  unfold work.agrees_with(truth)
+  together_is_joined(work, truth, link.first)
+  together_is_joined(work, truth, link.second)
+}
+
+proof fn contradiction_is_refusal(work: Workspace, truth: Standing, stated: Claim) {
+  require work.agrees_with(truth), work.homes.has(stated.first), work.homes.has(stated.second)
+  claim work.is_sound() and work.is_contradicted_by(stated) == truth.refuses(stated)
+
+  together_is_joined(work, truth, stated.first)
+  prove every apart: Claim {
+    truth.objects(apart, stated)
+      == (apart.kind is :different and work.stands(apart) and spans(work, apart, stated))
+  } by {
+    objection_spans(work, truth, stated, apart)
+  }
+}
+
+proof fn objection_is_oldest(
+  work: Workspace,
+  truth: Standing,
+  link: Claim,
+  small: Int,
+  large: Int,
+  found: Numbered,
+) {
+  require work.agrees_with(truth), bridges(work, link, small, large)
+  require work.clusters.has(small), work.clusters.has(large)
+  require work.clusters[small].claims.get(found.stated) == found.number
+  require cluster.keeps_out(found.stated, work.clusters[large])
+  require every stated, number in work.clusters[small].claims {
+    if cluster.keeps_out(stated, work.clusters[large]) { found.number <= number }
+  }
+
+  claim is_oldest_objection(found, link, truth) and spans(work, found.stated, link)
+
+  unfold work.agrees_with(truth)
+  prove work.clusters[small].is_consistent()
+  prove spans(work, found.stated, link)
+  objection_spans(work, truth, link, found.stated)
+  prove every apart, number in truth.numbers {
+    if truth.objects(apart, link) { found.number <= number }
+  } by {
+    objection_spans(work, truth, link, apart)
+    prove work.clusters[small].claims.get(apart) == number
+    prove cluster.keeps_out(apart, work.clusters[large])
+  }
+}
