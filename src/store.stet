@@ -1,5 +1,5 @@
 // A store is a folder with a log, and layers that hold the log's clusters. A command opens it,
-// which takes the folder's lock, and fetches the clusters that it needs into a Workspace.
+// which takes the folder's lock, and reads and changes the clusters through a View.
 //
 // A change has happened once it's in the log. Its overlay is written afterwards, and if that's cut
 // short, the next command replays the change from the log.
@@ -8,8 +8,8 @@ import ./claims { Claim, Number, Record, Remark }
 import ./cluster { Cluster }
 import ./journal { Change, Damage, Journal, Position, Withdrawal }
 import ./rebuild
-import ./stack { Stack }
-import ./workspace { Workspace }
+import ./stack
+import ./view { View }
 
 pub type Access = read_only | read_write
 
@@ -20,9 +20,6 @@ pub type Store {
   view: View,     // The clusters as of `end`, with `proposed` added.
   proposed: List<Claim> = [],
 }
-
-// The workspace has every cluster that has changed since the layers were written.
-type View { layers: Stack, work: Workspace }
 
 pub type Problem = no_store | already_a_store | no_such_claim(Number) | clusters_differ
 
@@ -44,19 +41,19 @@ fn lock_store(folder: Path, access: Access) -> io.Lock {
 pub fn open(folder: Path, access: Access) -> Store {
   lock = lock_store(folder, access)
   log = journal.open(folder)
-  var view = View { layers: stack.open(folder), work: Workspace.new() }
-  layers_end = view.layers.end()
+  var current = View(stack.open(folder))
+  layers_end = current.layers.end()
   if not log.reaches(layers_end) { fail Damage.out_of_step }
 
   // The layers can answer a reader, but a change is only safe in a log that can be read up to it.
   if access is :read_write { log.check_up_to(layers_end) }
 
-  end = log.read_from(layers_end, (before, change) => view.replay(before, change))
+  end = log.read_from(layers_end, (before, change) => current.replay(before, change))
   if end.change_count < stack.changes_witnessed(folder) { fail Damage.out_of_step }
 
   warn_of_leftover(log, end)
   if access is :read_write { log.secure(end, is_witnessed: end == layers_end) }
-  Store { lock, log, end, view }
+  Store { lock, log, end, view: current }
 }
 
 // A copy of the log that was cut short looks just like one that a crash tore, so the user is told.
@@ -69,63 +66,16 @@ fn warn_of_leftover(log: Journal, end: Position) {
   )
 }
 
-fn View.replay(edit self, before: Position, change: Change) {
-  match change {
-    :made(made) => for at, stated in made {
-      @fetch_both(stated)
-      @work.add(stated, before.claim_count + at + 1) catch _ {
-        fail Damage.bad_change(before.change_count + 1)
-      }
-    }
-    :withdrawn(withdrawal) => {
-      if not @is_standing(withdrawal.stated, withdrawal.number) {
-        fail Damage.bad_change(before.change_count + 1)
-      }
-
-      @work.withdraw(withdrawal.stated)
-    }
-  }
-}
-
-fn View.fetch(edit self, record: Record) {
-  if @work.holds(record) { return }
-  @work.load(@layers.find(:record(record)) else Cluster.alone(record))
-}
-
-fn View.fetch_both(edit self, stated: Claim) {
-  @fetch(stated.first)
-  @fetch(stated.second)
-}
-
-// Whether this claim stands with this number. Its records' clusters are then in the workspace.
-fn View.is_standing(edit self, stated: Claim, number: Number) -> Bool {
-  @fetch_both(stated)
-  @work.cluster_of(stated.first).claims.get(stated) == number
-}
-
-// The claim with this number, if it's standing. Its records' clusters are then in the workspace.
-fn View.fetch_standing(edit self, number: Number) -> Claim? {
-  stated = try (@work.find(number) else @layers.find(:number(number))?.find(number))
-  if not @is_standing(stated, number) { return none }
-  stated
-}
-
-pub fn Store.cluster_of(edit self, record: Record) -> Cluster {
-  @view.fetch(record)
-  @view.work.cluster_of(record)
-}
+pub fn Store.cluster_of(edit self, record: Record) -> Cluster { @view.cluster_of(record) }
 
 pub type Proposal = accepted(Number) | already_stands(Number)
 
 // Adds a claim to those that `commit` will save, or fails with a Refusal.
 pub fn Store.propose(edit self, stated: Claim) -> Proposal {
-  @view.fetch_both(stated)
-  if @view.work.cluster_of(stated.first).number_of(stated) is some(number) {
-    return :already_stands(number)
-  }
+  if @view.number_of(stated) is some(number) { return :already_stands(number) }
 
   number = @end.claim_count + @proposed.size + 1
-  @view.work.add(stated, number)
+  @view.add(stated, number)
   @proposed.push(stated)
   :accepted(number)
 }
@@ -141,14 +91,14 @@ pub fn Store.withdraw(edit self, number: Number, reason: Remark?) -> Claim? {
   require @proposed.is_empty()
 
   if number > @end.claim_count { fail Problem.no_such_claim(number) }
-  standing = @view.fetch_standing(number)
-  if standing is some(stated) {
-    @view.work.withdraw(stated)
+  var withdrawn: Claim? = none
+  if @view.find(number) is some(stated) and @view.withdraw(stated, number) {
     @end = @log.append(@end, :withdrawn(Withdrawal { number, stated, reason }))
+    withdrawn = stated
   }
 
   @update_layers()
-  standing
+  withdrawn
 }
 
 // The change is already in the log, so a failure here mustn't be reported as the change's.
@@ -159,7 +109,7 @@ fn Store.update_layers(edit self) {
   }
 
   if not @view.layers.is_due_for_seal() { return }
-  _ = @view.layers.seal() catch e {
+  _ = @view.seal() catch e {
     io.print_error("warning: the change is saved, but the overlays couldn't be sealed: {e}")
   }
 }
@@ -169,21 +119,7 @@ pub fn Store.seal(edit self) -> Text {
   require @proposed.is_empty()
 
   @view.write_overlay(@end)
-  @view.layers.seal()
-}
-
-fn View.write_overlay(edit self, end: Position) {
-  if @layers.end() != end {
-    @layers.add_overlay(end, put => @work.each_changed_cluster(put))
-  }
-}
-
-// Visits the current cluster of each record that a standing claim names.
-fn View.each_cluster<E>(self, visit: fn(Cluster) fails E) {
-  @work.each_cluster(each => if not each.claims.is_empty() { visit(each) })
-  @layers.each_cluster(each => if not each.records.any(record => @work.holds(record)) {
-    visit(each)
-  })
+  @view.seal()
 }
 
 pub data Census { cluster_count: Size, standing_count: Size }

@@ -4,6 +4,7 @@ import ./claims { Kind }
 import ./helpers { different, same }
 import ./model { Model, Name, Source, make_claim }
 import ./layer
+import ./workspace
 
 with Fs, Disk, FileInfo, FileControl = FakeDisk.new()
 
