@@ -36,12 +36,16 @@ pub spec fn Cluster.all_links(self) -> [Claim] {
   @claims.keys().filter(each => each.kind is :same)
 }
 
+// The clusters for a layer are handed over by this, so that a claim can say which they are.
+pub fn Cluster.pass_to<E>(self, visit: fn(Cluster) fails E) { visit(self) }
+
 // A claim with its number.
 pub data Numbered { number: Number, stated: Claim }
 
 // The cluster of a record that no standing claim names.
 pub fn Cluster.alone(record: Record) -> Cluster {
-  claim result.is_whole()
+  claim result.is_whole() and result.records.has(record)
+  claim every truth: Standing { truth.names(record) or truth.has_cluster(result) }
 
   proof chains.joined_to_itself([], record)
   Cluster { records: Set.of([record]), claims: Map() }

@@ -12,6 +12,7 @@ import ./claims { Number, Record }
 import ./cluster { Cluster }
 import ./frames
 import ./journal { Position }
+import ./layering { Files }
 
 // A lookup reads the contents and one bucket, and this keeps both small for millions of keys.
 const slots_per_bucket = 256
@@ -111,6 +112,8 @@ pub type Layer {
 }
 
 pub fn open(folder: Path, name: Str) -> Layer {
+  claim if succeeds { result.name == name }
+
   file = io.open("{folder}/{name}")
   contents = read_contents(file) else fail Damaged { name }
   Layer { name, file, contents }
@@ -144,7 +147,25 @@ fn Layer.candidates(edit self, hash: u32) -> List<Size> {
   copy bucket.offsets[first..end]
 }
 
+// Whether each record that has been looked up was found in just the layers that have it, with its
+// cluster there. The proofs suppose this of the file format, which is only tested.
+pub spec fn lookups_match(files: Files) -> Bool {
+  every Layer.find(source, key) returned found {
+    if key is :record(record) { is_lookup(files.of(source.name), record, found) }
+  }
+}
+
+pub spec fn is_lookup(clusters: [Cluster], record: Str, found: Cluster?) -> Bool {
+  if found is some(stored) {
+    stored.records.has(record) and any each in clusters { identical(each, stored) }
+  } else {
+    not layering.has_record(clusters, record)
+  }
+}
+
 pub fn Layer.find(edit self, key: Key) -> Cluster? {
+  claim @name == old @name
+
   for offset in @candidates(key.hash()) {
     found = @decode<Cluster>(@payload_at(offset))
     if key.is_in(found) { return found }

@@ -8,6 +8,7 @@ import ./claims { Record }
 import ./cluster { Cluster }
 import ./journal { Position }
 import ./layer { Key, Layer, Span }
+import ./layering { Files }
 
 // Every command opens every overlay, so they're sealed into a snapshot once there are this many.
 const overlays_per_seal = 64
@@ -59,13 +60,33 @@ pub fn open(folder: Path) -> Stack {
   stack
 }
 
+pub spec fn Stack.names(self) -> [Text] { @layers.map(each => each.name) }
+
+pub spec fn Stack.newest_clusters(self, files: Files) -> [Cluster] {
+  if @names().last() is some(name) { files.of(name) } else { [] }
+}
+
 // The point in the log that the layers are up to date with.
 pub fn Stack.end(self) -> Position { @layers.last()?.span().to else journal.start }
 
 // The newest cluster that has this key. For a claim's number it may be out of date, since a claim
 // is left out of the clusters that are written after its withdrawal.
 pub fn Stack.find(edit self, key: Key) -> Cluster? {
+  claim @names() == (old self).names()
+  claim every files: Files {
+    if succeeds and layer.lookups_match(files) and key is :record(record) {
+      layering.is_newest(files, @names(), record, result)
+    }
+  }
+
   for at in reverse 0..@layers.size {
+    invariant @names() == (old self).names()
+    invariant every files: Files {
+      if layer.lookups_match(files) and key is :record(record) {
+        not layering.is_stored_from(files, (old self).names(), at, record)
+      }
+    }
+
     if @layers[at].find(key) is some(found) { return found }
   }
 

@@ -17,6 +17,16 @@ pub spec fn Standing.minus(self, stated: Claim) -> Standing {
   Standing { numbers: @numbers.without(stated) }
 }
 
+pub spec fn Standing.differs_only_in(self, stated: Claim, other: Standing) -> Bool {
+  every each: Claim {
+    each == stated or @numbers.get(each) == other.numbers.get(each)
+  }
+}
+
+pub spec fn Standing.names(self, record: Str) -> Bool {
+  any stated, _ in @numbers { stated.first == record or stated.second == record }
+}
+
 pub spec fn Standing.has_chain(self, chain: [Claim], from: Str, to: Str) -> Bool {
   chains.leads(chain, from, to)
     and every link in chain { link.kind is :same and @numbers.has(link) }
@@ -61,6 +71,7 @@ pub spec fn touches(stated: Claim, found: Cluster) -> Bool {
 // Whether this is one of the clusters that the claims make: it's whole, and has just the claims
 // that name its records, each with its own number.
 pub spec fn Standing.has_cluster(self, found: Cluster) -> Bool {
+  opaque
   found.is_whole() and every each: Claim {
     found.claims.get(each) == if touches(each, found) { @numbers.get(each) } else { none }
   }

@@ -3,49 +3,175 @@
 import ./claims { Claim, Number, Record }
 import ./cluster { Cluster }
 import ./journal { Change, Damage, Position }
+import ./layer { lookups_match }
+import ./layering { Files }
 import ./stack { Stack }
-import ./workspace { Workspace }
+import ./standing { Standing }
+import ./workspace { Refusal, Workspace }
+
+part proofs/view
 
 // The workspace has every cluster that has changed since the layers were written.
 pub type View { pub readonly layers: Stack, work: Workspace }
 
-pub fn View.new(take layers: Stack) -> View { View { layers, work: Workspace.new() } }
+// Whether every record's right cluster is either marked for the next overlay, or in the layers.
+pub spec fn View.shows(self, files: Files, truth: Standing) -> Bool {
+  opaque
+  @work.agrees_with(truth) and every record: Text {
+    @work.has_changed(record) or layering.is_right_about(files, @layers.names(), truth, record)
+  }
+}
+
+pub fn View.new(take layers: Stack) -> View {
+  claim every files: Files {
+    every truth: Standing {
+      if layering.is_right(files, layers.names(), truth) { result.shows(files, truth) }
+    }
+  }
+
+  View { layers, work: Workspace.new() }
+}
 
 fn View.fetch(edit self, record: Record) {
+  claim if succeeds { @work.holds(record) }
+  claim every other: Record {
+    if (old @work).holds(other) { @work.holds(other) }
+  }
+
+  claim every files: Files {
+    every truth: Standing {
+      if (old self).shows(files, truth) and lookups_match(files) { @shows(files, truth) }
+    }
+  }
+
   if @work.holds(record) { return }
-  @work.load(@layers.find(:record(record)) else Cluster.alone(record))
+  spec before = self
+  stored = @layers.find(:record(record))
+  prove every files: Files {
+    every truth: Standing {
+      if before.shows(files, truth) and lookups_match(files) {
+        if stored is some(found) {
+          truth.has_cluster(found) and found.records.has(record)
+        } else {
+          not truth.names(record)
+        }
+      }
+    }
+  } by {
+    unfold before.shows(files, truth)
+    layering.newest_is_right(files, @layers.names(), truth, record, stored)
+  }
+
+  @work.load(stored else Cluster.alone(record))
 }
 
 pub fn View.cluster_of(edit self, record: Record) -> Cluster {
+  // A cluster that's read from the layers is the one that the standing claims make.
+  claim every files: Files {
+    every truth: Standing {
+      if (old self).shows(files, truth) and lookups_match(files) and succeeds {
+        @shows(files, truth) and result.records.has(record) and truth.has_cluster(result)
+      }
+    }
+  } by {
+    held_is_right(self, files, truth, record)
+  }
+
   @fetch(record)
   @work.cluster_of(record)
 }
 
 // The number of the standing claim that says the same thing from the same source.
 pub fn View.number_of(edit self, stated: Claim) -> Number? {
+  claim every files: Files {
+    every truth: Standing {
+      if (old self).shows(files, truth) and lookups_match(files) and succeeds {
+        @shows(files, truth)
+          and result == (truth.numbers.get(stated) else truth.numbers.get(stated.reversed()))
+      }
+    }
+  } by {
+    held_is_right(self, files, truth, stated.first)
+  }
+
   @fetch(stated.first)
   @work.cluster_of(stated.first).number_of(stated)
 }
 
 // Adds a claim that isn't standing yet, or fails with a Refusal.
 pub fn View.add(edit self, stated: Claim, number: Number) {
+  claim every files: Files {
+    every truth: Standing {
+      if (old self).shows(files, truth) and lookups_match(files) and succeeds {
+        not truth.refuses(stated) and @shows(files, truth.plus(stated, number))
+      }
+    }
+  }
+
+  claim every files: Files {
+    every truth: Standing {
+      if (old self).shows(files, truth) and lookups_match(files) and fails Refusal(refusal) {
+        truth.refuses(stated) and refusal.explains(stated, truth) and @shows(files, truth)
+      }
+    }
+  }
+
   @fetch(stated.first)
   @fetch(stated.second)
+  spec before = self
   @work.add(stated, number)
+  prove every files: Files {
+    every truth: Standing {
+      if before.shows(files, truth) { @shows(files, truth.plus(stated, number)) }
+    }
+  } by {
+    unfold before.shows(files, truth)
+    change_is_shown(before, self, files, truth, truth.plus(stated, number), stated)
+  }
 }
 
 // The newest claim that's stored with this number. It may have been withdrawn since.
 pub fn View.find(edit self, number: Number) -> Claim? {
+  claim identical(@work, old @work) and @layers.names() == (old @layers).names()
+
   @work.find(number) else @layers.find(:number(number))?.find(number)
 }
 
 // Withdraws a claim if it stands with this number, and returns whether it did.
 pub fn View.withdraw(edit self, stated: Claim, number: Number) -> Bool {
+  claim every files: Files {
+    every truth: Standing {
+      if (old self).shows(files, truth) and lookups_match(files) and succeeds {
+        result == (truth.numbers.get(stated) == number)
+          and if result { @shows(files, truth.minus(stated)) } else { @shows(files, truth) }
+      }
+    }
+  }
+
   @fetch(stated.first)
   @fetch(stated.second)
-  if @work.cluster_of(stated.first).claims.get(stated) != number { return false }
+  spec before = self
+  its_number = @work.cluster_of(stated.first).claims.get(stated)
+  prove every files: Files {
+    every truth: Standing {
+      if before.shows(files, truth) { its_number == truth.numbers.get(stated) }
+    }
+  } by {
+    held_is_right(before, files, truth, stated.first)
+  }
+
+  if its_number != number { return false }
 
   @work.withdraw(stated)
+  prove every files: Files {
+    every truth: Standing {
+      if before.shows(files, truth) { @shows(files, truth.minus(stated)) }
+    }
+  } by {
+    unfold before.shows(files, truth)
+    change_is_shown(before, self, files, truth, truth.minus(stated), stated)
+  }
+
   true
 }
 
@@ -54,7 +180,7 @@ pub fn View.replay(edit self, before: Position, change: Change) {
   damage = Damage.bad_change(before.change_count + 1)
   match change {
     :made(made) => for at, stated in made {
-      @add(stated, before.claim_count + at + 1) catch workspace.Refusal(_) { fail damage }
+      @add(stated, before.claim_count + at + 1) catch Refusal(_) { fail damage }
     }
     :withdrawn(withdrawal) => if not @withdraw(withdrawal.stated, withdrawal.number) { fail damage }
   }
@@ -62,8 +188,31 @@ pub fn View.replay(edit self, before: Position, change: Change) {
 
 // Brings the layers up to `end`, which is where the log is after the view's changes.
 pub fn View.write_overlay(edit self, end: Position) {
-  if @layers.end() != end {
-    @layers.add_overlay(end, put => @work.each_changed_cluster(put))
+  // The overlay has every cluster that the changes touched, so the layers alone are right again.
+  claim every files: Files {
+    every truth: Standing {
+      if (old self).shows(files, truth)
+          and succeeds
+          and (old @layers).end() != end
+          and layering.were_passed(@layers.newest_clusters(files)) {
+        layering.is_right(files, @layers.names(), truth) and @shows(files, truth)
+      }
+    }
+  }
+
+  if @layers.end() == end { return }
+
+  spec before = self
+  @layers.add_overlay(end, put => @work.each_changed_cluster(put))
+  prove every files: Files {
+    every truth: Standing {
+      if before.shows(files, truth) and layering.were_passed(@layers.newest_clusters(files)) {
+        layering.is_right(files, @layers.names(), truth) and @shows(files, truth)
+      }
+    }
+  } by {
+    unfold before.shows(files, truth)
+    overlay_is_right(before, self, files, truth)
   }
 }
 

@@ -2,6 +2,7 @@
 // the clusters of a claim's two records before it adds or withdraws the claim.
 import ./claims { Claim, Number, Record }
 import ./cluster { Cluster, Numbered }
+import ./layering
 import ./standing { Standing }
 
 part proofs/workspace
@@ -93,6 +94,22 @@ pub spec fn Workspace.holds_the_same_as(self, before: Workspace) -> Bool {
   every record: Text { @homes.has(record) == before.homes.has(record) }
 }
 
+// Whether the record's cluster is among those that go in the next overlay.
+pub spec fn Workspace.has_changed(self, record: Str) -> Bool {
+  @homes.get(record) is some(home) and @changed.has(home)
+}
+
+// Whether every record is marked that was before, or that was joined to one of the claim's own.
+pub spec fn Workspace.has_marked(self, stated: Claim, before: Workspace, truth: Standing) -> Bool {
+  every record: Text {
+    if before.has_changed(record)
+        or truth.joins(stated.first, record)
+        or truth.joins(stated.second, record) {
+      @has_changed(record)
+    }
+  }
+}
+
 // The harm that the refusals are there to prevent.
 pub proof fn different_people_are_apart(work: Workspace, stated: Claim) {
   require work.is_sound(), work.stands(stated), stated.kind is :different
@@ -157,8 +174,34 @@ pub fn Workspace.each_cluster<E>(self, visit: fn(Cluster) fails E) {
 }
 
 pub fn Workspace.each_changed_cluster<E>(self, visit: fn(Cluster) fails E) {
+  claim every truth: Standing {
+    if succeeds and @agrees_with(truth) {
+      layering.passed_only_clusters_of(truth) and every record: Text {
+        if @has_changed(record) { layering.passed_cluster_with(record) }
+      }
+    }
+  }
+
+  prove every truth: Standing {
+    if @agrees_with(truth) {
+      @is_sound() and every home, _ in @clusters { truth.has_cluster(@clusters[home]) }
+    }
+  } by {
+    all_clusters_are_right(self, truth)
+  }
+
   for home, each in @clusters {
-    if @changed.has(home) { visit(each) }
+    invariant every truth: Standing {
+      if @agrees_with(truth) { layering.passed_only_clusters_of(truth) }
+    }
+
+    invariant every done, its_cluster in @clusters {
+      if @changed.has(done) and not _rest.has(done) {
+        every record in its_cluster.records { layering.passed_cluster_with(record) }
+      }
+    }
+
+    if @changed.has(home) { each.pass_to(visit) }
   }
 }
 
@@ -193,6 +236,20 @@ pub fn Workspace.load(edit self, take loaded: Cluster) {
   } by {
     loading_agrees(old self, self, truth, old loaded)
   }
+
+  claim every truth: Standing {
+    if (old self).agrees_with(truth)
+        and truth.has_cluster(old loaded)
+        and (old self).lacks(old loaded) {
+      every record: Text {
+        if (old self).has_changed(record) { @has_changed(record) }
+      }
+    }
+  } by {
+    missing_cluster_has_room(old self, truth, old loaded)
+  }
+
+  claim has_moved(self, old self, old loaded.records, old @next_home)
 
   move_homes(edit @homes, loaded.records, @next_home)
   @clusters[@next_home] = loaded
@@ -239,6 +296,10 @@ pub fn Workspace.add(edit self, stated: Claim, number: Number) {
     if (old self).agrees_with(truth) and fails Refusal(refusal) { refusal.explains(stated, truth) }
   }
 
+  claim every truth: Standing {
+    if (old self).agrees_with(truth) and succeeds { @has_marked(stated, old self, truth) }
+  }
+
   spec before = self
   @insert(stated, number)
   prove every truth: Standing {
@@ -248,7 +309,14 @@ pub fn Workspace.add(edit self, stated: Claim, number: Number) {
     adding_agrees(before, self, truth, stated, number)
   }
 
+  spec unmarked = self
   @mark_changed(stated)
+  prove every truth: Standing {
+    if before.agrees_with(truth) { @has_marked(stated, before, truth) }
+  } by {
+    unfold before.agrees_with(truth)
+    marking_covers(before, unmarked, self, truth, stated)
+  }
 }
 
 fn Workspace.insert(edit self, stated: Claim, number: Number) {
@@ -256,6 +324,7 @@ fn Workspace.insert(edit self, stated: Claim, number: Number) {
   claim if fails { identical(self, old self) }
   claim if (old self).is_sound() { fails == (old self).is_contradicted_by(stated) }
   claim if (old self).is_sound() and succeeds { is_sound_with(self, old self, stated, number) }
+  claim if (old self).is_sound() and succeeds { moves_only_near(self, old self, stated) }
   claim every truth: Standing {
     if (old self).agrees_with(truth) and fails Refusal(refusal) { refusal.explains(stated, truth) }
   }
@@ -290,6 +359,7 @@ fn Workspace.join(edit self, first: Int, second: Int, link: Claim, number: Numbe
   claim if fails { identical(self, old self) }
   claim if (old self).is_sound() { fails == (old self).is_contradicted_by(link) }
   claim if (old self).is_sound() and succeeds { is_sound_with(self, old self, link, number) }
+  claim if (old self).is_sound() and succeeds { moves_only_near(self, old self, link) }
   claim every truth: Standing {
     if (old self).agrees_with(truth) and fails Refusal(refusal) { refusal.explains(link, truth) }
   }
@@ -367,7 +437,9 @@ pub fn Workspace.withdraw(edit self, stated: Claim) {
 
   claim every truth: Standing {
     if (old self).agrees_with(truth) and truth.numbers.has(stated) {
-      @agrees_with(truth.minus(stated)) and @holds_the_same_as(old self)
+      @agrees_with(truth.minus(stated))
+        and @holds_the_same_as(old self)
+        and @has_marked(stated, old self, truth)
     }
   }
 
@@ -384,7 +456,18 @@ pub fn Workspace.withdraw(edit self, stated: Claim) {
     }
   }
 
+  prove if before.is_sound() and before.stands(stated) { moves_only_near(self, before, stated) }
+  spec unmarked = self
   @mark_changed(stated)
+  prove every truth: Standing {
+    if before.agrees_with(truth) and truth.numbers.has(stated) {
+      @has_marked(stated, before, truth)
+    }
+  } by {
+    standing_claim_is_held(before, truth, stated)
+    marking_covers(before, unmarked, self, truth, stated)
+  }
+
   prove keeps_numbers(self, before)
   prove every truth: Standing {
     if before.agrees_with(truth) and truth.numbers.has(stated) {
@@ -407,6 +490,9 @@ fn Workspace.cut(edit self, home: Int, link: Claim) {
   }
 
   claim keeps_numbers(self, old self)
+  claim if (old self).is_sound() and (old self).stands(link) {
+    moves_only_near(self, old self, link)
+  }
 
   spec before = self
   spec was_sound = @is_sound() and @stands(link)
@@ -415,6 +501,7 @@ fn Workspace.cut(edit self, home: Int, link: Claim) {
   }
 
   if @clusters[home].unlink(link) is some(far_side) {
+    spec far_records = far_side.records
     @load(far_side)
     prove keeps_numbers(self, before) by {
       splitting_keeps_numbers(before, self, home, before.next_home)
@@ -422,6 +509,10 @@ fn Workspace.cut(edit self, home: Int, link: Claim) {
 
     prove if was_sound { is_sound_without(self, before, link) } by {
       split_is_sound(before, self, link, home, before.next_home)
+    }
+
+    prove if was_sound { moves_only_near(self, before, link) } by {
+      split_moves_only_near(before, self, link, far_records)
     }
   } else {
     prove keeps_numbers(self, before) by { splitting_keeps_numbers(before, self, home, home) }
@@ -433,6 +524,8 @@ fn Workspace.cut(edit self, home: Int, link: Claim) {
 
 fn Workspace.mark_changed(edit self, by_claim: Claim) {
   claim identical(self, Workspace { ..old self, changed: @changed })
+  claim @has_changed(by_claim.first) and @has_changed(by_claim.second)
+  claim every home in old @changed { @changed.has(home) }
   claim if (old self).is_sound() { @is_sound() }
   claim every truth: Standing {
     if (old self).agrees_with(truth) { @agrees_with(truth) }

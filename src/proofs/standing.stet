@@ -1,4 +1,4 @@
-// Why a cluster has every chain that begins in it.
+// Why a cluster has every chain that begins in it, and no other claim affects it.
 part of standing
 
 pub proof fn chain_stays_inside(
@@ -23,4 +23,41 @@ pub proof fn chain_stays_inside(
     chain_stays_inside(standing, found, before, from, via)
     prove found.claims.has(last)
   }
+}
+
+pub proof fn joins_itself(standing: Standing, record: Str) {
+  claim standing.joins(record, record)
+
+  prove standing.has_chain(Route { links: [] }.links, record, record)
+
+  joined_by(standing, Route { links: [] }, record, record)
+}
+
+proof fn joined_by(standing: Standing, route: Route, from: Str, to: Str) {
+  require standing.has_chain(route.links, from, to)
+  claim standing.joins(from, to)
+}
+
+pub proof fn far_cluster_stays(
+  before: Standing,
+  after: Standing,
+  stated: Claim,
+  found: Cluster,
+  record: Str,
+) {
+  require before.has_cluster(found),
+    found.records.has(record),
+    after.differs_only_in(stated, before)
+  require not before.joins(stated.first, record), not before.joins(stated.second, record)
+  claim after.has_cluster(found)
+
+  if found.records.has(stated.first) {
+    cluster_is_all_that_is_joined(before, found, stated.first, record)
+  }
+
+  if found.records.has(stated.second) {
+    cluster_is_all_that_is_joined(before, found, stated.second, record)
+  }
+
+  unfold before.has_cluster(found)
 }

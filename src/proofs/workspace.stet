@@ -410,3 +410,55 @@ proof fn objection_is_oldest(
     prove cluster.keeps_out(apart, work.clusters[large])
   }
 }
+
+spec fn is_near(work: Workspace, record: Str, stated: Claim) -> Bool {
+  work.are_together(record, stated.first) or work.are_together(record, stated.second)
+}
+
+// Each record that was with one of the claim's two still is, and no other has moved.
+spec fn moves_only_near(after: Workspace, before: Workspace, stated: Claim) -> Bool {
+  identical(after.changed, before.changed) and every record: Text {
+    if is_near(before, record, stated) {
+      is_near(after, record, stated)
+    } else {
+      after.homes.get(record) == before.homes.get(record)
+    }
+  }
+}
+
+proof fn marking_covers(
+  before: Workspace,
+  unmarked: Workspace,
+  after: Workspace,
+  truth: Standing,
+  stated: Claim,
+) {
+  require before.agrees_with(truth), before.homes.has(stated.first), before.homes.has(stated.second)
+  require moves_only_near(unmarked, before, stated), identical(after.homes, unmarked.homes)
+  require after.has_changed(stated.first), after.has_changed(stated.second)
+  require every home in unmarked.changed { after.changed.has(home) }
+  claim after.has_marked(stated, before, truth)
+
+  together_is_joined(before, truth, stated.first)
+  together_is_joined(before, truth, stated.second)
+}
+
+proof fn split_moves_only_near(before: Workspace, after: Workspace, link: Claim, far: Set<Record>) {
+  require has_moved(after, before, far, before.next_home), identical(after.changed, before.changed)
+  require far.has(link.second),
+    not far.has(link.first),
+    before.are_together(link.second, link.first)
+  require every record in far { before.are_together(record, link.first) }
+  claim moves_only_near(after, before, link)
+}
+
+proof fn all_clusters_are_right(work: Workspace, truth: Standing) {
+  require work.agrees_with(truth)
+  claim work.is_sound()
+    and every home, _ in work.clusters { truth.has_cluster(work.clusters[home]) }
+
+  unfold work.agrees_with(truth)
+  prove every home, _ in work.clusters { truth.has_cluster(work.clusters[home]) } by {
+    clusters_are_right(work, truth, home)
+  }
+}

@@ -1,0 +1,53 @@
+// Why a view still shows the right clusters after a change.
+part of view
+
+proof fn held_is_right(current: View, files: Files, truth: Standing, record: Record) {
+  require current.shows(files, truth), current.work.holds(record)
+  claim current.work.cluster_of(record).records.has(record)
+  claim truth.has_cluster(current.work.cluster_of(record))
+
+  unfold current.shows(files, truth)
+  workspace.held_cluster_is_right(current.work, truth, record)
+}
+
+proof fn change_is_shown(
+  before: View,
+  after: View,
+  files: Files,
+  was: Standing,
+  now: Standing,
+  stated: Claim,
+) {
+  require before.shows(files, was), after.layers.names() == before.layers.names()
+  require now.differs_only_in(stated, was)
+  require after.work.agrees_with(now), after.work.has_marked(stated, before.work, was)
+  claim after.shows(files, now)
+
+  unfold before.shows(files, was)
+  prove every record: Text {
+    after.work.has_changed(record)
+      or layering.is_right_about(files, before.layers.names(), now, record)
+  } by {
+    layering.far_record_stays_right(files, before.layers.names(), was, now, stated, record)
+  }
+}
+
+proof fn overlay_is_right(before: View, after: View, files: Files, truth: Standing) {
+  require before.shows(files, truth), identical(after.work, before.work)
+  require after.layers.names().last() is some(name)
+    and after.layers.names() == before.layers.names() + [name]
+  require every each in after.layers.newest_clusters(files) { truth.has_cluster(each) }
+  require every record: Text {
+    if before.work.has_changed(record) {
+      layering.has_record(after.layers.newest_clusters(files), record)
+    }
+  }
+
+  claim layering.is_right(files, after.layers.names(), truth) and after.shows(files, truth)
+
+  unfold before.shows(files, truth)
+  names = after.layers.names()
+  prove every record: Text { layering.is_right_about(files, names, truth, record) } by {
+    layering.new_layer_is_right(files, before.layers.names(), names[names.size - 1], truth, record)
+  }
+}
