@@ -174,20 +174,35 @@ pub fn Layer.find(edit self, key: Key) -> Cluster? {
   none
 }
 
-// Visits each cluster, with its offset.
-pub fn Layer.each_cluster<E>(self, visit: fn(Cluster, Size) fails E) {
-  var offset: Size = 0
-  for _ in 0..@contents.cluster_count {
-    payload = @payload_at(offset)
-    visit(@decode<Cluster>(payload), offset)
-    offset += frames.header_size + payload.size
+// Where a cluster is in the file: after `index` others, at `offset`.
+pub data Place { index: Size = 0, offset: Size = 0 }
+
+// Whether each layer that has been read in order gave its clusters, one by one. Like
+// `lookups_match`, this is supposed of the file format.
+pub spec fn scans_match(files: Files) -> Bool {
+  every Layer.read(source, place) returned found {
+    identical(found?.0, files.of(source.name).get(place.index))
   }
+}
+
+// The cluster at this place and the place of the next, or none after the last.
+pub fn Layer.read(self, place: Place) -> (Cluster, Place)? {
+  claim if succeeds and result is some((_, next)) { next.index == place.index + 1 }
+
+  if place.index >= @contents.cluster_count { return none }
+  payload = @payload_at(place.offset)
+  next = Place { index: place.index + 1, offset: place.offset + frames.header_size + payload.size }
+  (@decode<Cluster>(payload), next)
 }
 
 // Reads every frame, and checks that the index is the one for these clusters.
 pub fn Layer.check(self) {
-  var slots = List<Slot>()
-  @each_cluster((each, offset) => add_slots(edit slots, each, offset))
+  var slots = List<Slot>(), place = Place {}
+  while @read(place) is some((each, next)) {
+    add_slots(edit slots, each, place.offset)
+    place = next
+  }
+
   stored = @contents.bucket_offsets.map(offset => @decode<Bucket>(@payload_at(offset)))
   if stored != into_buckets(slots) { fail Damaged { name: @name } }
 }

@@ -16,8 +16,12 @@ fn written(clusters: [Cluster]) -> Layer {
 }
 
 fn all_of(source: Layer) -> List<Cluster> {
-  var found = List<Cluster>()
-  source.each_cluster((each, _) => found.push(each))
+  var found = List<Cluster>(), place = Place {}
+  while source.read(place) is some((each, next)) {
+    found.push(each)
+    place = next
+  }
+
   found
 }
 

@@ -61,11 +61,20 @@ pub spec fn were_passed(clusters: [Cluster]) -> Bool {
 }
 
 pub spec fn passed_only_clusters_of(truth: Standing) -> Bool {
-  every Cluster.pass_to(passed, _) returned _ { truth.has_cluster(passed) }
+  every Cluster.pass_to(passed, _) returned _ {
+    passed.records.is_empty() or truth.has_cluster(passed)
+  }
 }
 
 pub spec fn passed_cluster_with(record: Str) -> Bool {
   any Cluster.pass_to(passed, _) returned _ { passed.records.has(record) }
+}
+
+// Whether what has been handed over is what a snapshot needs.
+pub spec fn passed_all_of(truth: Standing) -> Bool {
+  passed_only_clusters_of(truth) and every record: Text {
+    if truth.names(record) { passed_cluster_with(record) }
+  }
 }
 
 // A store with no claims needs no layers.
@@ -120,7 +129,7 @@ pub proof fn new_layer_is_right(
   truth: Standing,
   record: Str,
 ) {
-  require every each in files.of(name) { truth.has_cluster(each) }
+  require every each in files.of(name) { each.records.is_empty() or truth.has_cluster(each) }
   require has_record(files.of(name), record) or is_right_about(files, names, truth, record)
   claim is_right_about(files, names + [name], truth, record)
 
@@ -129,5 +138,19 @@ pub proof fn new_layer_is_right(
   prove every from in 0..=names.size {
     is_stored_from(files, names + [name], from, record)
       == (has_record(files.of(name), record) or is_stored_from(files, names, from, record))
+  }
+}
+
+pub proof fn snapshot_is_right(files: Files, name: Text, truth: Standing) {
+  require every each in files.of(name) { each.records.is_empty() or truth.has_cluster(each) }
+  require every record: Text {
+    if truth.names(record) { has_record(files.of(name), record) }
+  }
+
+  claim is_right(files, [name], truth)
+
+  prove every record: Text { is_right_about(files, [name], truth, record) } by {
+    prove has_record(files.of(name), record) or is_right_about(files, [], truth, record)
+    new_layer_is_right(files, [], name, truth, record)
   }
 }

@@ -9,6 +9,9 @@ import ./cluster { Cluster }
 import ./journal { Position }
 import ./layer { Key, Layer, Span }
 import ./layering { Files }
+import ./standing { Standing }
+
+part proofs/stack
 
 // Every command opens every overlay, so they're sealed into a snapshot once there are this many.
 const overlays_per_seal = 64
@@ -107,15 +110,135 @@ pub fn Stack.add_overlay(
 
 // Visits the current cluster of each record that a standing claim names.
 pub fn Stack.each_cluster<E>(self, visit: fn(Cluster) fails E) {
+  claim every files: Files {
+    every truth: Standing {
+      if succeeds and layering.is_right(files, @names(), truth) and layer.scans_match(files) {
+        layering.passed_all_of(truth)
+      }
+    }
+  }
+
   var replaced = Set<Record>()
   for at, source in reverse @layers {
-    source.each_cluster((each, _) => {
-      if each.records.has_any(replaced) { return }
-      if at > 0 { replaced.add_all(each.records) }  // No layer is older than the first.
+    invariant every files: Files {
+      every truth: Standing {
+        if layering.is_right(files, @names(), truth) and layer.scans_match(files) {
+          has_dealt_with(replaced, truth) and every record: Text {
+            if layering.is_stored_from(files, @names(), at, record) {
+              is_done(record, truth) and (at == 0 or replaced.has(record))
+            }
+          }
+        }
+      }
+    }
 
-      // A cluster with no claims is stored only to hide its record's older cluster.
-      if not each.claims.is_empty() { visit(each) }
-    })
+    prove every files: Files {
+      every truth: Standing {
+        if layering.is_right(files, @names(), truth) and layer.scans_match(files) {
+          is_right_outside(files.of(source.name), replaced, truth)
+        }
+      }
+    } by {
+      layer_is_right_outside(files, @names(), at, replaced, truth)
+    }
+
+    visit_current(source, edit replaced, is_oldest: at == 0, visit)
+  }
+
+  prove every files: Files {
+    every truth: Standing {
+      if layering.is_right(files, @names(), truth) {
+        every record: Text {
+          if truth.names(record) { layering.is_stored_from(files, @names(), 0, record) }
+        }
+      }
+    }
+  } by {
+    named_are_stored(files, @names(), truth)
+  }
+}
+
+// Visits a layer's clusters, except those that have a record that a newer layer has replaced.
+fn visit_current<E>(
+  source: Layer,
+  edit replaced: Set<Record>,
+  is_oldest: Bool,
+  visit: fn(Cluster) fails E,
+) {
+  claim every record in old replaced { replaced.has(record) }
+  claim every files: Files {
+    every truth: Standing {
+      clusters = files.of(source.name)
+      if succeeds and layer.scans_match(files) and is_right_outside(clusters, old replaced, truth) {
+        has_been_through(clusters, clusters.size, replaced, old replaced, is_oldest, truth)
+      }
+    }
+  }
+
+  var place = layer.Place {}
+  while source.read(place) is some((each, next)) {
+    invariant every record in old replaced { replaced.has(record) }
+    invariant every files: Files {
+      every truth: Standing {
+        clusters = files.of(source.name)
+        if layer.scans_match(files) and is_right_outside(clusters, old replaced, truth) {
+          has_been_through(clusters, place.index, replaced, old replaced, is_oldest, truth)
+        }
+      }
+    }
+
+    prove every files: Files {
+      every truth: Standing {
+        clusters = files.of(source.name)
+        if layer.scans_match(files) and is_right_outside(clusters, old replaced, truth) {
+          clusters.get(place.index) is some(stored)
+            and identical(stored, each)
+            and (truth.has_cluster(each) or every record in each.records { replaced.has(record) })
+        }
+      }
+    }
+
+    place = next
+    spec was_replaced = replaced
+    if each.records.has_any(replaced) {
+      prove every truth: Standing {
+        if truth.has_cluster(each) and truth.is_closed(replaced) {
+          every record in each.records { replaced.has(record) }
+        }
+      } by {
+        standing.closed_set_has_all_or_none(truth, replaced, each)
+      }
+
+      continue
+    }
+
+    prove each.records.is_empty() or not replaced.has(each.records.key_at(0))
+    prove every files: Files {
+      every truth: Standing {
+        if layer.scans_match(files)
+            and is_right_outside(files.of(source.name), old replaced, truth) {
+          each.records.is_empty() or truth.has_cluster(each)
+        }
+      }
+    }
+
+    if not is_oldest { replaced.add_all(each.records) }  // Only an older layer would need these.
+    prove every truth: Standing {
+      if truth.has_cluster(each) and truth.is_closed(was_replaced) { truth.is_closed(replaced) }
+    } by {
+      standing.closed_set_takes_cluster(truth, was_replaced, replaced, each)
+    }
+
+    // A cluster with no claims is stored only to hide its record's older cluster.
+    prove every truth: Standing {
+      if truth.has_cluster(each) and each.claims.is_empty() {
+        every record in each.records { not truth.names(record) }
+      }
+    } by {
+      unfold truth.has_cluster(each)
+    }
+
+    if not each.claims.is_empty() { each.pass_to(visit) }
   }
 }
 
@@ -129,10 +252,32 @@ pub fn Stack.is_due_for_seal(self) -> Bool {
 
 // Replaces the layers with one snapshot, and returns its name. Clusters are copied, not recomputed.
 pub fn Stack.seal(edit self) -> Text {
+  // The new snapshot has every current cluster, and none that's out of date.
+  claim every files: Files {
+    every truth: Standing {
+      if succeeds
+          and layering.is_right(files, (old self).names(), truth)
+          and layer.scans_match(files)
+          and (layer.write never called or layering.were_passed(files.of(result))) {
+        layering.is_right(files, @names(), truth)
+      }
+    }
+  }
+
   name = LayerName { kind: :snapshot, change_count: @end().change_count }.text()
   if @layers.last()?.name != name {
     layer.write(@folder, name, Span { from: journal.start, to: @end() }, put => @each_cluster(put))
     @layers = [layer.open(@folder, name)]
+    prove @names() == [name]
+    prove every files: Files {
+      every truth: Standing {
+        if layering.passed_all_of(truth) and layering.were_passed(files.of(name)) {
+          layering.is_right(files, @names(), truth)
+        }
+      }
+    } by {
+      layering.snapshot_is_right(files, name, truth)
+    }
   }
 
   remove_layers_except(@folder, name)

@@ -61,3 +61,48 @@ pub proof fn far_cluster_stays(
 
   unfold before.has_cluster(found)
 }
+
+// Whether whatever is joined to one of these records is one of them.
+pub spec fn Standing.is_closed(self, records: Set<Record>) -> Bool {
+  opaque
+  every from in records {
+    every to: Text {
+      if @joins(from, to) { records.has(to) }
+    }
+  }
+}
+
+pub proof fn closed_set_has_all_or_none(standing: Standing, records: Set<Record>, found: Cluster) {
+  require standing.has_cluster(found), standing.is_closed(records)
+  claim every from in found.records {
+    every to in found.records {
+      if records.has(from) { records.has(to) }
+    }
+  } by {
+    unfold standing.is_closed(records)
+    cluster_is_all_that_is_joined(standing, found, from, to)
+  }
+}
+
+pub proof fn closed_set_takes_cluster(
+  standing: Standing,
+  before: Set<Record>,
+  after: Set<Record>,
+  found: Cluster,
+) {
+  require standing.has_cluster(found), standing.is_closed(before)
+  require identical(after, before) or every record: Text {
+    after.has(record) == (before.has(record) or found.records.has(record))
+  }
+
+  claim standing.is_closed(after)
+
+  unfold standing.is_closed(before)
+  prove every from in found.records {
+    every to: Text {
+      if standing.joins(from, to) { found.records.has(to) }
+    }
+  } by {
+    cluster_is_all_that_is_joined(standing, found, from, to)
+  }
+}

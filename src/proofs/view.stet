@@ -36,7 +36,10 @@ proof fn overlay_is_right(before: View, after: View, files: Files, truth: Standi
   require before.shows(files, truth), identical(after.work, before.work)
   require after.layers.names().last() is some(name)
     and after.layers.names() == before.layers.names() + [name]
-  require every each in after.layers.newest_clusters(files) { truth.has_cluster(each) }
+  require every each in after.layers.newest_clusters(files) {
+    each.records.is_empty() or truth.has_cluster(each)
+  }
+
   require every record: Text {
     if before.work.has_changed(record) {
       layering.has_record(after.layers.newest_clusters(files), record)
