@@ -1,29 +1,78 @@
 // Works out the clusters from the log alone. It adds just the claims that still stand, so it uses
 // no layer and never splits a cluster.
-import ./claims { Claim, Number }
+import ./claims { Claim, Number, Record }
 import ./cluster { Cluster }
 import ./journal { Damage, Journal, Position }
+import ./layering { Files }
+import ./stack
+import ./standing { Standing }
 import ./workspace { Workspace }
 
 pub data Rebuilt { work: Workspace, end: Position, standing_count: Size }
 
 pub fn from_log(log: Journal) -> Rebuilt {
-  var standing = Map<Number, Claim>()
+  var kept = Map<Number, Claim>()
   end = log.read_from(journal.start, (before, change) => match change {
-    :made(made) => for at, stated in made { standing[before.claim_count + at + 1] = stated }
-    :withdrawn(withdrawal) => if standing.swap_remove(withdrawal.number) != withdrawal.stated {
+    :made(made) => for at, stated in made { kept[before.claim_count + at + 1] = stated }
+    :withdrawn(withdrawal) => if kept.swap_remove(withdrawal.number) != withdrawal.stated {
       fail Damage.bad_change(before.change_count + 1)
     }
   })
 
-  var work = Workspace.new()
-  for number, stated in standing {
-    for record in [stated.first, stated.second] {
-      if not work.holds(record) { work.load(Cluster.alone(record)) }
-    }
+  Rebuilt { work: from_claims(kept), end, standing_count: kept.size }
+}
 
+spec fn standing_of(kept: [MapEntry<Number, Claim>]) -> Standing {
+  last = kept.last() else return Standing { numbers: SpecMap<Claim, Number>() }
+  standing_of(kept[..kept.size - 1]).plus(last.value, last.key)
+}
+
+// Whether the workspace has every cluster that the claims make.
+spec fn has_all_of(work: Workspace, truth: Standing) -> Bool {
+  work.agrees_with(truth)
+    and every stated, _ in truth.numbers { work.holds(stated.first) and work.holds(stated.second) }
+}
+
+fn from_claims(kept: Map<Number, Claim>) -> Workspace {
+  claim if succeeds { has_all_of(result, standing_of(kept.entry_list())) }
+
+  var work = Workspace.new()
+  for at in 0..kept.size {
+    invariant has_all_of(work, standing_of(kept.entry_list()[..at]))
+
+    (number, stated) = (kept.key_at(at), kept.value_at(at))
+    hold(edit work, stated.first)
+    hold(edit work, stated.second)
     work.add(stated, number) catch _ { fail Damage.contradictory(number) }
   }
 
-  Rebuilt { work, end, standing_count: standing.size }
+  work
+}
+
+fn hold(edit work: Workspace, record: Record) {
+  claim work.holds(record)
+  claim every truth: Standing {
+    if has_all_of(old work, truth) { has_all_of(work, truth) }
+  }
+
+  claim every other: Record {
+    if (old work).holds(other) { work.holds(other) }
+  }
+
+  if not work.holds(record) { work.load(Cluster.alone(record)) }
+}
+
+// Replaces the folder's layers by a snapshot of these clusters, and returns its name.
+pub fn Rebuilt.save(self, folder: Path) -> Text {
+  claim every files: Files {
+    every truth: Standing {
+      if succeeds and has_all_of(@work, truth) and layering.were_passed(files.of(result)) {
+        layering.is_right(files, [result], truth)
+      }
+    }
+  } by {
+    layering.snapshot_is_right(files, result, truth)
+  }
+
+  stack.replace_all(folder, @end, put => @work.each_cluster(put))
 }

@@ -13,6 +13,13 @@ pub spec fn Standing.plus(self, stated: Claim, number: Number) -> Standing {
   Standing { numbers: @numbers.with_entry(stated, number) }
 }
 
+// New claims take the numbers that follow `count`, in order.
+pub spec fn Standing.plus_all(self, made: [Claim], count: Size) -> Standing {
+  last = made.last() else return self
+  number = Number.of(count + made.size) else return self
+  @plus_all(made[..made.size - 1], count).plus(last, number)
+}
+
 pub spec fn Standing.minus(self, stated: Claim) -> Standing {
   Standing { numbers: @numbers.without(stated) }
 }

@@ -7,8 +7,11 @@ import io
 import ./claims { Claim, Number, Record, Remark }
 import ./cluster { Cluster }
 import ./journal { Change, Damage, Journal, Position, Withdrawal }
+import ./layer { lookups_match }
+import ./layering { Files }
 import ./rebuild
 import ./stack
+import ./standing { Standing }
 import ./view { View }
 
 pub type Access = read_only | read_write
@@ -19,6 +22,11 @@ pub type Store {
   end: Position,  // Where the log ends.
   view: View,     // The clusters as of `end`, with `proposed` added.
   proposed: List<Claim> = [],
+}
+
+// Whether the view shows the claims that stand in the log, and then the proposed ones.
+spec fn Store.shows(self, files: Files, logged: Standing) -> Bool {
+  @view.shows(files, logged.plus_all(@proposed, @end.claim_count))
 }
 
 pub type Problem = no_store | already_a_store | no_such_claim(Number) | clusters_differ
@@ -72,6 +80,19 @@ pub type Proposal = accepted(Number) | already_stands(Number)
 
 // Adds a claim to those that `commit` will save, or fails with a Refusal.
 pub fn Store.propose(edit self, stated: Claim) -> Proposal {
+  // A claim has the same number in the view as a replay of the log will give it.
+  claim every files: Files {
+    every logged: Standing {
+      if (old self).shows(files, logged) and lookups_match(files) and succeeds {
+        @shows(files, logged)
+      }
+    }
+  }
+
+  claim if succeeds and result is :accepted(number) {
+    @proposed == old @proposed + [stated] and number == @end.claim_count + @proposed.size
+  }
+
   if @view.number_of(stated) is some(number) { return :already_stands(number) }
 
   number = @end.claim_count + @proposed.size + 1
@@ -82,6 +103,9 @@ pub fn Store.propose(edit self, stated: Claim) -> Proposal {
 
 // Saves all of the proposed claims, or none of them.
 pub fn Store.commit(edit self) {
+  claim before Journal.append(_, end, change) { end == old @end and change == :made(old @proposed) }
+  claim if succeeds and not (old @proposed).is_empty() { Journal.append returned _ }
+
   if not @proposed.is_empty() { @end = @log.append(@end, :made(replace(edit @proposed, []))) }
   @update_layers()
 }
@@ -89,6 +113,23 @@ pub fn Store.commit(edit self) {
 // Withdraws a claim and returns it, or returns none if it has already been withdrawn.
 pub fn Store.withdraw(edit self, number: Number, reason: Remark?) -> Claim? {
   require @proposed.is_empty()
+
+  // Only the claim that stands with this number is withdrawn, and that's in the log on return.
+  claim before Journal.append(_, _, change) {
+    change is :withdrawn(withdrawal) and withdrawal.number == number and every files: Files {
+      every logged: Standing {
+        if (old self).shows(files, logged) and lookups_match(files) {
+          logged.numbers.get(withdrawal.stated) == number
+        }
+      }
+    }
+  }
+
+  claim if succeeds and result is some(stated) {
+    any Journal.append(_, _, change) returned _ {
+      change == :withdrawn(Withdrawal { number, stated, reason })
+    }
+  }
 
   if number > @end.claim_count { fail Problem.no_such_claim(number) }
   var withdrawn: Claim? = none
@@ -155,7 +196,7 @@ pub fn rebuild_layers(folder: Path) -> Text {
   if rebuilt.end.change_count < witnessed { fail Damage.out_of_step }
   warn_of_leftover(log, rebuilt.end)
   log.secure(rebuilt.end, is_witnessed: rebuilt.end.change_count == witnessed)
-  stack.replace_all(folder, rebuilt.end, put => rebuilt.work.each_cluster(put))
+  rebuilt.save(folder)
 }
 
 // Visits every change, oldest first, with the position before it.

@@ -175,11 +175,35 @@ pub fn View.withdraw(edit self, stated: Claim, number: Number) -> Bool {
   true
 }
 
+// The claims that stand after one of the log's changes.
+pub spec fn after_change(truth: Standing, before: Position, change: Change) -> Standing {
+  match change {
+    :made(made) => truth.plus_all(made, before.claim_count)
+    :withdrawn(withdrawal) => truth.minus(withdrawal.stated)
+  }
+}
+
 // Makes a change that's already in the log, after `before`.
 pub fn View.replay(edit self, before: Position, change: Change) {
+  claim every files: Files {
+    every truth: Standing {
+      if (old self).shows(files, truth) and lookups_match(files) and succeeds {
+        @shows(files, after_change(truth, before, change))
+      }
+    }
+  }
+
   damage = Damage.bad_change(before.change_count + 1)
   match change {
     :made(made) => for at, stated in made {
+      invariant every files: Files {
+        every truth: Standing {
+          if (old self).shows(files, truth) and lookups_match(files) {
+            @shows(files, truth.plus_all(made[..at], before.claim_count))
+          }
+        }
+      }
+
       @add(stated, before.claim_count + at + 1) catch Refusal(_) { fail damage }
     }
     :withdrawn(withdrawal) => if not @withdraw(withdrawal.stated, withdrawal.number) { fail damage }

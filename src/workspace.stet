@@ -170,7 +170,34 @@ pub fn Workspace.find(self, number: Number) -> Claim? {
 }
 
 pub fn Workspace.each_cluster<E>(self, visit: fn(Cluster) fails E) {
-  for _, each in @clusters { visit(each) }
+  claim every truth: Standing {
+    if succeeds and @agrees_with(truth) {
+      layering.passed_only_clusters_of(truth) and every record: Record {
+        if @holds(record) { layering.passed_cluster_with(record) }
+      }
+    }
+  }
+
+  prove every truth: Standing {
+    if @agrees_with(truth) {
+      @is_sound() and every home, _ in @clusters { truth.has_cluster(@clusters[home]) }
+    }
+  } by {
+    all_clusters_are_right(self, truth)
+  }
+
+  for _, each in @clusters {
+    invariant every truth: Standing {
+      if @agrees_with(truth) { layering.passed_only_clusters_of(truth) }
+    }
+
+    invariant every done, its_cluster in @clusters {
+      _rest.has(done)
+        or every record in its_cluster.records { layering.passed_cluster_with(record) }
+    }
+
+    each.pass_to(visit)
+  }
 }
 
 pub fn Workspace.each_changed_cluster<E>(self, visit: fn(Cluster) fails E) {
@@ -287,7 +314,9 @@ pub fn Workspace.add(edit self, stated: Claim, number: Number) {
   }
 
   claim every truth: Standing {
-    if (old self).agrees_with(truth) { fails == truth.refuses(stated) }
+    if (old self).agrees_with(truth) {
+      @holds_the_same_as(old self) and fails == truth.refuses(stated)
+    }
   } by {
     contradiction_is_refusal(old self, truth, stated)
   }
