@@ -9,6 +9,11 @@ import ./journal
 import ./layer
 import ./store
 
+// No command adds to a log that it hasn't first checked and secured.
+claim before journal.Journal.append(_, _, _) {
+  journal.Journal.check_up_to returned _ and journal.Journal.secure returned _
+}
+
 const program = "idlinks"
 
 const out_of_step = "claims.log lacks changes that the other files were made from. Restore it, or "
