@@ -16,7 +16,7 @@ const signature = "identity-links log 1\n"
 // A receipt is a frame with nothing in it.
 const receipt_size = frames.header_size
 
-fn receipt_for(position: Position) -> List<u8> { frames.encode(position.size, []) }
+fn receipt_at(offset: Size) -> List<u8> { frames.encode(offset, []) }
 
 pub data Withdrawal { number: Number, stated: Claim, reason: Remark? }
 
@@ -65,7 +65,7 @@ fn Position.after(self, change: Change, frame_at: Size, payload: [u8]) -> Positi
 
 // Fails with `exists` if the folder already has a log.
 pub fn create(folder: Path) {
-  io.save_new("{folder}/{file_name}", concat([signature, receipt_for(start)]))
+  io.save_new("{folder}/{file_name}", concat([signature, receipt_at(start.size)]))
 }
 
 pub type Journal { path: Path, file: io.File }
@@ -95,13 +95,13 @@ pub fn Journal.check_up_to(self, to: Position) {
   }
 }
 
-fn Journal.has_receipt(self, position: Position) -> Bool {
-  @file.read_exact(position.size, receipt_size) == receipt_for(position)
+fn Journal.has_receipt_at(self, offset: Size) -> Bool {
+  @file.read_exact(offset, receipt_size) == receipt_at(offset)
 }
 
 // Where the change that follows this position begins.
 fn Journal.next_frame_at(self, position: Position) -> Size {
-  if @has_receipt(position) { position.size + receipt_size } else { position.size }
+  if @has_receipt_at(position.size) { position.size + receipt_size } else { position.size }
 }
 
 // Visits each change after `from`, with the position before it, and returns where they end.
@@ -139,9 +139,13 @@ fn Journal.could_be_torn(self, at: Size, follows_receipt: Bool) -> Bool {
 // How many bytes follow `end` and its receipt.
 pub fn Journal.leftover_size(self, end: Position) -> Size { @file.size() - @next_frame_at(end) }
 
-// Whether what follows `end` is as long as a receipt, and isn't one.
+// Whether the change that ends at `end` was written with a receipt, and something else is in its
+// place. An older change gets its receipt later, when a crash can tear it.
 pub fn Journal.has_bad_receipt(self, end: Position) -> Bool {
-  @file.size() == end.size + receipt_size and not @has_receipt(end)
+  previous_end = Size.of(end.last_frame_at - receipt_size) else return false
+  @has_receipt_at(previous_end)
+    and @file.size() == end.size + receipt_size
+    and not @has_receipt_at(end.size)
 }
 
 // Makes the change that ends at `end` durable, with its receipt, in case its writer was killed
@@ -150,23 +154,28 @@ pub fn Journal.has_bad_receipt(self, end: Position) -> Bool {
 // Bytes that look right are written again, since a sync that failed leaves them readable but marked
 // as saved.
 pub fn Journal.secure(self, end: Position, is_witnessed: Bool) {
-  has_receipt = @has_receipt(end)
+  has_receipt = @has_receipt_at(end.size)
   if has_receipt and is_witnessed { return }
 
-  writable = io.open_to_write(@path)
-  if not has_receipt {
-    writable.resize(end.size)
-    if not is_witnessed {
-      frame = @file.read_exact(end.last_frame_at, end.size - end.last_frame_at)
-        else fail @file.error(:changed)
-      writable.write_at(end.last_frame_at, frame)
-    }
-
+  if not has_receipt and not is_witnessed {
+    frame = @file.read_exact(end.last_frame_at, end.size - end.last_frame_at)
+      else fail @file.error(:changed)
+    writable = io.open_to_write(@path)
+    writable.write_at(end.last_frame_at, frame)
     writable.sync()
   }
 
-  writable.write_at(end.size, receipt_for(end))
-  writable.sync()
+  var log = @open_at(end.size)
+  log.add(receipt_at(end.size))
+  log.sync()
+}
+
+// Opens the log to add to it at `size`, and removes whatever a crash left after that.
+fn Journal.open_at(self, size: Size) -> io.Appender {
+  var log = io.open_appender(@path)
+  log.cut_to(size)
+  log.file.sync()  // Otherwise a second crash could leave some of it after what's added.
+  log
 }
 
 // Durably adds a change at `end`, which has been secured, and returns the new end.
@@ -175,12 +184,10 @@ pub fn Journal.append(self, end: Position, change: Change) -> Position {
   frame_at = end.size + receipt_size
   after = end.after(change, frame_at, payload)
 
-  var log = io.open_appender(@path)
-  log.cut_to(frame_at)  // A crash may have left part of a frame.
-  log.file.sync()       // Otherwise a second crash could leave some of it after the new one.
+  var log = @open_at(frame_at)
   log.add(frames.encode(frame_at, payload))
   log.sync()
-  log.add(receipt_for(after))
+  log.add(receipt_at(after.size))
   log.sync()
   after
 }

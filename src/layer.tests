@@ -1,5 +1,7 @@
 import system { FakeDisk }
+import ./claims { Claim }
 import ./helpers { same }
+import ./model { Name, make_claim }
 
 with Fs, Disk, FileInfo, FileControl = FakeDisk.new()
 
@@ -63,5 +65,27 @@ test "every changed byte and every cut is noticed" {
 
     Fs.files["layer"] = copy whole[..at]
     expect look_up_first() fails Damaged { name: "layer" }
+  }
+}
+
+fn in_order(of: Cluster) -> (List<Record>, List<Claim>, List<Number>) {
+  (of.records.keys(), of.claims.keys(), of.claims.values())
+}
+
+// This is what `lookups_match`, `scans_match` and `were_passed` suppose, for the proofs.
+test "a layer gives back just the clusters that it was given" (links: List<(Name, Name, Number)>) {
+  var clusters = List<Cluster>()
+  for (one, other, number) in links {
+    link = make_claim(:same, one, other, :will) else continue
+    if clusters.size < 3 or number % 2 == 0 { clusters.push(Cluster.alone(link.first)) }
+    clusters[clusters.size - 1].absorb(Cluster.alone(link.second), link, number)
+  }
+
+  var opened = written(clusters)
+  expect all_of(opened).map(each => in_order(each)) == clusters.map(each => in_order(each))
+  for name in Name.all {
+    holder = clusters.first_where(each => each.records.has(name.name))
+    expect opened.find(:record(name.name)).map(each => in_order(each))
+      == holder.map(each => in_order(each))
   }
 }

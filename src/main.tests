@@ -420,6 +420,28 @@ test "the history keeps withdrawn claims, even after a seal" with scenarios {
   })
 }
 
+// The family's store, sealed and with claim 2 withdrawn, as an earlier build wrote it.
+const old_store = embed "samples/before-receipts/"
+
+fn with_old_store(scene: fn()) {
+  scenarios.run(main, autostart: false, () => {
+    for (name, bytes) in old_store { write_file("store/{name}", bytes) }
+    scene()
+  })
+}
+
+test "a store that an earlier build wrote is read, and added to" with scenarios {
+  with_old_store(() => {
+    log = contents("claims.log")
+    expect ok("verify") == "ok: the files match a rebuild of 2 clusters from 2 standing claims\n"
+    expect ok("cluster will") == "1 record:\n  will\nno standing claims\n"
+    expect ok("withdraw 3").starts_with("withdrew #3 baptism is a different person from burial")
+    expect ok("same burial passenger -s probate").starts_with("added #4")
+    expect ok("verify") == "ok: the files match a rebuild of 1 cluster from 2 standing claims\n"
+    expect contents("claims.log").starts_with(log)
+  })
+}
+
 // The commands that write. Each of the two links is allowed alone, and they clash with each other.
 table Writer  | arguments: Str {
   link_will   | "store same will deed -s x"
@@ -456,6 +478,11 @@ test "whatever fails, a store that has only its log keeps it" with scenarios {
     keep_only_the_log()
     check_all_or_nothing(Writer.link_will.arguments, reads: state_readers)
   })
+}
+
+test "whatever fails, a store that an earlier build wrote keeps its changes" with scenarios {
+  set_time_limit(300s)
+  with_old_store(() => check_all_or_nothing(Writer.link_will.arguments, reads: state_readers))
 }
 
 test "whatever fails, init can be run again" with scenarios {
