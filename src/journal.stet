@@ -154,15 +154,15 @@ pub fn Journal.has_bad_receipt(self, end: Position) -> Bool {
 // Bytes that look right are written again, since a sync that failed leaves them readable but marked
 // as saved.
 pub fn Journal.secure(self, end: Position, is_witnessed: Bool) {
+  claim before io.Appender.add(_, _) { is_synced() }
+
   has_receipt = @has_receipt_at(end.size)
   if has_receipt and is_witnessed { return }
 
   if not has_receipt and not is_witnessed {
     frame = @file.read_exact(end.last_frame_at, end.size - end.last_frame_at)
       else fail @file.error(:changed)
-    writable = io.open_to_write(@path)
-    writable.write_at(end.last_frame_at, frame)
-    writable.sync()
+    io.open_to_write(@path).write_at(end.last_frame_at, frame)
   }
 
   var log = @open_at(end.size)
@@ -170,24 +170,35 @@ pub fn Journal.secure(self, end: Position, is_witnessed: Bool) {
   log.sync()
 }
 
-// Opens the log to add to it at `size`, and removes whatever a crash left after that.
+// Opens the log to add to it at `size`, and removes whatever a crash left after that. That's
+// synced, along with all else in the file, or a second crash could leave some of it behind what's
+// added.
 fn Journal.open_at(self, size: Size) -> io.Appender {
   var log = io.open_appender(@path)
   log.cut_to(size)
-  log.file.sync()  // Otherwise a second crash could leave some of it after what's added.
+  log.file.sync()
   log
+}
+
+spec fn is_synced() -> Bool {
+  (after io.Appender.cut_to(_, _) returned _ { io.File.sync returned _ })
+    and after io.Appender.add(_, _) returned _ { io.Appender.sync returned _ }
 }
 
 // Durably adds a change at `end`, which has been secured, and returns the new end.
 pub fn Journal.append(self, end: Position, change: Change) -> Position {
+  // Each frame is synced before the next is added, and the last before the change is acknowledged.
+  claim before io.Appender.add(_, _) { is_synced() }
+  claim if succeeds { io.Appender.add.calls.size == 2 and is_synced() }
+
   payload = bytes.encode(Entry { previous: end.last_checksum, change })
   frame_at = end.size + receipt_size
-  after = end.after(change, frame_at, payload)
+  new_end = end.after(change, frame_at, payload)
 
   var log = @open_at(frame_at)
   log.add(frames.encode(frame_at, payload))
   log.sync()
-  log.add(receipt_at(after.size))
+  log.add(receipt_at(new_end.size))
   log.sync()
-  after
+  new_end
 }
