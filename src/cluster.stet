@@ -107,17 +107,7 @@ pub fn Cluster.chain(self, from: Record, to: Record) -> List<Numbered>? {
     shortest_of_all(truth, self, result, from, to)
   }
 
-  links = @links()
-  prove every truth: Standing {
-    if truth.has_cluster(self) and @records.has(from) and truth.joins(from, to) {
-      chains.is_joined(links, from, to)
-    }
-  } by {
-    standing.cluster_is_all_that_is_joined(truth, self, from, to)
-    joined_by_more(@all_links(), links, from, to)
-  }
-
-  chain = try chains.shortest(links, from, to)
+  chain = try chains.shortest(@links(), from, to)
   chain.map(link => Numbered { number: @claims[link], stated: link })
 }
 

@@ -92,8 +92,6 @@ pub proof fn newest_is_right(
 ) {
   require is_right_about(files, names, truth, record), is_newest(files, names, record, found)
   claim if found is some(newest) { truth.has_cluster(newest) } else { not truth.names(record) }
-
-  unfold is_right_about(files, names, truth, record)
 }
 
 // Making or withdrawing a claim only dates the layers for records that were joined to its own.
@@ -109,9 +107,7 @@ pub proof fn far_record_stays_right(
   require not before.joins(stated.first, record), not before.joins(stated.second, record)
   claim is_right_about(files, names, after, record)
 
-  unfold is_right_about(files, names, before, record)
   standing.joins_itself(before, record)
-  prove if after.names(record) { before.names(record) }
   prove every at in 0..names.size {
     every each in files.of(names[at]) {
       if each.records.has(record) and before.has_cluster(each) { after.has_cluster(each) }
@@ -132,13 +128,6 @@ pub proof fn new_layer_is_right(
   require every each in files.of(name) { each.records.is_empty() or truth.has_cluster(each) }
   require has_record(files.of(name), record) or is_right_about(files, names, truth, record)
   claim is_right_about(files, names + [name], truth, record)
-
-  unfold is_right_about(files, names, truth, record)
-  prove (names + [name])[names.size] == name
-  prove every from in 0..=names.size {
-    is_stored_from(files, names + [name], from, record)
-      == (has_record(files.of(name), record) or is_stored_from(files, names, from, record))
-  }
 }
 
 pub proof fn snapshot_is_right(files: Files, name: Text, truth: Standing) {
@@ -149,8 +138,8 @@ pub proof fn snapshot_is_right(files: Files, name: Text, truth: Standing) {
 
   claim is_right(files, [name], truth)
 
+  // A snapshot is a new layer on top of none.
   prove every record: Text { is_right_about(files, [name], truth, record) } by {
-    prove has_record(files.of(name), record) or is_right_about(files, [], truth, record)
     new_layer_is_right(files, [], name, truth, record)
   }
 }

@@ -96,7 +96,6 @@ pub proof fn cluster_is_all_that_is_joined(standing: Standing, found: Cluster, f
   }
 
   if found.records.has(to) {
-    prove chains.is_joined(found.all_links(), from, to)
     prove every route: Route {
       if chains.is_chain(found.all_links(), route.links, from, to) {
         standing.has_chain(route.links, from, to)
@@ -113,6 +112,7 @@ pub proof fn only_one_cluster(standing: Standing, one: Cluster, other: Cluster, 
   claim every each: Text { one.records.has(each) == other.records.has(each) }
   claim every each: Claim { one.claims.get(each) == other.claims.get(each) }
 
+  // Each of them is all that's joined to the record.
   prove every each: Text { one.records.has(each) == other.records.has(each) } by {
     cluster_is_all_that_is_joined(standing, one, record, each)
     cluster_is_all_that_is_joined(standing, other, record, each)

@@ -58,7 +58,6 @@ fn View.fetch(edit self, record: Record) {
       }
     }
   } by {
-    unfold before.shows(files, truth)
     layering.newest_is_right(files, @layers.names(), truth, record, stored)
   }
 
@@ -125,7 +124,6 @@ pub fn View.add(edit self, stated: Claim, number: Number) {
       if before.shows(files, truth) { @shows(files, truth.plus(stated, number)) }
     }
   } by {
-    unfold before.shows(files, truth)
     change_is_shown(before, self, files, truth, truth.plus(stated, number), stated)
   }
 }
@@ -168,7 +166,6 @@ pub fn View.withdraw(edit self, stated: Claim, number: Number) -> Bool {
       if before.shows(files, truth) { @shows(files, truth.minus(stated)) }
     }
   } by {
-    unfold before.shows(files, truth)
     change_is_shown(before, self, files, truth, truth.minus(stated), stated)
   }
 

@@ -334,7 +334,6 @@ pub fn Workspace.add(edit self, stated: Claim, number: Number) {
   prove every truth: Standing {
     if before.agrees_with(truth) { @agrees_with(truth.plus(stated, number)) }
   } by {
-    unfold before.agrees_with(truth)
     adding_agrees(before, self, truth, stated, number)
   }
 
@@ -343,7 +342,6 @@ pub fn Workspace.add(edit self, stated: Claim, number: Number) {
   prove every truth: Standing {
     if before.agrees_with(truth) { @has_marked(stated, before, truth) }
   } by {
-    unfold before.agrees_with(truth)
     marking_covers(before, unmarked, self, truth, stated)
   }
 }

@@ -52,21 +52,11 @@ proof fn layer_is_right_outside(
   }
 
   claim is_right_outside(files.of(names[at]), replaced, truth)
-
-  prove every each in files.of(names[at]) {
-    every record in each.records { replaced.has(record) or truth.has_cluster(each) }
-  } by {
-    prove layering.is_right_about(files, names, truth, record)
-    unfold layering.is_right_about(files, names, truth, record)
-  }
 }
 
 proof fn named_are_stored(files: Files, names: [Text], truth: Standing) {
   require layering.is_right(files, names, truth)
   claim every record: Text {
     if truth.names(record) { layering.is_stored_from(files, names, 0, record) }
-  } by {
-    prove layering.is_right_about(files, names, truth, record)
-    unfold layering.is_right_about(files, names, truth, record)
   }
 }

@@ -58,8 +58,6 @@ pub proof fn far_cluster_stays(
   if found.records.has(stated.second) {
     cluster_is_all_that_is_joined(before, found, stated.second, record)
   }
-
-  unfold before.has_cluster(found)
 }
 
 // Whether whatever is joined to one of these records is one of them.
@@ -79,7 +77,6 @@ pub proof fn closed_set_has_all_or_none(standing: Standing, records: Set<Record>
       if records.has(from) { records.has(to) }
     }
   } by {
-    unfold standing.is_closed(records)
     cluster_is_all_that_is_joined(standing, found, from, to)
   }
 }
@@ -97,7 +94,6 @@ pub proof fn closed_set_takes_cluster(
 
   claim standing.is_closed(after)
 
-  unfold standing.is_closed(before)
   prove every from in found.records {
     every to: Text {
       if standing.joins(from, to) { found.records.has(to) }

@@ -6,7 +6,6 @@ proof fn held_is_right(current: View, files: Files, truth: Standing, record: Rec
   claim current.work.cluster_of(record).records.has(record)
   claim truth.has_cluster(current.work.cluster_of(record))
 
-  unfold current.shows(files, truth)
   workspace.held_cluster_is_right(current.work, truth, record)
 }
 
@@ -23,7 +22,6 @@ proof fn change_is_shown(
   require after.work.agrees_with(now), after.work.has_marked(stated, before.work, was)
   claim after.shows(files, now)
 
-  unfold before.shows(files, was)
   prove every record: Text {
     after.work.has_changed(record)
       or layering.is_right_about(files, before.layers.names(), now, record)
@@ -48,7 +46,7 @@ proof fn overlay_is_right(before: View, after: View, files: Files, truth: Standi
 
   claim layering.is_right(files, after.layers.names(), truth) and after.shows(files, truth)
 
-  unfold before.shows(files, truth)
+  // A record that changed is in the overlay, and the older layers were right about any other.
   names = after.layers.names()
   prove every record: Text { layering.is_right_about(files, names, truth, record) } by {
     layering.new_layer_is_right(files, before.layers.names(), names[names.size - 1], truth, record)

@@ -162,9 +162,6 @@ spec fn has_forgotten(after: Workspace, before: Workspace, apart: Claim, home: I
 proof fn clusters_are_right(work: Workspace, truth: Standing, home: Int) {
   require work.agrees_with(truth), work.clusters.has(home)
   claim truth.has_cluster(work.clusters[home])
-
-  unfold work.agrees_with(truth)
-  prove work.clusters[home].is_consistent()
 }
 
 spec fn gives_number(work: Workspace, stated: Claim, number: Number) -> Bool {
@@ -286,13 +283,10 @@ proof fn adding_agrees(
   require before.agrees_with(truth), is_sound_with(after, before, added, number)
   claim after.agrees_with(truth.plus(added, number))
 
-  unfold before.agrees_with(truth)
   prove after.has_numbers_of(truth.plus(added, number))
   prove every stated, _ in truth.numbers {
     if after.homes.has(stated.first) or after.homes.has(stated.second) { before.stands(stated) }
   }
-
-  prove after.lacks_none_of(truth.plus(added, number))
 }
 
 proof fn withdrawing_agrees(before: Workspace, after: Workspace, truth: Standing, removed: Claim) {
@@ -304,13 +298,10 @@ proof fn withdrawing_agrees(before: Workspace, after: Workspace, truth: Standing
   require keeps_numbers(after, before)
   claim after.agrees_with(truth.minus(removed))
 
-  unfold before.agrees_with(truth)
   prove after.has_numbers_of(truth.minus(removed))
   prove every stated, _ in truth.numbers {
     if after.homes.has(stated.first) or after.homes.has(stated.second) { before.stands(stated) }
   }
-
-  prove after.lacks_none_of(truth.minus(removed))
 }
 
 // A cluster that shared a record with a held one would be that one.
@@ -334,9 +325,7 @@ proof fn loading_agrees(before: Workspace, after: Workspace, truth: Standing, lo
   claim after.agrees_with(truth)
 
   missing_cluster_has_room(before, truth, loaded)
-  unfold before.agrees_with(truth)
   prove after.has_numbers_of(truth)
-  prove after.lacks_none_of(truth)
 }
 
 proof fn together_is_joined(work: Workspace, truth: Standing, from: Str) {
@@ -362,7 +351,6 @@ proof fn objection_spans(work: Workspace, truth: Standing, link: Claim, apart: C
   claim truth.objects(apart, link)
     == (apart.kind is :different and work.stands(apart) and spans(work, apart, link))
 
-  unfold work.agrees_with(truth)
   together_is_joined(work, truth, link.first)
   together_is_joined(work, truth, link.second)
 }
@@ -406,7 +394,6 @@ proof fn objection_is_oldest(
     if truth.objects(apart, link) { found.number <= number }
   } by {
     objection_spans(work, truth, link, apart)
-    prove work.clusters[small].claims.get(apart) == number
     prove cluster.keeps_out(apart, work.clusters[large])
   }
 }
@@ -456,9 +443,4 @@ proof fn all_clusters_are_right(work: Workspace, truth: Standing) {
   require work.agrees_with(truth)
   claim work.is_sound()
     and every home, _ in work.clusters { truth.has_cluster(work.clusters[home]) }
-
-  unfold work.agrees_with(truth)
-  prove every home, _ in work.clusters { truth.has_cluster(work.clusters[home]) } by {
-    clusters_are_right(work, truth, home)
-  }
 }
