@@ -22,8 +22,9 @@
 4. The chain that I'm shown is made of standing same-person claims, really joins the two records,
    and is as short as any. I'm told that there's none only if there's none.
 5. Once a claim or a withdrawal is acknowledged, it's never lost or rewritten, whatever crashes and
-   whoever else is working. One that's interrupted happens completely or not at all.
-6. A damaged file gets me an error, and never a wrong cluster.
+   whoever else is working, and none is acknowledged into a damaged log. One that's interrupted
+   happens completely or not at all.
+6. A damaged file gets me an error, and never a wrong cluster, even if the log is all that I have.
 
 ## Other rules
 - Names are compared byte for byte, so case and the Unicode form of an accent both matter.
@@ -42,7 +43,7 @@
   change is damage if anything follows it, or if a layer's name shows that it had been saved.
   Otherwise it's a crash's leftover: commands warn of it, and the next change takes its place.
 - A bad last receipt loses nothing. Commands warn of it, and any that writes mends it. `verify` also
-  fails if a layer shows that the change had been saved.
+  fails if a layer shows that the change had been saved with one.
 - A log from before receipts is read as it is, and gets one from the next command that writes. Until
   then, its last change is taken for a crash's leftover only if it's cut short. Builds from before
   receipts report a log that has them as damaged.
