@@ -352,6 +352,21 @@ test "nothing is added to a log that's damaged under its layers, until it's mend
   })
 }
 
+test "nothing is added to a log that was mended with the wrong backup" with scenarios {
+  with_empty_store(() => {
+    _ = ok("same a b -s x")
+    _ = ok("same d e -s x")
+    expect run_command("other init").exit_code == 0
+    expect run_command("other same a c -s x").exit_code == 0
+    backup = read_file_bytes("other/claims.log") else panic("no log")
+    spliced = concat([backup, contents("claims.log")[backup.size..]])
+    write_file("store/claims.log", spliced)
+
+    for command in whole_log_commands { expect run_command("store {command}") == damaged_at(2) }
+    expect contents("claims.log") == spliced
+  })
+}
+
 // Leaves what a backup has.
 fn keep_only_the_log() {
   for number in 1..=3 { remove_file("store/overlay-0000000{number}") }
