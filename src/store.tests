@@ -194,6 +194,44 @@ test "a writer notices a changed byte in any change that the layers cover" {
   }
 }
 
+type Links = List<(Name, Name)> where it.size <= 4
+
+// Makes a new store with a change for each link. Names of one length make frames of one size.
+fn store_of(links: Links) {
+  io.remove_tree("store")
+  create("store")
+  var expected = Model {}
+  for (one, other) in links { take_step(edit expected, :link(one, other)) }
+}
+
+fn can_open(access: Access) -> Bool {
+  _ = open("store", access) catch Damage(_) { return false }
+  true
+}
+
+fn reads_from_the_start() -> Bool {
+  open("store", :read_only).each_change((_, _) => {}) catch Damage(_) { return false }
+  true
+}
+
+test "whatever is written over a log, a writer accepts it just if it all reads back" (
+  theirs: Links,
+  ours: Links,
+) {
+  set_time_limit(120s)
+  store_of(theirs)
+  other = io.read("store/claims.log")
+  store_of(ours)
+  whole = io.read("store/claims.log")
+  for at in 0..=min(other.size, whole.size) by 5 {
+    for log in [concat([other[..at], whole[at..]]), concat([whole[..at], other[at..]])] {
+      Fs.files["store/claims.log"] = log
+      is_readable = reads_from_the_start()
+      expect can_open(:read_write) == is_readable
+    }
+  }
+}
+
 test "verify notices a well-formed snapshot that lacks, repeats or changes a cluster" {
   _ = sample_store()
   end = open("store", :read_only).end
