@@ -50,23 +50,24 @@ pub fn read_payload(file: io.File, at: Size) -> List<u8>? {
   payload
 }
 
-// Passes over the frame that `input` is at, and returns whether it's whole. It holds only a piece
-// of the payload at a time.
-pub fn skip_checked(edit input: io.Reader) -> Bool {
+// Passes over the frame that `input` is at, and returns its header if it's whole. It holds only a
+// piece of the payload at a time.
+pub fn skip_checked(edit input: io.Reader) -> Header? {
   _ = input.fill(header_size)
-  header = decode_header(input.position(), input.buffered()) else return false
+  header = try decode_header(input.position(), input.buffered())
   input.skip(header_size)
 
   var left: Int = header.size, checksum: u32 = 0
   while left > 0 {
     size = min(input.fill(1), left)
-    if size == 0 { return false }
+    if size == 0 { return none }
     checksum = crc.crc32c(checksum, input.buffered()[..size])
     input.skip(size)
     left -= size
   }
 
-  checksum == header.checksum
+  if checksum != header.checksum { return none }
+  header
 }
 
 // Whether some frame begins after offset `at`, even one that's cut short.

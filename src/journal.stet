@@ -24,9 +24,21 @@ pub data Withdrawal { number: Number, stated: Claim, reason: Remark? }
 pub type Change = made(List<Claim>) | withdrawn(Withdrawal)
 
 // `previous` is the checksum of the entry before, so each checksum stands for the whole history.
+// It has to stay the first field, for `previous_in`.
 data Entry { previous: u32, change: Change }
 
 Entry is Bytes { is_saved = true }
+
+// This many of an entry's bytes are enough for its fields' names and `previous`.
+const entry_head_size = 64
+
+// Reads an entry's `previous` from the start of its frame, without decoding its change.
+fn previous_in(frame: [u8]) -> u32? {
+  var entry = try bytes.In.of(frame, frames.header_size), at = 0
+  _ = try entry.names()
+  entry.moved(edit at)
+  bytes.try_decode_at<u32>(frame, edit at)
+}
 
 // A point in the log's history. It's at offset `size`, between a change and its receipt.
 pub data Position {
@@ -85,14 +97,20 @@ pub fn Journal.reaches(self, position: Position) -> Bool {
   header.checksum == position.last_checksum and position.size <= @file.size()
 }
 
-// Checks every byte before `to` against its checksum. That's far quicker than reading the changes.
+// Checks every byte before `to` against its checksum, and that each change follows from the one
+// before. That's far quicker than reading the changes.
 pub fn Journal.check_up_to(self, to: Position) {
-  var input = @file.reader(at: start.size), change_count = 0
-  while input.position() < to.size {
-    frame_at = input.position()
-    if not frames.skip_checked(edit input) { fail Damage.bad_change(change_count + 1) }
-    if input.position() > frame_at + receipt_size { change_count += 1 }
+  var input = @file.reader(at: start.size), last_checksum = start.last_checksum
+  for number in 1..=to.change_count {
+    _ = input.fill(receipt_size + frames.header_size + entry_head_size)
+    if input.buffered().starts_with(receipt_at(input.position())) { input.skip(receipt_size) }
+
+    damage = Damage.bad_change(number)
+    if previous_in(input.buffered()) != last_checksum { fail damage }
+    last_checksum = frames.skip_checked(edit input)?.checksum else fail damage
   }
+
+  if input.position() != to.size or last_checksum != to.last_checksum { fail Damage.out_of_step }
 }
 
 fn Journal.has_receipt_at(self, offset: Size) -> Bool {
