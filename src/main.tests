@@ -352,6 +352,18 @@ test "nothing is added to a log that's damaged under its layers, until it's mend
   })
 }
 
+test "a damaged header on the last change isn't taken for a log that lacks it" with scenarios {
+  with_family(() => {
+    header_at = contents("claims.log").size
+    _ = ok("same census tithe -s address")
+    answers = lookups.map(command => ok(command))
+
+    flip_byte("claims.log", header_at)
+    for command in whole_log_commands { expect run_command("store {command}") == damaged_at(4) }
+    expect lookups.map(command => ok(command)) == answers
+  })
+}
+
 test "nothing is added to a log that was mended with the wrong backup" with scenarios {
   with_empty_store(() => {
     _ = ok("same a b -s x")
