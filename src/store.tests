@@ -183,14 +183,26 @@ test "verify notices any changed byte, and no lookup gives a wrong cluster" {
   }
 }
 
-test "a writer notices a changed byte in any change that the layers cover" {
+test "a writer names the damaged change under the layers, and a reader gets past one bad byte" {
   set_time_limit(120s)
   _ = sample_store()
-  changes_end = open("store", :read_only).end.size
-  for at in 0..changes_end {
-    Fs.files["store/claims.log"][at] ^= 0x10
-    expect open("store", :read_write) fails Damage(_)
-    Fs.files["store/claims.log"][at] ^= 0x10
+  (end, right) = (open("store", :read_only).end, read_cluster("b"))
+  var starts = List<Size>()
+  open("store", :read_only).each_change((before, _) => starts.push(before.size))
+
+  whole = copy Fs.files["store/claims.log"]
+  width = each(1, 20)
+  for at in 0..end.size {
+    Fs.files["store/claims.log"] = copy whole
+    for spoiled in at..min(at + width, end.size) { Fs.files["store/claims.log"][spoiled] ^= 0x10 }
+    if at < journal.start.size {
+      expect open("store", :read_write) fails Damage.not_a_log
+      continue
+    }
+
+    number = starts.count(start => start <= at)
+    expect open("store", :read_write) fails Damage.bad_change(found) and found == number
+    if width == 1 { expect read_cluster("b") == right }
   }
 }
 
