@@ -90,11 +90,17 @@ pub fn open(folder: Path) -> Journal {
   Journal { path, file }
 }
 
-// Whether the log's history passes through this position.
+// Whether the log's history passes through this position. The last change's header shows that, or
+// its payload if the header is damaged.
 pub fn Journal.reaches(self, position: Position) -> Bool {
   if position == start { return true }
-  header = frames.read_header(@file, position.last_frame_at) else return false
-  header.checksum == position.last_checksum and position.size <= @file.size()
+  if frames.read_header(@file, position.last_frame_at) is some(header) {
+    return header.checksum == position.last_checksum and position.size <= @file.size()
+  }
+
+  payload_at = position.last_frame_at + frames.header_size
+  payload = @file.read_exact(payload_at, position.size - payload_at) else return false
+  frames.Header.of(payload).checksum == position.last_checksum
 }
 
 // Checks every byte before `to` against its checksum, and that each change follows from the one

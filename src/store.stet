@@ -51,7 +51,10 @@ pub fn open(folder: Path, access: Access) -> Store {
   log = journal.open(folder)
   var current = View(stack.open(folder))
   layers_end = current.layers.end()
-  if not log.reaches(layers_end) { fail Damage.out_of_step }
+  if not log.reaches(layers_end) {
+    _ = log.read_from(journal.start, (_, _) => {})  // If the cause is damage, this says where.
+    fail Damage.out_of_step
+  }
 
   // The layers can answer a reader, but a change is only safe in a log that can be read up to it.
   if access is :read_write { log.check_up_to(layers_end) }
