@@ -309,6 +309,28 @@ test "rebuild mends a damaged snapshot or overlay" with scenarios {
   })
 }
 
+test "an overlay that has another's bytes in it gives no answer, and lets in no clash"
+    with scenarios {
+  with_empty_store(() => {
+    _ = ok("same a b -s x")
+    _ = ok("same c d -s x")
+    other = contents("overlay-00000001")
+    frame_size = 16 + Int(other[0])
+    write_file("store/overlay-00000002", concat([
+      other[..frame_size],
+      contents("overlay-00000002")[frame_size..],
+    ]))
+
+    for command in ["different c d -s y", "cluster c", "verify"] {
+      expect run_command("store {command}")
+        == failure(3, "idlinks: overlay-00000002 is damaged. Run rebuild")
+    }
+
+    _ = ok("rebuild")
+    expect ok("chain c d").contains("by 1 link")
+  })
+}
+
 const receipt_size = 16
 
 // Each of them works on the family's store.
