@@ -68,6 +68,46 @@ test "every changed byte and every cut is noticed" {
   }
 }
 
+// Clusters whose numbers have one digit make frames of one size.
+type Digit = Int where 1 <= it <= 9
+type Digits = List<Digit> where it.size <= 3
+
+fn pairs_of(numbers: Digits) -> List<Cluster> { Set.of(numbers).map(number => pair(number)) }
+
+// What a layer says of each claim's number, or none where it reports damage.
+fn answers() -> List<Cluster??> {
+  List.filled_by(9, at => {
+    var opened = open(".", "layer") catch Damaged(_) { return none }
+    found = opened.find(:number(at + 1)) catch Damaged(_) { return none }
+    some(found)
+  })
+}
+
+fn fits(found: [Cluster??], right: [Cluster??]) -> Bool {
+  for at, answer in found {
+    if answer is not none and answer != right[at] { return false }
+  }
+
+  true
+}
+
+test "a mix of two layers answers as one of them does, or reports damage" (
+  first: Digits,
+  second: Digits,
+) {
+  set_time_limit(120s)
+  _ = written(pairs_of(first))
+  (start, its_answers) = (io.read("layer"), answers())
+  _ = written(pairs_of(second))
+  (rest, own_answers) = (io.read("layer"), answers())
+
+  for at in 0..min(start.size, rest.size) by 3 {
+    Fs.files["layer"] = concat([start[..at], rest[at..]])
+    found = answers()
+    expect fits(found, its_answers) or fits(found, own_answers)
+  }
+}
+
 fn in_order(of: Cluster) -> (List<Record>, List<Claim>, List<Number>) {
   (of.records.keys(), of.claims.keys(), of.claims.values())
 }
