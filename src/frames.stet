@@ -3,7 +3,8 @@
 //     size of the payload: 8 | checksum of the payload: 4 | checksum of the header: 4
 //
 // Numbers are little-endian, and checksums are CRC-32C. The header's checksum also covers the
-// frame's offset, so a frame is valid only where it was written.
+// frame's offset, so a frame is valid only where it was written. A file can also give its frames a
+// `stamp` for that checksum to cover, so that they aren't valid in another file.
 import crc
 import io
 
@@ -15,36 +16,36 @@ pub fn Header.of(payload: [u8]) -> Header {
   Header { size: payload.size, checksum: crc.crc32c(0, payload) }
 }
 
-fn header_checksum(at: Size, fields: [u8]) -> u32 {
-  crc.crc32c(crc.crc32c(0, u64(at).le_bytes()), fields)
+fn header_checksum(at: Size, fields: [u8], stamp: u32) -> u32 {
+  crc.crc32c(crc.crc32c(stamp, u64(at).le_bytes()), fields)
 }
 
 // The frame that holds `payload` at offset `at`.
-pub fn encode(at: Size, payload: [u8]) -> List<u8> {
+pub fn encode(at: Size, payload: [u8], stamp: u32 = 0) -> List<u8> {
   header = Header.of(payload)
   var frame = List<u8>()
   frame.put_le64(u64(header.size))
   frame.put_le32(header.checksum)
-  frame.put_le32(header_checksum(at, frame))
+  frame.put_le32(header_checksum(at, frame, stamp))
   frame.extend(payload)
   frame
 }
 
 // Reads the header at the start of `raw`, which came from offset `at`.
-pub fn decode_header(at: Size, raw: [u8]) -> Header? {
+pub fn decode_header(at: Size, raw: [u8], stamp: u32 = 0) -> Header? {
   size = try Size.of(try raw.le64(0))
   checksum = try raw.le32(8)
-  if try raw.le32(12) != header_checksum(at, raw[..12]) { return none }
+  if try raw.le32(12) != header_checksum(at, raw[..12], stamp) { return none }
   Header { size, checksum }
 }
 
-pub fn read_header(file: io.File, at: Size) -> Header? {
-  decode_header(at, try file.read_exact(at, header_size))
+pub fn read_header(file: io.File, at: Size, stamp: u32 = 0) -> Header? {
+  decode_header(at, try file.read_exact(at, header_size), stamp)
 }
 
 // The payload of the frame at `at`, or none if it's cut short or damaged.
-pub fn read_payload(file: io.File, at: Size) -> List<u8>? {
-  header = try read_header(file, at)
+pub fn read_payload(file: io.File, at: Size, stamp: u32 = 0) -> List<u8>? {
+  header = try read_header(file, at, stamp)
   payload = try file.read_exact(at + header_size, header.size)
   if Header.of(payload) != header { return none }
   payload

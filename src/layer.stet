@@ -21,7 +21,9 @@ const trailer_size = frames.header_size + 8
 // The layer has each cluster that the log's changes from `from` to `to` touched, as it was at `to`.
 pub data Span { from: Position, to: Position }
 
-data Contents { span: Span, cluster_count: Size, bucket_offsets: List<Size> }
+// The frames of the clusters and buckets have `stamp`, which is drawn afresh for each file, so that
+// a piece of another layer isn't taken for this one's. It's 0 in a layer from before stamps.
+data Contents { span: Span, cluster_count: Size, bucket_offsets: List<Size>, stamp: u32 = 0 }
   where not bucket_offsets.is_empty()
 
 // The slots are in order of their hashes.
@@ -65,24 +67,26 @@ pub fn write<E>(
   span: Span,
   fill: fn(fn(Cluster) fails io.Error) fails E | io.Error,
 ) {
+  stamp = u32(Random.below(1 << 32))
   io.save_with("{folder}/{name}", add => {
     var size: Size = 0, cluster_count = 0, slots = List<Slot>()
     fill(each => {
-      add_slots(edit slots, each, put_frame(add, edit size, bytes.encode(each)))
+      add_slots(edit slots, each, put_frame(add, edit size, bytes.encode(each), stamp))
       cluster_count += 1
     })
 
-    bucket_offsets = into_buckets(slots).map(each => put_frame(add, edit size, bytes.encode(each)))
-    contents = Contents { span, cluster_count, bucket_offsets }
+    bucket_offsets =
+      into_buckets(slots).map(each => put_frame(add, edit size, bytes.encode(each), stamp))
+    contents = Contents { span, cluster_count, bucket_offsets, stamp }
     contents_offset = put_frame(add, edit size, bytes.encode(contents))
     _ = put_frame(add, edit size, u64(contents_offset).le_bytes())
   })
 }
 
 // Returns the frame's offset.
-fn put_frame(add: fn([u8]) fails io.Error, edit size: Size, payload: [u8]) -> Size {
+fn put_frame(add: fn([u8]) fails io.Error, edit size: Size, payload: [u8], stamp: u32 = 0) -> Size {
   offset = size
-  frame = frames.encode(offset, payload)
+  frame = frames.encode(offset, payload, stamp)
   add(frame)
   size += frame.size
   offset
@@ -127,7 +131,7 @@ fn read_contents(file: io.File) -> Contents? {
 pub fn Layer.span(self) -> Span { @contents.span }
 
 fn Layer.payload_at(self, offset: Size) -> List<u8> {
-  frames.read_payload(@file, offset) else fail Damaged { name: @name }
+  frames.read_payload(@file, offset, @contents.stamp) else fail Damaged { name: @name }
 }
 
 fn Layer.decode<T: Bytes<bytes.Anywhere> + Owned>(self, payload: [u8]) -> T {

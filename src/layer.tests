@@ -96,6 +96,9 @@ test "a mix of two layers answers as one of them does, or reports damage" (
   second: Digits,
 ) {
   set_time_limit(120s)
+
+  // Generated draws are often equal, where real stamps are once in four billion.
+  for stamp in [each(0, 1), 2] { Random.below.answer_next(stamp) }
   _ = written(pairs_of(first))
   (start, its_answers) = (io.read("layer"), answers())
   _ = written(pairs_of(second))
