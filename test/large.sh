@@ -36,6 +36,15 @@ expect 'by 200,000 links' line chain r0 r200000
 expect 'split in two' line withdraw 100000
 expect '2 clusters' line verify
 
+# New records whose names have the same CRC-32 as those in a large cluster. This takes well under a
+# second, unless that cluster is read for each of them.
+awk 'BEGIN { for (r = 0; r < 30000; r++) printf "same\tplumless-%d\thub\tx\n", r }' > hub.tsv
+awk 'BEGIN { for (r = 0; r < 30000; r++) printf "same\tbuckeroo-%d\tw%d\tx\n", r, r }' > new.tsv
+expect 'empty' alike init
+expect 'added 30,000 claims' alike import hub.tsv
+timeout 30 "$PROGRAM" alike import new.tsv > out || { echo 'the import was too slow'; exit 1; }
+expect '30,001 clusters' alike verify
+
 # Two researchers link each of 50 records, at the same time, to people who are different. Exactly
 # one of each pair has to be refused.
 expect 'empty' busy init
