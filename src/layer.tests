@@ -1,3 +1,4 @@
+import random
 import system { FakeDisk }
 import ./claims { Claim }
 import ./helpers { same }
@@ -48,6 +49,24 @@ test "names with the same hash aren't confused" {
 
   var both = written([Cluster.alone("plumless"), Cluster.alone("buckeroo")])
   expect both.find(:record("buckeroo")) == Cluster.alone("buckeroo")
+}
+
+// A cluster may be huge, so a lookup mustn't read one just to find that it lacks the key. With this
+// many keys, some 32-bit hashes are alike by chance.
+test "looking up a key that a layer lacks reads no cluster" {
+  set_time_limit(120s)
+  var rng = random.new(1)
+  names = List.filled_by(400_000, _ => "r{rng.below(1 << 62)}")
+  var big = Cluster.alone("plumless")
+  for name in names[..200_000] { big.records.add(name) }
+  var opened = written([big])
+  Fs.files["layer"][frames.header_size] ^= 1
+
+  expect opened.find(:record("plumless")) fails Damaged { name: "layer" }
+  for at, name in names[200_000..] {
+    expect opened.find(:record(name)) is none
+    expect opened.find(:number(at + 1)) is none
+  }
 }
 
 fn look_up_first() -> Cluster? {
