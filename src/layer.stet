@@ -26,8 +26,9 @@ pub data Span { from: Position, to: Position }
 data Contents { span: Span, cluster_count: Size, bucket_offsets: List<Size>, stamp: u32 = 0 }
   where not bucket_offsets.is_empty()
 
-// The slots are in order of their hashes.
-data Bucket { hashes: List<u32>, offsets: List<Size> } where hashes.size == offsets.size
+// The slots are in order of their hashes. A layer from before `second_hashes` has none.
+data Bucket { hashes: List<u32>, offsets: List<Size>, second_hashes: List<u32> = [] }
+  where hashes.size == offsets.size, second_hashes.is_empty() or second_hashes.size == hashes.size
 
 Contents is Bytes { is_saved = true }
 Bucket is Bytes { is_saved = true }
@@ -38,6 +39,15 @@ fn Key.hash(self) -> u32 {
   match self {
     :record(name) => crc.crc32(0, name)
     :number(number) => crc.crc32(0, u64(number).le_bytes())
+  }
+}
+
+// Among many keys, some share a hash. This tells them apart without reading a cluster, which may be
+// huge.
+fn Key.second_hash(self) -> u32 {
+  match self {
+    :record(name) => crc.crc32c(0, name)
+    :number(number) => crc.crc32c(0, u64(number).le_bytes())
   }
 }
 
@@ -58,7 +68,11 @@ pub Damaged is Shown {
   fn text(self) -> LogLine { "{system.unquoted_line(@name)} is damaged" }
 }
 
-data Slot { hash: u32, offset: Size }
+data Slot { hash: u32, second_hash: u32, offset: Size }
+
+fn Key.slot(self, offset: Size) -> Slot {
+  Slot { hash: @hash(), second_hash: @second_hash(), offset }
+}
 
 // Writes a layer that has the clusters that `fill` passes on. It appears whole or not at all.
 pub fn write<E>(
@@ -93,8 +107,8 @@ fn put_frame(add: fn([u8]) fails io.Error, edit size: Size, payload: [u8], stamp
 }
 
 fn add_slots(edit slots: List<Slot>, of: Cluster, offset: Size) {
-  for record in of.records { slots.push(Slot { hash: Key.record(record).hash(), offset }) }
-  for _, number in of.claims { slots.push(Slot { hash: Key.number(number).hash(), offset }) }
+  for record in of.records { slots.push(Key.record(record).slot(offset)) }
+  for _, number in of.claims { slots.push(Key.number(number).slot(offset)) }
 }
 
 fn into_buckets(take slots: List<Slot>) -> List<Bucket> {
@@ -104,7 +118,11 @@ fn into_buckets(take slots: List<Slot>) -> List<Bucket> {
     first = slots.partition_point(slot => bucket_of(slot.hash, count) < number)
     end = slots.partition_point(slot => bucket_of(slot.hash, count) <= number)
     own = slots[first..end]
-    Bucket { hashes: own.map(slot => slot.hash), offsets: own.map(slot => slot.offset) }
+    Bucket {
+      hashes: own.map(slot => slot.hash),
+      offsets: own.map(slot => slot.offset),
+      second_hashes: own.map(slot => slot.second_hash),
+    }
   })
 }
 
@@ -138,8 +156,9 @@ fn Layer.decode<T: Bytes<bytes.Anywhere> + Owned>(self, payload: [u8]) -> T {
   bytes.try_decode<T>(payload) else fail Damaged { name: @name }
 }
 
-// The offsets of the clusters that have a key with this hash.
-fn Layer.candidates(edit self, hash: u32) -> List<Size> {
+// The offsets of the clusters that have a key with this key's hashes.
+fn Layer.candidates(edit self, key: Key) -> List<Size> {
+  hash = key.hash()
   number = bucket_of(hash, @contents.bucket_offsets.size)
   if not @buckets.has(number) {
     @buckets[number] = @decode<Bucket>(@payload_at(@contents.bucket_offsets[number]))
@@ -148,7 +167,14 @@ fn Layer.candidates(edit self, hash: u32) -> List<Size> {
   bucket = @buckets[number]
   first = bucket.hashes.partition_point(each => each < hash)
   end = bucket.hashes.partition_point(each => each <= hash)
-  copy bucket.offsets[first..end]
+  var offsets = List<Size>()
+  for at in first..end {
+    if bucket.second_hashes.is_empty() or bucket.second_hashes[at] == key.second_hash() {
+      offsets.push(bucket.offsets[at])
+    }
+  }
+
+  offsets
 }
 
 // Whether each record that has been looked up was found in just the layers that have it, with its
@@ -170,7 +196,7 @@ pub spec fn is_lookup(clusters: [Cluster], record: Str, found: Cluster?) -> Bool
 pub fn Layer.find(edit self, key: Key) -> Cluster? {
   claim @name == old @name
 
-  for offset in @candidates(key.hash()) {
+  for offset in @candidates(key) {
     found = @decode<Cluster>(@payload_at(offset))
     if key.is_in(found) { return found }
   }
@@ -208,5 +234,10 @@ pub fn Layer.check(self) {
   }
 
   stored = @contents.bucket_offsets.map(offset => @decode<Bucket>(@payload_at(offset)))
-  if stored != into_buckets(slots) { fail Damaged { name: @name } }
+  var expected = into_buckets(slots)
+  if stored.all(bucket => bucket.second_hashes.is_empty()) {
+    for edit bucket in expected { bucket.second_hashes = [] }
+  }
+
+  if stored != expected { fail Damaged { name: @name } }
 }

@@ -42,13 +42,18 @@ test "each cluster is found by its records and its claims, in a layer of any siz
   expect opened.find(:number(401)) is none
 }
 
-test "names with the same hash aren't confused" {
-  expect Key.record("plumless").hash() == Key.record("buckeroo").hash()
-  var one = written([Cluster.alone("plumless")])
-  expect one.find(:record("buckeroo")) is none
+const alike_in_both_hashes: (Record, Record) = ("hhhhhhhhhhhhhhhhhhhhhh", "ljkkkjkhjjinjmkhhokjjh")
 
-  var both = written([Cluster.alone("plumless"), Cluster.alone("buckeroo")])
-  expect both.find(:record("buckeroo")) == Cluster.alone("buckeroo")
+expect Key.record(alike_in_both_hashes.0).slot(0) == Key.record(alike_in_both_hashes.1).slot(0)
+
+test "names with the same hash aren't confused" {
+  (stored, alike) = each<(Record, Record)>(("plumless", "buckeroo"), alike_in_both_hashes)
+  expect Key.record(stored).hash() == Key.record(alike).hash()
+  var one = written([Cluster.alone(stored)])
+  expect one.find(:record(alike)) is none
+
+  var both = written([Cluster.alone(stored), Cluster.alone(alike)])
+  expect both.find(:record(alike)) == Cluster.alone(alike)
 }
 
 // A cluster may be huge, so a lookup mustn't read one just to find that it lacks the key. With this
