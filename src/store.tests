@@ -255,6 +255,22 @@ test "verify notices a well-formed snapshot that lacks, repeats or changes a clu
   expect open_and_verify() fails Problem.clusters_differ
 }
 
+// Replaces the sample's overlay, which should have a alone, and b with c.
+fn write_overlay(clusters: [Cluster]) {
+  span = layer.open("store", "overlay-00000002").span()
+  layer.write("store", "overlay-00000002", span, put => for stored in clusters { put(stored) })
+}
+
+fn unlinked_pair() -> Cluster { Cluster { records: Set.of(["a", "f"]), claims: Map() } }
+
+test "verify notices a record that's left in its old cluster, or joined by no claim" {
+  _ = sample_store()
+  (left_behind, joined) = ([read_cluster("b")], [read_cluster("b"), unlinked_pair()])
+  write_overlay(if each(true, false) { left_behind[..] } else { joined[..] })
+  expect read_cluster("a").records.size > 1
+  expect open_and_verify() fails Problem.clusters_differ
+}
+
 test "with the log alone, a changed byte is an error, unless it's in the last receipt" {
   set_time_limit(120s)
   expected = sample_store()
