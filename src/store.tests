@@ -271,6 +271,31 @@ test "verify notices a record that's left in its old cluster, or joined by no cl
   expect open_and_verify() fails Problem.clusters_differ
 }
 
+test "whatever clusters an overlay has, verify passes only if every lookup is right" {
+  set_time_limit(120s)
+  _ = sample_store()
+  everyone: List<Record> = ["a", "b", "c", "d", "e", "f"]
+  right = everyone.map(record => read_cluster(record))
+  var snapshot = layer.open("store", "snapshot-00000001")
+  stale = snapshot.find(:record("a")) else panic("a was sealed")
+  pool = [right[0], right[1], right[3], right[5], stale, Cluster.alone("d"), unlinked_pair()]
+
+  for choice in 0..1 << pool.size {
+    var chosen = List<Cluster>()
+    for at, stored in pool {
+      if (choice >> at) % 2 == 1 { chosen.push(stored) }
+    }
+
+    write_overlay(chosen)
+    has_overlap = everyone.any(record => chosen.count(stored => stored.records.has(record)) > 1)
+    if has_overlap or everyone.map(record => read_cluster(record)) != right {
+      expect open_and_verify() fails Problem.clusters_differ
+    } else {
+      expect open_and_verify() == Census { cluster_count: 3, standing_count: 2 }
+    }
+  }
+}
+
 test "with the log alone, a changed byte is an error, unless it's in the last receipt" {
   set_time_limit(120s)
   expected = sample_store()
