@@ -109,7 +109,7 @@ pub fn Stack.add_overlay(
 }
 
 // Visits the current cluster of each record that a standing claim names.
-pub fn Stack.each_cluster<E>(self, visit: fn(Cluster) fails E) {
+fn Stack.each_cluster<E>(self, visit: fn(Cluster) fails E) {
   claim every files: Files {
     every truth: Standing {
       if succeeds and layering.is_right(files, @names(), truth) and layer.scans_match(files) {
@@ -239,6 +239,22 @@ fn visit_current<E>(
     }
 
     if not each.claims.is_empty() { each.pass_to(visit) }
+  }
+}
+
+// Visits each cluster that has a record that no newer layer has. Unlike `each_cluster`, it doesn't
+// suppose that the layers are right.
+pub fn Stack.each_findable<E>(self, visit: fn(Cluster) fails E) {
+  var hidden = Set<Record>()
+  for at, source in reverse @layers {
+    var own = Set<Record>(), place = layer.Place {}
+    while source.read(place) is some((each, next)) {
+      if not hidden.has_all(each.records) { visit(each) }
+      if at > 0 { own.add_all(each.records) }  // Only an older layer would need these.
+      place = next
+    }
+
+    hidden.add_all(own)
   }
 }
 

@@ -178,11 +178,16 @@ pub fn Store.verify(self) -> Census {
   var unseen = Set<Record>()  // The first record of each rebuilt cluster.
   rebuilt.work.each_cluster(each => _ = unseen.add(each.records.key_at(0)))
   census = Census { cluster_count: unseen.size, standing_count: rebuilt.standing_count }
-  @view.each_cluster(stored => {
-    record =
-      stored.records.keys().first_where(each => unseen.has(each)) else fail Problem.clusters_differ
-    if stored != rebuilt.work.cluster_of(record) { fail Problem.clusters_differ }
-    unseen.swap_remove(record)
+  @view.each_findable(stored => {
+    record = stored.records.key_at(0)
+    if rebuilt.work.holds(record) {
+      right = rebuilt.work.cluster_of(record)
+      if stored != right or not unseen.swap_remove(right.records.key_at(0)) {
+        fail Problem.clusters_differ
+      }
+    } else if stored != Cluster.alone(record) {
+      fail Problem.clusters_differ
+    }
   })
 
   if not unseen.is_empty() { fail Problem.clusters_differ }

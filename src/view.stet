@@ -240,10 +240,10 @@ pub fn View.write_overlay(edit self, end: Position) {
 // Returns the new snapshot's name.
 pub fn View.seal(edit self) -> Text { @layers.seal() }
 
-// Visits the current cluster of each record that a standing claim names.
-pub fn View.each_cluster<E>(self, visit: fn(Cluster) fails E) {
-  @work.each_cluster(each => if not each.claims.is_empty() { visit(each) })
-  @layers.each_cluster(each => if not each.records.any(record => @work.holds(record)) {
+// Visits every cluster that a lookup could give, whether or not the layers are right.
+pub fn View.each_findable<E>(self, visit: fn(Cluster) fails E) {
+  @work.each_cluster(visit)
+  @layers.each_findable(each => if not each.records.all(record => @work.holds(record)) {
     visit(each)
   })
 }
