@@ -1,7 +1,7 @@
 // These tests run the real main on a simulated machine.
 import server/scenarios {
-  CommandResult, check_all_or_nothing, check_concurrent, power_loss, read_file_bytes, remove_file,
-  run_command, write_file,
+  CommandResult, check_all_or_nothing, check_concurrent, main_host, power_loss, read_file_bytes,
+  remove_file, run_command, write_file,
 }
 
 // Runs a command on the test's store, and returns its output. It has to succeed, with no warning.
@@ -512,6 +512,25 @@ fn with_layers(scene: fn()) {
     _ = ok("same deed tithe -s x")
     write_file("claims.tsv", "same\twill\tcensus\tx\ndifferent\tdeed\tcensus\tx\n")
     scene()
+  })
+}
+
+fn says_it_may_be_saved(outcome: CommandResult) -> Bool {
+  outcome.stderr.ends_with("The change may have been saved even so, which history will show\n")
+}
+
+test "a disk that fills between a change and its receipt isn't reported as a plain failure"
+    with scenarios {
+  with_family(() => {
+    size = contents("claims.log").size
+    _ = ok("same c d -s x")
+    room = contents("claims.log").size - size - 1
+    main_host().edit_disk(disk => disk.free_bytes = room)
+
+    outcome = run_command("store same e f -s x")
+    expect outcome.exit_code == 3
+    expect ok("chain e f").contains("by 1 link")
+    expect says_it_may_be_saved(outcome)
   })
 }
 
