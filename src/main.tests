@@ -534,6 +534,21 @@ test "a disk that fills between a change and its receipt isn't reported as a pla
   })
 }
 
+test "whatever fails, a command that reports a failure has changed nothing, or says that it may have"
+    with scenarios {
+  set_time_limit(300s)
+  writer = each(Writer.all)
+  with_layers(() => {
+    before = ok("history")
+    outcome = simulate(() => run_command(writer.arguments))
+    was_killed = outcome.exit_code >= 128
+    says_so = says_it_may_be_saved(outcome) or outcome.stderr.contains("was carried out")
+    if outcome.exit_code != 0 and not was_killed and not says_so {
+      expect run_command("store history").stdout == before
+    }
+  })
+}
+
 test "whatever fails, a command happens completely or not at all" with scenarios {
   set_time_limit(300s)
   writer = each(Writer.all)
