@@ -209,6 +209,9 @@ spec fn is_synced() -> Bool {
     and after io.Appender.add(_, _) returned _ { io.Appender.sync returned _ }
 }
 
+// Adding a change failed partway. If all of it got into the log, it stands.
+pub data Unconfirmed { cause: io.Error }
+
 // Durably adds a change at `end`, which has been secured, and returns the new end.
 pub fn Journal.append(self, end: Position, change: Change) -> Position {
   // Each frame is synced before the next is added, and the last before the change is acknowledged.
@@ -220,9 +223,14 @@ pub fn Journal.append(self, end: Position, change: Change) -> Position {
   new_end = end.after(change, frame_at, payload)
 
   var log = @open_at(frame_at)
-  log.add(frames.encode(frame_at, payload))
-  log.sync()
-  log.add(receipt_at(new_end.size))
-  log.sync()
+  {
+    log.add(frames.encode(frame_at, payload))
+    log.sync()
+    log.add(receipt_at(new_end.size))
+    log.sync()
+  } catch cause {
+    fail Unconfirmed { cause }
+  }
+
   new_end
 }

@@ -23,6 +23,8 @@ const out_of_step = "claims.log lacks changes that the other files were made fro
 const how_to_mend = "Keep a copy of it. Then write a backup over its start, which keeps the later "
   + "changes: dd if=BACKUP of=STORE/claims.log conv=notrunc"
 
+const may_be_saved = "The change may have been saved even so, which history will show"
+
 // Keeps claims that two records describe the same person, and the clusters that they make.
 data Options { folder: cli.File, command: Command }
 
@@ -113,6 +115,7 @@ fn main() -> u8 {
       journal.Damage(:contradictory(number)) => {
         stop(:failed, "{journal.file_name} is damaged: claim #{number} contradicts others")
       }
+      journal.Unconfirmed(failed) => stop(:failed, "{failed.cause.unquoted()}. {may_be_saved}")
       layer.Damaged(damaged) => stop(:failed, "{damaged}. Run rebuild")
       store.Problem(:clusters_differ) => {
         stop(:failed, "the stored clusters differ from the log's. Run rebuild")

@@ -543,7 +543,8 @@ test "whatever fails, a command that reports a failure has changed nothing, or s
     outcome = simulate(() => run_command(writer.arguments))
     was_killed = outcome.exit_code >= 128
     says_so = says_it_may_be_saved(outcome) or outcome.stderr.contains("was carried out")
-    if outcome.exit_code != 0 and not was_killed and not says_so {
+    is_message_lost = outcome.exit_code == 3 and outcome.stderr.is_empty()
+    if outcome.exit_code != 0 and not was_killed and not is_message_lost and not says_so {
       expect run_command("store history").stdout == before
     }
   })
