@@ -178,7 +178,11 @@ pub fn Journal.has_bad_receipt(self, end: Position) -> Bool {
 // Bytes that look right are written again, since a sync that failed leaves them readable but marked
 // as saved.
 pub fn Journal.secure(self, end: Position, is_witnessed: Bool) {
-  claim before io.Appender.add(_, _) { is_synced() }
+  claim before io.Appender.add(_, _) {
+    is_synced() and after io.File.write_at(_, _, _) returned _ { io.File.sync returned _ }
+  }
+
+  claim if succeeds { is_synced() }
 
   has_receipt = @has_receipt_at(end.size)
   if has_receipt and is_witnessed { return }

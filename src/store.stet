@@ -47,6 +47,13 @@ fn lock_store(folder: Path, access: Access) -> io.Lock {
 }
 
 pub fn open(folder: Path, access: Access) -> Store {
+  // A writer has been through all of the log: it checks the start, and reads on from there.
+  claim if succeeds and access is :read_write {
+    any Journal.check_up_to(_, checked) returned _ {
+      any Journal.read_from(_, from, _) returned end { from == checked and end == result.end }
+    }
+  }
+
   lock = lock_store(folder, access)
   log = journal.open(folder)
   var current = View(stack.open(folder))
