@@ -9,8 +9,17 @@
 - A command that writes first checks every checksum in the log, so that nothing is acknowledged into
   a log that can't be read back. So its time grows with the log, and a damaged log with no backup
   leaves a store that can only answer `cluster` and `chain`. Should there be a way to salvage one?
+  Even one bad bit in an earlier change's receipt does that, though no claim is lost.
 - With the log alone, a copy that was cut short can't be told from a log that a crash tore, or from
   an older backup. If it ends partway through a change, commands warn and go on without that change.
+  They do the same if its end was wiped from a change's header on, which can lose several changes.
+  `verify` then exits with 0, and the next command that writes cuts those bytes off. These are the
+  exceptions to rules 5 and 6. Should commands stop there until someone confirms, even after a crash?
+- Will researchers on several machines share a store over a network? Turns are taken by a lock on
+  the folder, which on NFS or SMB may hold on one machine only, and then a change could be lost.
+  That hasn't been tried. It would need a lock file that every researcher may write.
+- `withdraw` shows each side of a split on one line, with commas between the records, so a name that
+  has a comma reads as two. Should it show a record on each line, as `cluster` does?
 
 ## Rules that must always hold
 1. Two records that are claimed to be different people are never in one cluster. A claim that would
@@ -47,3 +56,5 @@
 - A log from before receipts is read as it is, and gets one from the next command that writes. Until
   then, its last change is taken for a crash's leftover only if it's cut short. Builds from before
   receipts report a log that has them as damaged.
+- Snapshots and overlays from earlier builds are read as they are. Builds from before their frames
+  were stamped report newer ones as damaged, and their `rebuild` replaces them.
