@@ -451,6 +451,20 @@ test "a copy of the log that stops partway through a change is never used silent
   })
 }
 
+test "rebuild warns of an unfinished write, and clears it" with scenarios {
+  with_family(() => {
+    (log, history) = (contents("claims.log"), ok("history"))
+    write_file("store/claims.log", concat([log, "xxxxxxxxx"]))
+    expect run_command("store rebuild") == CommandResult {
+      stdout: "rebuilt snapshot-00000003 from the log\n",
+      stderr: leftover_warning(9),
+    }
+
+    expect ok("history") == history
+    expect contents("claims.log") == log
+  })
+}
+
 test "the history keeps withdrawn claims, even after a seal" with scenarios {
   with_family(() => {
     before = contents("claims.log")
