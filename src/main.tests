@@ -465,6 +465,61 @@ test "rebuild warns of an unfinished write, and clears it" with scenarios {
   })
 }
 
+// What follows the part of a log that's kept.
+type Ending = nothing | zeros | junk
+
+fn Ending.after(self, whole: [u8], kept: Size) -> List<u8> {
+  match self {
+    :nothing => copy whole[..kept]
+    :zeros => concat([whole[..kept], List.filled(whole.size - kept, u8(0))])
+    :junk => concat([whole[..kept], "xxxxxxxxx"])
+  }
+}
+
+const store_files: List<Text> = [
+  "claims.log", "overlay-00000001", "overlay-00000002", "snapshot-00000000", "snapshot-00000001",
+  "snapshot-00000002",
+]
+
+// Spoils a log of two changes from each of its bytes on, with none, one or both of its overlays
+// beside it. `scene` gets the log as it had been with no change, with one and with both.
+fn with_each_spoiled_log(scene: fn([List<u8>])) {
+  (ending, overlay_count) = (each(Ending.all), each(0..=2))
+  with_empty_store(() => {
+    var logs: List<List<u8>> = [contents("claims.log")]
+    for command in ["same a b -s x", "withdraw 1"] {
+      _ = ok(command)
+      logs.push(contents("claims.log"))
+    }
+
+    overlays = store_files[1..1 + overlay_count].map(name => (name, contents(name)))
+    for kept in 0..=logs[2].size {
+      for name in store_files { remove_file("store/{name}") }
+      for (name, bytes) in overlays { write_file("store/{name}", bytes) }
+      write_file("store/claims.log", ending.after(logs[2], kept))
+      scene(logs)
+    }
+  })
+}
+
+test "however a log ends, rebuild leaves just the changes that history showed, or refuses it too"
+    with scenarios {
+  set_time_limit(300s)
+  with_each_spoiled_log(logs => {
+    (spoiled, history) = (contents("claims.log"), run_command("store history"))
+    rebuilt = run_command("store rebuild")
+    expect rebuilt.exit_code == history.exit_code
+    if history.exit_code == 0 {
+      expect rebuilt.stderr == history.stderr
+      expect contents("claims.log") == logs[history.stdout.count("\n")]
+      expect ok("history") == history.stdout
+      expect ok("verify").starts_with("ok")
+    } else {
+      expect contents("claims.log") == spoiled
+    }
+  })
+}
+
 test "the history keeps withdrawn claims, even after a seal" with scenarios {
   with_family(() => {
     before = contents("claims.log")
