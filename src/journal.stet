@@ -198,6 +198,11 @@ pub fn Journal.secure(self, end: Position, is_witnessed: Bool) {
   log.sync()
 }
 
+// Removes whatever follows `end`, which has been secured, and its receipt.
+pub fn Journal.clear_leftover(self, end: Position) {
+  if @leftover_size(end) > 0 { _ = @open_at(end.size + receipt_size) }
+}
+
 // Opens the log to add to it at `size`, and removes whatever a crash left after that. That's
 // synced, along with all else in the file, or a second crash could leave some of it behind what's
 // added.

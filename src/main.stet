@@ -39,7 +39,7 @@ type Command =
   | history  // list every claim and withdrawal, oldest first
   | seal  // fold the overlays into a new snapshot
   | verify  // check the snapshot and overlays against the log
-  | rebuild  // replace them with a snapshot made from the log
+  | rebuild  // replace them with a snapshot made from the log, and clear an unfinished write
 
 data Evidence {
   source: Remark,  // where the evidence comes from

@@ -465,6 +465,16 @@ test "rebuild warns of an unfinished write, and clears it" with scenarios {
   })
 }
 
+test "a command that adds no change leaves an unfinished write for rebuild" with scenarios {
+  with_family(() => {
+    torn = concat([contents("claims.log"), "xxxxxxxxx"])
+    write_file("store/claims.log", torn)
+    outcome = run_command("store {each("seal", "same will passenger -s signature", "import -")}")
+    expect (outcome.exit_code, outcome.stderr) == (0, leftover_warning(9))
+    expect contents("claims.log") == torn
+  })
+}
+
 // What follows the part of a log that's kept.
 type Ending = nothing | zeros | junk
 

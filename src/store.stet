@@ -201,9 +201,14 @@ pub fn Store.verify(self) -> Census {
   census
 }
 
-// Replaces the layers, which may be damaged, by a snapshot that's made from the log alone. Returns
-// its name.
+// Clears any unfinished write, and replaces the layers, which may be damaged, by a snapshot that's
+// made from the log alone. Returns its name.
 pub fn rebuild_layers(folder: Path) -> Text {
+  // The log is cut only after the last change that can be read from its start.
+  claim before io.Appender.cut_to(_, size) {
+    last Journal.read_from(_, from, _) returned end and from == journal.start and size >= end.size
+  }
+
   _lock = lock_store(folder, :read_write)
   log = journal.open(folder)
   rebuilt = rebuild.from_log(log)
@@ -211,6 +216,7 @@ pub fn rebuild_layers(folder: Path) -> Text {
   if rebuilt.end.change_count < witnessed { fail Damage.out_of_step }
   warn_of_leftover(log, rebuilt.end)
   log.secure(rebuilt.end, is_witnessed: rebuilt.end.change_count == witnessed)
+  log.clear_leftover(rebuilt.end)
   rebuilt.save(folder)
 }
 
