@@ -648,6 +648,16 @@ test "whatever fails, a store that an earlier build wrote keeps its changes" wit
   with_old_store(() => check_all_or_nothing(Writer.link_will.arguments, reads: state_readers))
 }
 
+test "a power cut while a restored backup's unfinished write is cleared leaves it readable"
+    with scenarios {
+  set_time_limit(300s)
+  with_family(() => {
+    keep_only_the_log()
+    write_file("store/claims.log", concat([contents("claims.log"), "xxxxxxxxx"]))
+    check_all_or_nothing(Writer.rebuild.arguments, reads: ["store history"])
+  })
+}
+
 test "whatever fails, init can be run again" with scenarios {
   scenarios.run(main, autostart: false, () => {
     check_all_or_nothing("store init", reads: ["store verify"])
