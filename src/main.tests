@@ -658,6 +658,39 @@ test "a power cut while a restored backup's unfinished write is cleared leaves i
   })
 }
 
+// Where a crash stopped a store's last change, and what the store had before it.
+type Tear = after_overlay | after_bare_log | in_receipt | before_receipts
+
+fn with_torn_store(tear: Tear, scene: fn()) {
+  if tear is :before_receipts {
+    with_old_store(() => {
+      tear_last_change(5)
+      scene()
+    })
+  } else {
+    with_family(() => {
+      _ = ok("same census tithe -s address")
+      tear_last_change(if tear is :in_receipt { 5 } else { receipt_size + 5 })
+      if tear is :after_bare_log { keep_only_the_log() }
+      scene()
+    })
+  }
+}
+
+fn tear_last_change(lost_size: Size) {
+  log = contents("claims.log")
+  write_file("store/claims.log", log[..log.size - lost_size])
+  remove_file("store/overlay-00000004")
+}
+
+test "whatever fails, clearing an unfinished write loses no change" with scenarios {
+  set_time_limit(300s)
+  writer = each(Writer.rebuild, Writer.link_will)
+  with_torn_store(each(Tear.all), () => {
+    check_all_or_nothing(writer.arguments, reads: state_readers)
+  })
+}
+
 test "whatever fails, init can be run again" with scenarios {
   scenarios.run(main, autostart: false, () => {
     check_all_or_nothing("store init", reads: ["store verify"])
