@@ -193,14 +193,18 @@ pub fn Journal.secure(self, end: Position, is_witnessed: Bool) {
     io.open_to_write(@path).write_at(end.last_frame_at, frame)
   }
 
+  // A power cut can leave zeros in place of what was being cut off. Straight after a change, more
+  // than a receipt's worth of those is damage, so the rest goes first.
+  @cut_after_receipt(end)
   var log = @open_at(end.size)
   log.add(receipt_at(end.size))
   log.sync()
 }
 
-// Removes whatever follows `end`, which has been secured, and its receipt.
-pub fn Journal.clear_leftover(self, end: Position) {
-  if @leftover_size(end) > 0 { _ = @open_at(end.size + receipt_size) }
+// Removes whatever lies beyond the place of `end`'s receipt.
+pub fn Journal.cut_after_receipt(self, end: Position) {
+  size = end.size + receipt_size
+  if @file.size() > size { _ = @open_at(size) }
 }
 
 // Opens the log to add to it at `size`, and removes whatever a crash left after that. That's

@@ -648,13 +648,19 @@ test "whatever fails, a store that an earlier build wrote keeps its changes" wit
   with_old_store(() => check_all_or_nothing(Writer.link_will.arguments, reads: state_readers))
 }
 
+// A new layer's stamp is random, so its bytes differ from run to run. The state's readers check it.
+const new_layers: List<Text> = [
+  "store/snapshot-00000003", "store/snapshot-00000004", "store/overlay-00000004",
+  "store/overlay-00000005",
+]
+
 test "a power cut while a restored backup's unfinished write is cleared leaves it readable"
     with scenarios {
   set_time_limit(300s)
   with_family(() => {
     keep_only_the_log()
     write_file("store/claims.log", concat([contents("claims.log"), "xxxxxxxxx"]))
-    check_all_or_nothing(Writer.rebuild.arguments, reads: ["store history"])
+    check_all_or_nothing(Writer.rebuild.arguments, reads: state_readers, ignored_files: new_layers)
   })
 }
 
@@ -687,7 +693,7 @@ test "whatever fails, clearing an unfinished write loses no change" with scenari
   set_time_limit(300s)
   writer = each(Writer.rebuild, Writer.link_will)
   with_torn_store(each(Tear.all), () => {
-    check_all_or_nothing(writer.arguments, reads: state_readers)
+    check_all_or_nothing(writer.arguments, reads: state_readers, ignored_files: new_layers)
   })
 }
 

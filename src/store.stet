@@ -216,7 +216,7 @@ pub fn rebuild_layers(folder: Path) -> Text {
   if rebuilt.end.change_count < witnessed { fail Damage.out_of_step }
   warn_of_leftover(log, rebuilt.end)
   log.secure(rebuilt.end, is_witnessed: rebuilt.end.change_count == witnessed)
-  log.clear_leftover(rebuilt.end)
+  log.cut_after_receipt(rebuilt.end)
   rebuilt.save(folder)
 }
 
