@@ -423,6 +423,42 @@ fn leftover_warning(size: Int) -> Text {
     + "interrupted, the file is damaged or was cut short\n"
 }
 
+const distrust = "idlinks: claims.log has an unfinished write, so changes may have been lost. A "
+  + "backup like this shouldn't be trusted. If a command was interrupted, rebuild clears it"
+
+fn unfinished(size: Int) -> CommandResult { failure(3, leftover_warning(size) + distrust) }
+
+test "verify fails a backup that was wiped from its first change on" with scenarios {
+  with_empty_store(() => {
+    for number in 1..=9 { _ = ok("same a{number} b{number} -s x") }
+    log = contents("claims.log")
+    wiped = Ending.zeros.after(log, 37)
+    write_file("backup/claims.log", wiped)
+    expect run_command("backup verify") == unfinished(log.size - 37)
+    expect read_file_bytes("backup/claims.log") == wiped
+  })
+}
+
+test "verify fails on an unfinished write until rebuild clears it, and lookups go on"
+    with scenarios {
+  scenarios.run(main, autostart: false, () => {
+    write_file("store/claims.log", "identity-links log 1\nxxxxxxxxx")
+    expect run_command("store verify") == unfinished(9)
+    expect run_command("store cluster 'Noble, Ann'") == CommandResult {
+      stdout: "1 record:\n  Noble, Ann\nno standing claims\n",
+      stderr: leftover_warning(9),
+    }
+
+    expect run_command("store verify") == unfinished(9)
+    expect run_command("store rebuild") == CommandResult {
+      stdout: "rebuilt snapshot-00000000 from the log\n",
+      stderr: leftover_warning(9),
+    }
+
+    expect ok("verify") == "ok: the files match a rebuild of 0 clusters from 0 standing claims\n"
+  })
+}
+
 test "a damaged last receipt is reported, loses nothing, and is mended by rebuild" with scenarios {
   with_family(() => {
     (log, history) = (contents("claims.log"), ok("history"))
