@@ -566,6 +566,26 @@ test "however a log ends, rebuild leaves just the changes that history showed, o
   })
 }
 
+test "however a log ends, verify passes just if it's whole up to a change, and alters no file"
+    with scenarios {
+  set_time_limit(300s)
+  with_each_spoiled_log(logs => {
+    files = store_files.map(name => read_file_bytes("store/{name}"))
+    (log, history) = (contents("claims.log"), run_command("store history"))
+    is_whole = logs.any(saved => log == saved or log == saved[..saved.size - receipt_size])
+
+    verified = run_command("store verify")
+    if is_whole and history.exit_code == 0 {
+      expect (verified.exit_code, verified.stderr) == (0, "")
+    } else {
+      expect (verified.exit_code, verified.stdout) == (3, "")
+      expect verified.stderr.contains(distrust) == history.stderr.contains("unfinished write")
+    }
+
+    expect store_files.map(name => read_file_bytes("store/{name}")) == files
+  })
+}
+
 test "the history keeps withdrawn claims, even after a seal" with scenarios {
   with_family(() => {
     before = contents("claims.log")

@@ -177,6 +177,14 @@ pub data Census { cluster_count: Size, standing_count: Size }
 
 // Reads every file, and fails unless the stored clusters are exactly those that the log gives.
 pub fn Store.verify(self) -> Census {
+  // The log has been read from its start, and nothing is left over where that stopped.
+  claim if succeeds {
+    any Journal.read_from(_, from, _) returned end {
+      from == journal.start
+        and any Journal.leftover_size(_, at) returned size { at == end and size == 0 }
+    }
+  }
+
   rebuilt = rebuild.from_log(@log)
   if rebuilt.end != @end { fail Damage.bad_change(rebuilt.end.change_count + 1) }
   if @view.layers.end() == @end and @log.has_bad_receipt(@end) { fail Damage.bad_receipt }
