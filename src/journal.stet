@@ -60,7 +60,6 @@ pub const start = Position {
 pub type Damage =
   | not_a_log
   | bad_change(number: Int)
-  | bad_receipt            // The last one is damaged, and no change is.
   | contradictory(Number)  // This claim should have been refused.
   | out_of_step            // The log lacks changes that a snapshot or an overlay was made from.
 
@@ -162,15 +161,6 @@ fn Journal.could_be_torn(self, at: Size, follows_receipt: Bool) -> Bool {
 
 // How many bytes follow `end` and its receipt.
 pub fn Journal.leftover_size(self, end: Position) -> Size { @file.size() - @next_frame_at(end) }
-
-// Whether the change that ends at `end` was written with a receipt, and something else is in its
-// place. An older change gets its receipt later, when a crash can tear it.
-pub fn Journal.has_bad_receipt(self, end: Position) -> Bool {
-  previous_end = Size.of(end.last_frame_at - receipt_size) else return false
-  @has_receipt_at(previous_end)
-    and @file.size() == end.size + receipt_size
-    and not @has_receipt_at(end.size)
-}
 
 // Makes the change that ends at `end` durable, with its receipt, in case its writer was killed
 // before it could. `is_witnessed` says that a layer was made from it, which is done after that.

@@ -104,12 +104,10 @@ fn main() -> u8 {
       store.Problem(:no_store) => stop(:bad_input, "there's no store there. Make one with init")
       store.Problem(:already_a_store) => stop(:bad_input, "there's already a store there")
       store.Problem(:no_such_claim(number)) => stop(:bad_input, "there's no claim #{number}")
+      store.Problem(:unfinished_write) => stop(:failed, store.distrust_advice)
       journal.Damage(:not_a_log) => stop(:failed, "{journal.file_name} isn't a log of claims")
       journal.Damage(:bad_change(number)) => {
         stop(:failed, "{journal.file_name} is damaged at change {number}. {how_to_mend}")
-      }
-      journal.Damage(:bad_receipt) => {
-        stop(:failed, "{journal.file_name} is damaged after its last change. Run rebuild")
       }
       journal.Damage(:out_of_step) => stop(:failed, out_of_step)
       journal.Damage(:contradictory(number)) => {

@@ -15,8 +15,17 @@ fn failure(exit_code: Int, message: Str) -> CommandResult {
   CommandResult { exit_code, stderr: "{message}\n" }
 }
 
+// Adds a command, `compare`, that makes all of verify's checks except the one for an unfinished
+// write. A crash may leave one of those, and the clusters still have to be right.
+fn main_with_compare() -> u8 {
+  if not (Env.args() is [_, command] and command == "compare") { return main() }
+  census = store.open("store", :read_only).compare_with_rebuild() catch _ { return 3 }
+  Console.print("{census}")
+  0
+}
+
 fn with_empty_store(scene: fn()) {
-  scenarios.run(main, autostart: false, () => {
+  scenarios.run(main_with_compare, autostart: false, () => {
     _ = ok("init")
     scene()
   })
@@ -423,10 +432,12 @@ fn leftover_warning(size: Int) -> Text {
     + "interrupted, the file is damaged or was cut short\n"
 }
 
-const distrust = "idlinks: claims.log has an unfinished write, so changes may have been lost. A "
-  + "backup like this shouldn't be trusted. If a command was interrupted, rebuild clears it"
+const distrust = "claims.log has an unfinished write, so changes may have been lost. A backup like "
+  + "this shouldn't be trusted. If a command was interrupted, rebuild clears it"
 
-fn unfinished(size: Int) -> CommandResult { failure(3, leftover_warning(size) + distrust) }
+fn unfinished(size: Int) -> CommandResult {
+  failure(3, "{leftover_warning(size)}idlinks: {distrust}")
+}
 
 test "verify fails a backup that was wiped from its first change on" with scenarios {
   with_empty_store(() => {
@@ -459,17 +470,28 @@ test "verify fails on an unfinished write until rebuild clears it, and lookups g
   })
 }
 
+test "verify reports an unfinished write and other damage together, and rebuild refuses the log"
+    with scenarios {
+  with_family(() => {
+    flip_byte("claims.log", contents("claims.log").find_bytes("signature") else panic("no claim 2"))
+    damaged = concat([contents("claims.log"), "xxxxxxxxx"])
+    write_file("store/claims.log", damaged)
+    expect run_command("store verify") == CommandResult {
+      exit_code: 3,
+      stderr: "{leftover_warning(9)}{distrust}\n{damaged_at(2).stderr}",
+    }
+
+    expect run_command("store rebuild") == damaged_at(2)
+    expect contents("claims.log") == damaged
+  })
+}
+
 test "a damaged last receipt is reported, loses nothing, and is mended by rebuild" with scenarios {
   with_family(() => {
     (log, history) = (contents("claims.log"), ok("history"))
     flip_byte("claims.log", log.size - 1)
-    expect run_command("store verify") == failure(
-      3,
-      leftover_warning(receipt_size)
-        + "idlinks: claims.log is damaged after its last change. Run rebuild",
-    )
-
     if each(false, true) { keep_only_the_log() }
+    expect run_command("store verify") == unfinished(receipt_size)
     expect run_command("store history")
       == CommandResult { stdout: history, stderr: leftover_warning(receipt_size) }
     expect run_command("store rebuild").exit_code == 0
@@ -482,8 +504,13 @@ test "a copy of the log that stops partway through a change is never used silent
     whole_size = contents("claims.log").size
     _ = ok("same census tithe -s address")
     write_file("copy/claims.log", contents("claims.log")[..whole_size + 20])
-    outcome = run_command("copy {each(every_command)}")
-    expect (outcome.exit_code, outcome.stderr) == (0, leftover_warning(20))
+    command = each(every_command)
+    outcome = run_command("copy {command}")
+    if command == "verify" {
+      expect outcome == unfinished(20)
+    } else {
+      expect (outcome.exit_code, outcome.stderr) == (0, leftover_warning(20))
+    }
   })
 }
 
@@ -608,7 +635,7 @@ test "the history keeps withdrawn claims, even after a seal" with scenarios {
 const old_store = embed "samples/before-receipts/"
 
 fn with_old_store(scene: fn()) {
-  scenarios.run(main, autostart: false, () => {
+  scenarios.run(main_with_compare, autostart: false, () => {
     for (name, bytes) in old_store { write_file("store/{name}", bytes) }
     scene()
   })
@@ -637,7 +664,7 @@ table Writer  | arguments: Str {
 }
 
 const state_readers: List<Text> = [
-  "store history", "store cluster will", "store cluster deed", "store verify",
+  "store history", "store cluster will", "store cluster deed", "store compare",
 ]
 
 // The family's store, with a snapshot, an overlay and a file to import.
@@ -689,6 +716,28 @@ test "whatever fails, a command happens completely or not at all" with scenarios
   set_time_limit(300s)
   writer = each(Writer.all)
   with_layers(() => check_all_or_nothing(writer.arguments, reads: state_readers))
+}
+
+test "whatever fails, verify passes once rebuild has cleared any unfinished write" with scenarios {
+  set_time_limit(300s)
+  writer = each(Writer.link_will, Writer.withdraw)
+  with_layers(() => {
+    simulate(() => _ = run_command(writer.arguments))
+
+    // It's a copy that's checked, since a later power cut may undo an unacknowledged change.
+    for name in ["claims.log", "snapshot-00000003", "overlay-00000004", "overlay-00000005"] {
+      if has_file(name) { write_file("copy/{name}", contents(name)) }
+    }
+
+    history = run_command("copy history")
+    if not history.stderr.is_empty() {
+      expect run_command("copy verify") == failure(3, "{history.stderr}idlinks: {distrust}")
+      expect run_command("copy rebuild").exit_code == 0
+    }
+
+    expect run_command("copy verify").exit_code == 0
+    expect run_command("copy history") == CommandResult { stdout: history.stdout }
+  })
 }
 
 test "whatever fails, a store that has only its log keeps it" with scenarios {

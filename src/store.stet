@@ -29,7 +29,12 @@ spec fn Store.shows(self, files: Files, logged: Standing) -> Bool {
   @view.shows(files, logged.plus_all(@proposed, @end.claim_count))
 }
 
-pub type Problem = no_store | already_a_store | no_such_claim(Number) | clusters_differ
+pub type Problem =
+  | no_store
+  | already_a_store
+  | no_such_claim(Number)
+  | clusters_differ
+  | unfinished_write
 
 pub fn create(folder: Path) {
   io.make_folders(folder)
@@ -175,7 +180,10 @@ pub fn Store.seal(edit self) -> Text {
 
 pub data Census { cluster_count: Size, standing_count: Size }
 
-// Reads every file, and fails unless the stored clusters are exactly those that the log gives.
+pub const distrust_advice = "claims.log has an unfinished write, so changes may have been lost. A "
+  + "backup like this shouldn't be trusted. If a command was interrupted, rebuild clears it"
+
+// Fails unless all of the log can be read, and the stored clusters match it.
 pub fn Store.verify(self) -> Census {
   // The log has been read from its start, and nothing is left over where that stopped.
   claim if succeeds {
@@ -185,9 +193,21 @@ pub fn Store.verify(self) -> Census {
     }
   }
 
+  is_unfinished = @log.leftover_size(@end) > 0
+  census = @compare_with_rebuild() catch damage {
+    // Both are reported, since rebuild may not mend this one.
+    if is_unfinished { io.print_error(distrust_advice) }
+    fail damage
+  }
+
+  if is_unfinished { fail Problem.unfinished_write }
+  census
+}
+
+// Reads every file, and fails unless the stored clusters are exactly those that the log gives.
+pub fn Store.compare_with_rebuild(self) -> Census {
   rebuilt = rebuild.from_log(@log)
   if rebuilt.end != @end { fail Damage.bad_change(rebuilt.end.change_count + 1) }
-  if @view.layers.end() == @end and @log.has_bad_receipt(@end) { fail Damage.bad_receipt }
   @view.layers.check()
 
   var unseen = Set<Record>()  // The first record of each rebuilt cluster.

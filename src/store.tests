@@ -68,8 +68,12 @@ fn take_step(edit expected: Model, step: Step) {
 }
 
 fn expect_clusters_at(records: [Record], expected: Model) {
+  expect open_and_verify().standing_count == expected.standing().size
+  expect_lookups_at(records, expected)
+}
+
+fn expect_lookups_at(records: [Record], expected: Model) {
   var opened = open("store", :read_only)
-  expect opened.verify().standing_count == expected.standing().size
   for record in records {
     found = opened.cluster_of(record)
     expect found.records.keys().sorted().join(" ") == expected.records_with(record).join(" ")
@@ -77,9 +81,9 @@ fn expect_clusters_at(records: [Record], expected: Model) {
   }
 }
 
-fn expect_clusters_of(expected: Model) {
-  expect_clusters_at(["a", "b", "c", "d", "e", "f"], expected)
-}
+const six_records: List<Record> = ["a", "b", "c", "d", "e", "f"]
+
+fn expect_clusters_of(expected: Model) { expect_clusters_at(six_records, expected) }
 
 test "clusters read from the files equal those rebuilt from the standing claims" (
   steps: List<Step>,
@@ -310,7 +314,10 @@ test "with the log alone, a changed byte is an error, unless it's in the last re
     if at < changes_end {
       for access in Access.all { expect open("store", access) fails Damage(_) }
     } else {
-      expect_clusters_of(expected)
+      expect open_and_verify() fails Problem.unfinished_write
+      expect open("store", :read_only).compare_with_rebuild().standing_count
+        == expected.standing().size
+      expect_lookups_at(six_records, expected)
     }
 
     Fs.files["store/claims.log"][at] ^= 0x10

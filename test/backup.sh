@@ -36,6 +36,13 @@ expect 3 'damaged at change 1' restored cluster will-7
 expect 3 'damaged at change 1' restored same a b --source x
 [ "$(cksum < restored/claims.log)" = "$damaged" ]
 
+# So is one that has lost its changes, though a crash could have left the same. Rebuild clears it.
+mkdir wiped
+{ head -c 37 backup; head -c 100000 /dev/zero; } > wiped/claims.log
+expect 3 "shouldn't be trusted" wiped verify
+expect 0 '100,000 bytes of an unfinished write' wiped rebuild
+expect 0 'from 0 standing claims' wiped verify
+
 # Damage under a snapshot stops new claims, and mending it keeps those made since the backup.
 expect 0 'added #5001' store same will-7 deed --source seal
 expect 0 'sealed' store seal
