@@ -118,6 +118,35 @@ test "withdrawing the only link between two records splits their cluster" with s
   })
 }
 
+test "a split shows each side's count and records, which may have commas" with scenarios {
+  scenarios.run(main, autostart: false, () => {
+    write_file("store/claims.log", "identity-links log 1\n")
+    file = "same\tNovak, Anna\tNowak, Anna, 1873\tage and parish\n"
+      + "same\tNowak, Anna, 1873\tNoble, Ann\tsignature\nsame\tNoble, Ann\tNoble\twill\n"
+    expect ok("import -", file) == "added 3 claims (#1 to #3); 0 already standing\n"
+    expect ok("withdraw 2") == """
+      withdrew #2 Nowak, Anna, 1873 is the same person as Noble, Ann [signature]
+      the cluster split in two:
+      2 records:
+        Novak, Anna
+        Nowak, Anna, 1873
+      2 records:
+        Noble
+        Noble, Ann
+
+      """
+    expect ok("withdraw 3 --reason 'another family'") == """
+      withdrew #3 Noble, Ann is the same person as Noble [will]
+      the cluster split in two:
+      1 record:
+        Noble, Ann
+      1 record:
+        Noble
+
+      """
+  })
+}
+
 test "a cluster that has another route stays whole" with scenarios {
   with_family(() => {
     _ = ok("same baptism will -s 'names the mother'")
