@@ -147,6 +147,43 @@ test "a split shows each side's count and records, which may have commas" with s
   })
 }
 
+// Names that could be taken for several records, or for another line of the output.
+table Awkward | record: Str {
+  surname     | "Noble"
+  given_name  | "Ann"
+  both        | "Noble, Ann"
+  comma       | ","
+  count       | "2 records:"
+  claims      | "no standing claims"
+}
+
+type AwkwardLinks = List<(Awkward, Awkward)> where it.size <= 8
+
+// What `cluster` shows of a record's cluster, without its claims.
+fn records_shown_for(record: Str) -> Text {
+  lines = ok("cluster '{record}'").lines().map(line => "{line}\n")
+  count = lines[0].cut(' ').0.to_int() else panic("a cluster begins with its count")
+  lines[..1 + count].join("")
+}
+
+test "a split's sides are what cluster then shows for the claim's two records" (drawn: AwkwardLinks)
+    with scenarios {
+  set_time_limit(120s)
+  links = drawn.filter(((one, other)) => one != other)
+  with_empty_store(() => {
+    for at, (one, other) in links { _ = ok("same '{one.record}' '{other.record}' -s source{at}") }
+    for at, (one, other) in links {
+      outcome = ok("withdraw {at + 1}").cut('\n').1 else panic("the claim has a line")
+      (first, second) = (records_shown_for(one.record), records_shown_for(other.record))
+      if first == second {
+        expect outcome == "other links still hold the cluster together\n"
+      } else {
+        expect outcome == "the cluster split in two:\n{first}{second}"
+      }
+    }
+  })
+}
+
 test "a cluster that has another route stays whole" with scenarios {
   with_family(() => {
     _ = ok("same baptism will -s 'names the mother'")
