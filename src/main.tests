@@ -109,8 +109,11 @@ test "withdrawing the only link between two records splits their cluster" with s
     expect ok("withdraw 1 --reason 'wrong parish'") == """
       withdrew #1 baptism is the same person as passenger [age and parish]
       the cluster split in two:
+      1 record:
         baptism
-        passenger, will
+      2 records:
+        passenger
+        will
 
       """
     expect run_command("store chain baptism will").exit_code == 1
@@ -305,7 +308,8 @@ test "an automatic seal that fails loses neither the change nor a layer" with sc
     for number in 1..=63 { _ = ok("same a{number} b{number} -s x") }
     flip_byte("overlay-00000005", 20)
     expect run_command("store withdraw 1") == CommandResult {
-      stdout: "withdrew #1 a1 is the same person as b1 [x]\nthe cluster split in two:\n  a1\n  b1\n",
+      stdout: "withdrew #1 a1 is the same person as b1 [x]\nthe cluster split in two:\n"
+        + "1 record:\n  a1\n1 record:\n  b1\n",
       stderr: "warning: the change is saved, but the overlays couldn't be sealed: "
         + "overlay-00000005 is damaged\n",
     }

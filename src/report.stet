@@ -10,9 +10,14 @@ fn sentence(stated: Claim) -> Text {
 
 pub fn line(each: Numbered) -> Text { "#{each.number} {sentence(each.stated)}\n" }
 
-pub fn describe_cluster(shown: Cluster) -> Text {
+fn record_lines(shown: Cluster) -> Text {
   var text = "{shown.records.size.with_noun("record", "records")}:\n"
   for record in shown.records.keys().sorted() { text.add("  {record}\n") }
+  text
+}
+
+pub fn describe_cluster(shown: Cluster) -> Text {
+  var text = record_lines(shown)
   if shown.claims.is_empty() { return text + "no standing claims\n" }
 
   text.add("{shown.claims.size.with_noun("standing claim", "standing claims")}:\n")
@@ -64,10 +69,8 @@ pub fn describe_withdrawal(withdrawn: Numbered, first: Cluster, second: Cluster)
     return text + "other links still hold the cluster together\n"
   }
 
-  text + "the cluster split in two:\n  {names(first)}\n  {names(second)}\n"
+  text + "the cluster split in two:\n{record_lines(first)}{record_lines(second)}"
 }
-
-fn names(of: Cluster) -> Text { of.records.keys().sorted().join(", ") }
 
 pub fn describe_import(added: [Number], repeat_count: Int) -> Text {
   numbers = match added {

@@ -34,6 +34,7 @@ expect 'empty' line init
 expect 'added 200,000 claims' line import line.tsv
 expect 'by 200,000 links' line chain r0 r200000
 expect 'split in two' line withdraw 100000
+[ "$(grep -c '^  r' out)" -eq 200001 ]
 expect '2 clusters' line verify
 
 # New records whose names have the same CRC-32 as those in a large cluster. This takes well under a
