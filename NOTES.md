@@ -1,25 +1,7 @@
 # Notes
 
 ## Open questions
-- The spec refuses a link between records that are claimed to be different people, and is silent
-  on the other order. A different-person claim about two records that are already joined is refused
-  too, with the chain, so that the researcher chooses which link to withdraw first.
-- The spec names overlays only for withdrawals. A new claim also changes clusters that a sealed
-  snapshot holds, so it writes an overlay in the same way.
-- A command that writes first checks every checksum in the log, so that nothing is acknowledged into
-  a log that can't be read back. So its time grows with the log, and a damaged log with no backup
-  leaves a store that can only answer `cluster` and `chain`. Should there be a way to salvage one?
-  Even one bad bit in an earlier change's receipt does that, though no claim is lost.
-- With the log alone, a copy that was cut short can't be told from a log that a crash tore, or from
-  an older backup. If it ends partway through a change, commands warn and go on without that change.
-  They do the same if its end was wiped from a change's header on, which can lose several changes.
-  `verify` then exits with 0, and the next command that writes cuts those bytes off. These are the
-  exceptions to rules 5 and 6. Should commands stop there until someone confirms, even after a crash?
-- Will researchers on several machines share a store over a network? Turns are taken by a lock on
-  the folder, which on NFS or SMB may hold on one machine only, and then a change could be lost.
-  That hasn't been tried. It would need a lock file that every researcher may write.
-- `withdraw` shows each side of a split on one line, with commas between the records, so a name that
-  has a comma reads as two. Should it show a record on each line, as `cluster` does?
+None.
 
 ## Rules that must always hold
 1. Two records that are claimed to be different people are never in one cluster. A claim that would
@@ -34,6 +16,13 @@
    whoever else is working, and none is acknowledged into a damaged log. One that's interrupted
    happens completely or not at all.
 6. A damaged file gets me an error, and never a wrong cluster, even if the log is all that I have.
+7. If `verify` says ok, every byte of the log is accounted for, and nothing in it was passed over.
+8. Clearing an unfinished write never removes a change that `history` showed just before.
+9. The two sides of a split list exactly the records that `cluster` then shows for the withdrawn
+   claim's two records.
+
+Rules 5 and 6 have one exception, which README.md gives: with the log alone, an end that was cut or
+wiped is taken for an unfinished write, or for an older log.
 
 ## Other rules
 - Names are compared byte for byte, so case and the Unicode form of an accent both matter.
@@ -41,6 +30,7 @@
 - Repeating a standing claim (the same kind and source, and the same records in either order) adds
   nothing, and succeeds with its number. Once it's withdrawn, a repeat is a new claim, so importing
   an old file again brings back its withdrawn claims.
+- In a split, the side with the withdrawn claim's first record comes first.
 - Withdrawing a claim twice succeeds, and logs nothing the second time.
 - Refused claims aren't logged, and take no number. In a refused import, the file's earlier lines are
   shown with the numbers that they would have had.
@@ -50,11 +40,12 @@
   exits with 0. The next command that writes catches up.
 - A change is acknowledged only after a 16-byte receipt has been synced behind it in the log. A bad
   change is damage if anything follows it, or if a layer's name shows that it had been saved.
-  Otherwise it's a crash's leftover: commands warn of it, and the next change takes its place.
-- A bad last receipt loses nothing. Commands warn of it, and any that writes mends it. `verify` also
-  fails if a layer shows that the change had been saved with one.
+  Otherwise it's an unfinished write.
+- A bad last receipt is an unfinished write too. It loses nothing, and any command that writes mends
+  it. A last receipt that's wholly missing gets no warning, and `verify` passes.
+- If a store has both an unfinished write and other damage, `verify` reports both, the damage last.
 - A log from before receipts is read as it is, and gets one from the next command that writes. Until
-  then, its last change is taken for a crash's leftover only if it's cut short. Builds from before
+  then, its last change is taken for an unfinished write only if it's cut short. Builds from before
   receipts report a log that has them as damaged.
 - Snapshots and overlays from earlier builds are read as they are. Builds from before their frames
   were stamped report newer ones as damaged, and their `rebuild` replaces them.
