@@ -20,6 +20,10 @@ None.
 8. Clearing an unfinished write never removes a change that `history` showed just before.
 9. The two sides of a split list exactly the records that `cluster` then shows for the withdrawn
    claim's two records.
+10. A revision happens completely or not at all, whatever crashes, and nobody ever sees part of one.
+11. A preview shows exactly what the revision would then do, and both list exactly the clusters whose
+    records change.
+12. An import never brings back a withdrawn claim.
 
 Rules 5 and 6 have one exception, which README.md gives: with the log alone, an end that was cut or
 wiped is taken for an unfinished write, or for an older log.
@@ -28,12 +32,19 @@ wiped is taken for an unfinished write, or for an older log.
 - Names are compared byte for byte, so case and the Unicode form of an accent both matter.
 - A record needs no registering. One that no standing claim names is a cluster by itself.
 - Repeating a standing claim (the same kind and source, and the same records in either order) adds
-  nothing, and succeeds with its number. Once it's withdrawn, a repeat is a new claim, so importing
-  an old file again brings back its withdrawn claims.
+  nothing, and succeeds with its number. Once it's withdrawn, `import` skips a repeat, and `same`,
+  `different` and `revise` make it a new claim. A line whose claim stands again counts as already
+  standing.
 - In a split, the side with the withdrawn claim's first record comes first.
 - Withdrawing a claim twice succeeds, and logs nothing the second time.
-- Refused claims aren't logged, and take no number. In a refused import, the file's earlier lines are
-  shown with the numbers that they would have had.
+- Refused claims aren't logged, and take no number. In a refused import or revision, the file's
+  earlier lines are shown with the numbers that they would have had.
+- In a revision's file, a claim's number is just digits, with no `#` or sign. If the file has several
+  faults, the one that's named is its first malformed line, or else its first unknown number or
+  source, or else its first refused claim.
+- Discrediting a source whose claims have all been withdrawn succeeds, and withdraws nothing.
+- A preview checks the log as a writer does, so it reports the same damage. It only reads, so it
+  can't foresee that a write would fail, and it holds nothing back from changes made after it.
 - If several different-person claims forbid a link, the refusal shows the oldest. Among equally short
   chains, the choice depends only on the standing claims and their order.
 - If a change is logged and its overlay or an automatic seal can't be written, the command warns and
@@ -49,3 +60,5 @@ wiped is taken for an unfinished write, or for an older log.
   receipts report a log that has them as damaged.
 - Snapshots and overlays from earlier builds are read as they are. Builds from before their frames
   were stamped report newer ones as damaged, and their `rebuild` replaces them.
+- Builds from before `revise` can't read a revision that withdraws a claim, and report the log as
+  damaged when they come to it.
