@@ -4,6 +4,7 @@ import io
 import ./claim_file
 import ./claims { Claim, Number, Record, Remark }
 import ./cluster { Numbered }
+import ./past { Withdrawn }
 import ./report
 import ./store
 import ./workspace { Refusal }
@@ -49,11 +50,24 @@ fn read_claims(file: Path?) -> List<ClaimLine> {
   lines
 }
 
-// Adds all of a file's claims, or none. With no file, it reads standard input.
+// Adds all of a file's claims that were never withdrawn, or none. With no file, it reads standard
+// input.
 pub fn add_all(folder: Path, file: Path?) -> Text {
   lines = read_claims(file)  // This comes first, so that a slow pipe doesn't hold the lock.
-  var opened = store.open(folder, :read_write), added = List<Number>()
+  var opened = store.open(folder, :read_write), withdrawn = Withdrawn.new()
+  opened.each_change((_, change) => withdrawn.note(change))
+
+  var text = "", added = List<Number>(), skipped_count = 0
   for each in lines {
+    if withdrawn.number_of(each.stated) is some(number) {
+      if opened.number_of(each.stated) is none {
+        text.add("line {each.line_number}: skipped, withdrawn as #{number}\n")
+        skipped_count += 1
+      }
+
+      continue
+    }
+
     proposal = opened.propose(each.stated) catch Refusal(refusal) {
       why = report.describe_refusal(refusal, each.stated)
       fail Declined { message: "line {each.line_number}: {why}nothing was imported\n" }
@@ -63,7 +77,7 @@ pub fn add_all(folder: Path, file: Path?) -> Text {
   }
 
   opened.commit()
-  report.describe_import(added, lines.size - added.size)
+  text + report.describe_import(added, lines.size - added.size - skipped_count)
 }
 
 pub fn withdraw(folder: Path, number: Number, reason: Remark?) -> Text {

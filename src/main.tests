@@ -359,6 +359,52 @@ test "one bad or refused line stops the whole import" with scenarios {
   })
 }
 
+test "an import skips a withdrawn claim, even after a seal or a rebuild" with scenarios {
+  with_family(() => {
+    _ = ok("withdraw 2")
+    _ = ok("withdraw 3")
+    _ = ok(each("history", "seal", "rebuild"))
+    file = "# notes\nsame\tpassenger\twill\tsignature\nsame\tpassenger\twill\tletter\n"
+      + "different\tbaptism\tburial\tdied an infant\nsame\twill\tpassenger\tsignature\n"
+      + "same\tbaptism\tburial\tdied an infant\nsame\tbaptism\tpassenger\tage and parish\n"
+    expect ok("import -", file) == """
+      line 2: skipped, withdrawn as #2
+      line 4: skipped, withdrawn as #3
+      line 5: skipped, withdrawn as #2
+      added 2 claims (#4 to #5); 1 already standing
+
+      """
+  })
+}
+
+test "an import counts a claim that stands again, and names its newest withdrawal" with scenarios {
+  with_family(() => {
+    file = "same\twill\tpassenger\tsignature\n"
+    _ = ok("withdraw 2")
+    expect ok("same passenger will -s signature").starts_with("added #4")
+    expect ok("import -", file) == "added 0 claims; 1 already standing\n"
+
+    _ = ok("withdraw 4")
+    log = contents("claims.log")
+    expect ok("import -", file)
+      == "line 1: skipped, withdrawn as #4\nadded 0 claims; 0 already standing\n"
+    expect contents("claims.log") == log
+  })
+}
+
+test "a skipped line is never refused, and a refused import lists no skips" with scenarios {
+  with_family(() => {
+    _ = ok("withdraw 2")
+    _ = ok("different will passenger -s age")
+    skipped = "same\twill\tpassenger\tsignature\n"
+    expect ok("import -", skipped).starts_with("line 1: skipped")
+
+    outcome = run_command("store import -", input: skipped + "same\twill\tpassenger\tletter\n")
+    expect (outcome.exit_code, outcome.stdout) == (1, "")
+    expect outcome.stderr.starts_with("line 2: refused")
+  })
+}
+
 test "a missing log isn't taken for a new store" with scenarios {
   with_family(() => {
     remove_file("store/claims.log")
@@ -720,6 +766,13 @@ test "a store that an earlier build wrote is read, and added to" with scenarios 
     expect ok("same burial passenger -s probate").starts_with("added #4")
     expect ok("verify") == "ok: the files match a rebuild of 1 cluster from 2 standing claims\n"
     expect contents("claims.log").starts_with(log)
+  })
+}
+
+test "an import skips a claim that an earlier build withdrew" with scenarios {
+  with_old_store(() => {
+    expect ok("import -", "same\tpassenger\twill\tsignature\n")
+      == "line 1: skipped, withdrawn as #2\nadded 0 claims; 0 already standing\n"
   })
 }
 

@@ -91,6 +91,9 @@ fn warn_of_leftover(log: Journal, end: Position) {
 
 pub fn Store.cluster_of(edit self, record: Record) -> Cluster { @view.cluster_of(record) }
 
+// The number of the standing claim that says the same thing from the same source.
+pub fn Store.number_of(edit self, stated: Claim) -> Number? { @view.number_of(stated) }
+
 pub type Proposal = accepted(Number) | already_stands(Number)
 
 // Adds a claim to those that `commit` will save, or fails with a Refusal.
