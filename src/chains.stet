@@ -50,11 +50,11 @@ fn index_by_record(links: [Claim]) -> Map<Text, List<Size>> {
 }
 
 // A breadth-first search. The map keeps its entries in order, so it's also the queue.
-fn search(links: [Claim], start: Record) -> Map<Record, Arrival> {
+fn search(links: [Claim], index: Map<Text, List<Size>>, start: Record) -> Map<Record, Arrival> {
+  proved require is_index(index, links, links.size)
   claim is_tree(result, links, start)
   claim is_expanded(result, links, result.size)
 
-  index = index_by_record(links)
   var arrivals = Map<Record, Arrival>(), done = 0
   arrivals[start] = Arrival { distance: 0, link: none }
   while done < arrivals.size {
@@ -92,12 +92,25 @@ pub fn joined_to(links: [Claim], start: Record) -> Set<Record> {
   claim result.has(start) and is_closed(result, links)
   claim every record in result { is_joined(links, start, record) }
 
-  arrivals = search(links, start)
+  arrivals = search(links, index_by_record(links), start)
   prove every record, _ in arrivals { is_joined(links, start, record) } by {
     reached_is_joined(arrivals, links, start, record)
   }
 
   Set.of(arrivals.keys())
+}
+
+// Maps each record that's joined to any of `starts` to the position of the first such start. So two
+// of them get the same position just if they're joined.
+pub fn groups(links: [Claim], starts: [Record]) -> Map<Record, Size> {
+  index = index_by_record(links)
+  var found = Map<Record, Size>()
+  for at, start in starts {
+    if found.has(start) { continue }
+    for record, _ in search(links, index, start) { found[record] = at }
+  }
+
+  found
 }
 
 // A chain with the fewest links, in order from `from` to `to`. Ties depend only on the links'
@@ -111,7 +124,7 @@ pub fn shortest(links: [Claim], from: Record, to: Record) -> List<Claim>? {
   claim if result is none { not is_joined(links, from, to) }
 
   // The search starts at `to`, so that each record's link leads toward it.
-  arrivals = search(links, to)
+  arrivals = search(links, index_by_record(links), to)
   prove every other: List<Claim> {
     if is_chain(links, other, from, to) {
       arrivals.has(from) and arrivals[from].distance <= other.size

@@ -16,3 +16,9 @@ test "a record is joined to itself by no links, and to a stranger by no chain" {
 test "the earlier of two equal links is the one that's shown" {
   expect shortest([same("a", "b"), same("b", "a")], "a", "b") == [same("a", "b")]
 }
+
+test "each record is grouped with the first start that it's joined to" {
+  links = [same("a", "b"), same("c", "b"), same("d", "e"), same("x", "y")]
+  expect groups(links, ["e", "c", "a", "z"])
+    == Map.of_pairs<Record, Size>([("d", 0), ("e", 0), ("a", 1), ("b", 1), ("c", 1), ("z", 3)])
+}

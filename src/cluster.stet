@@ -310,3 +310,23 @@ pub fn Cluster.unlink(edit self, link: Claim) -> Cluster? {
 
   far_side
 }
+
+// The clusters that are left when these claims are withdrawn. It takes one pass however many there
+// are, where `unlink` would search the cluster for each.
+pub fn Cluster.without(self, withdrawn: Set<Claim>) -> List<Cluster> {
+  kept = @claims.filter((stated, _) => not withdrawn.has(stated))
+  groups = chains.groups(kept.keys().filter(each => each.kind is :same), @records.keys())
+
+  var pieces = Map<Size, Cluster>()
+  for record in @records {
+    edit piece = pieces.get_or_insert(groups[record], Cluster { records: Set(), claims: Map() })
+    piece.records.add(record)
+  }
+
+  for stated, number in kept {
+    if @records.has(stated.first) { pieces[groups[stated.first]].claims[stated] = number }
+    if @records.has(stated.second) { pieces[groups[stated.second]].claims[stated] = number }
+  }
+
+  pieces.values()
+}

@@ -46,3 +46,24 @@ test "a different-person claim stays with the record that it names" {
   expect pair.unlink(same("a", "b")) == cluster_of(["b"], [(different("z", "b"), 2)])
   expect pair == Cluster.alone("a")
 }
+
+test "a cluster that loses several claims falls into the pieces that the rest hold together" {
+  ring = cluster_of(
+    ["a", "b", "c", "d"],
+    [
+      (same("a", "b"), 1),
+      (same("b", "c"), 2),
+      (same("c", "d"), 3),
+      (same("d", "a"), 4),
+      (different("z", "c"), 5),
+      (different("a", "z"), 6),
+    ],
+  )
+  withdrawn = Set.of([same("a", "b"), same("c", "d"), same("d", "a"), different("a", "z")])
+  expect ring.without(withdrawn) == [
+    Cluster.alone("a"),
+    cluster_of(["b", "c"], [(same("b", "c"), 2), (different("z", "c"), 5)]),
+    Cluster.alone("d"),
+  ]
+  expect ring.without(Set.of([same("x", "y")])) == [ring]
+}

@@ -549,6 +549,27 @@ fn Workspace.cut(edit self, home: Int, link: Claim) {
   }
 }
 
+// Withdraws several standing claims. Each cluster that they name is recomputed once, and no other.
+pub fn Workspace.withdraw_all(edit self, withdrawn: Set<Claim>) {
+  var pieces = List<Cluster>()
+  for stated in withdrawn {
+    if @holds(stated.first) { pieces.append(@unload(stated.first).without(withdrawn)) }
+    if @holds(stated.second) { pieces.append(@unload(stated.second).without(withdrawn)) }
+  }
+
+  for piece in take pieces {
+    @changed.add(@next_home)
+    @load(piece)
+  }
+}
+
+// Takes a record's cluster out of the workspace.
+fn Workspace.unload(edit self, record: Record) -> Cluster {
+  unloaded = @clusters.swap_remove(@homes[record]) else panic("every home has a cluster")
+  for each in unloaded.records { @homes.swap_remove(each) }
+  unloaded
+}
+
 fn Workspace.mark_changed(edit self, by_claim: Claim) {
   claim identical(self, Workspace { ..old self, changed: @changed })
   claim @has_changed(by_claim.first) and @has_changed(by_claim.second)

@@ -2,7 +2,11 @@ import ./claims { Kind }
 import ./model { Model, Name, Source, make_claim }
 
 // Links have a step of their own, so that they are the commonest claim and clusters grow.
-type Step = link(Name, Name) | add(Kind, Name, Name, Source) | withdraw(which: u8)
+type Step =
+  | link(Name, Name)
+  | add(Kind, Name, Name, Source)
+  | withdraw(which: u8)
+  | withdraw_all(mask: u8)
 
 fn pairs(numbered: [Numbered]) -> List<(Int, Claim)> {
   numbered.map(each => (Int(each.number), each.stated))
@@ -60,6 +64,11 @@ test "clusters, chains and refusals match the model's" (steps: List<Step>) {
         (number, stated) = standing[Int(which) % standing.size]
         work.withdraw(stated)
         expected.made[number - 1] = none
+      }
+      :withdraw_all(mask) => {
+        chosen = expected.standing().filter(((number, _)) => (mask >> (number % 8)) % 2 == 1)
+        work.withdraw_all(Set.of(chosen.map(((_, stated)) => stated)))
+        for (number, _) in chosen { expected.made[number - 1] = none }
       }
     }
 
