@@ -20,8 +20,27 @@ fn receipt_at(offset: Size) -> List<u8> { frames.encode(offset, []) }
 
 pub data Withdrawal { number: Number, stated: Claim, reason: Remark? }
 
-// New claims take the next numbers, in order.
-pub type Change = made(List<Claim>) | withdrawn(Withdrawal)
+// Its withdrawals come first. It's one change, so that no crash can leave a part of it.
+pub data Revision { withdrawals: List<Withdrawal>, made: List<Claim> }
+
+pub type Change = made(List<Claim>) | withdrawn(Withdrawal) | revised(Revision)
+
+pub fn Change.withdrawals(self) -> List<Withdrawal> {
+  match self {
+    :made(_) => []
+    :withdrawn(withdrawal) => [withdrawal]
+    :revised(revision) => revision.withdrawals
+  }
+}
+
+// They take the next numbers, in order.
+pub fn Change.new_claims(self) -> [Claim] {
+  match self {
+    :made(made) => made
+    :withdrawn(_) => []
+    :revised(revision) => revision.made
+  }
+}
 
 // `previous` is the checksum of the entry before, so each checksum stands for the whole history.
 // It has to stay the first field, for `previous_in`.
@@ -64,11 +83,10 @@ pub type Damage =
   | out_of_step            // The log lacks changes that a snapshot or an overlay was made from.
 
 fn Position.after(self, change: Change, frame_at: Size, payload: [u8]) -> Position {
-  new_claims = if change is :made(made) { made.size } else { 0 }
   Position {
     size: frame_at + frames.header_size + payload.size,
     change_count: @change_count + 1,
-    claim_count: @claim_count + new_claims,
+    claim_count: @claim_count + change.new_claims().size,
     last_frame_at: frame_at,
     last_checksum: frames.Header.of(payload).checksum,
   }

@@ -10,7 +10,7 @@ pub fn Withdrawn.new() -> Withdrawn { Withdrawn { numbers: Map() } }
 
 // A claim can only be made again once it's withdrawn, so a later withdrawal is of a newer claim.
 pub fn Withdrawn.note(edit self, change: Change) {
-  if change is :withdrawn(withdrawal) { @numbers[in_order(withdrawal.stated)] = withdrawal.number }
+  for each in change.withdrawals() { @numbers[in_order(each.stated)] = each.number }
 }
 
 // The number of the newest withdrawn claim that says the same thing from the same source.

@@ -12,11 +12,14 @@ pub data Rebuilt { work: Workspace, end: Position, standing_count: Size }
 
 pub fn from_log(log: Journal) -> Rebuilt {
   var kept = Map<Number, Claim>()
-  end = log.read_from(journal.start, (before, change) => match change {
-    :made(made) => for at, stated in made { kept[before.claim_count + at + 1] = stated }
-    :withdrawn(withdrawal) => if kept.swap_remove(withdrawal.number) != withdrawal.stated {
-      fail Damage.bad_change(before.change_count + 1)
+  end = log.read_from(journal.start, (before, change) => {
+    for withdrawal in change.withdrawals() {
+      if kept.swap_remove(withdrawal.number) != withdrawal.stated {
+        fail Damage.bad_change(before.change_count + 1)
+      }
     }
+
+    for at, stated in change.new_claims() { kept[before.claim_count + at + 1] = stated }
   })
 
   Rebuilt { work: from_claims(kept), end, standing_count: kept.size }

@@ -84,14 +84,13 @@ pub fn describe_import(added: [Number], repeat_count: Int) -> Text {
 
 pub fn describe_change(before: Position, change: Change) -> Text {
   var text = ""
-  match change {
-    :made(made) => for at, stated in made {
-      text.add(line(Numbered { number: before.claim_count + at + 1, stated }))
-    }
-    :withdrawn(withdrawal) => {
-      why = if withdrawal.reason is some(reason) { ": {reason}" } else { "" }
-      text.add("withdrew #{withdrawal.number}{why}\n")
-    }
+  for withdrawal in change.withdrawals() {
+    why = if withdrawal.reason is some(reason) { ": {reason}" } else { "" }
+    text.add("withdrew #{withdrawal.number}{why}\n")
+  }
+
+  for at, stated in change.new_claims() {
+    text.add(line(Numbered { number: before.claim_count + at + 1, stated }))
   }
 
   text

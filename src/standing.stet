@@ -24,6 +24,10 @@ pub spec fn Standing.minus(self, stated: Claim) -> Standing {
   Standing { numbers: @numbers.without(stated) }
 }
 
+pub spec fn Standing.minus_all(self, withdrawn: [Claim]) -> Standing {
+  Standing { numbers: @numbers.filter((stated, _) => not withdrawn.has(stated)) }
+}
+
 pub spec fn Standing.differs_only_in(self, stated: Claim, other: Standing) -> Bool {
   every each: Claim {
     each == stated or @numbers.get(each) == other.numbers.get(each)

@@ -6,7 +6,7 @@
 import io
 import ./claims { Claim, Number, Record, Remark }
 import ./cluster { Cluster }
-import ./journal { Change, Damage, Journal, Position, Withdrawal }
+import ./journal { Change, Damage, Journal, Position, Revision, Withdrawal }
 import ./layer { lookups_match }
 import ./layering { Files }
 import ./rebuild
@@ -20,13 +20,16 @@ pub type Store {
   lock: io.Lock,
   log: Journal,
   end: Position,  // Where the log ends.
-  view: View,     // The clusters as of `end`, with `proposed` added.
+  view: View,     // The clusters as of `end`, with `retracted` withdrawn and `proposed` added.
+  retracted: List<Withdrawal> = [],
   proposed: List<Claim> = [],
 }
 
-// Whether the view shows the claims that stand in the log, and then the proposed ones.
+// Whether the view shows the claims that stand in the log and aren't retracted, and then the
+// proposed ones.
 spec fn Store.shows(self, files: Files, logged: Standing) -> Bool {
-  @view.shows(files, logged.plus_all(@proposed, @end.claim_count))
+  kept = view.after_withdrawals(logged, @retracted)
+  @view.shows(files, kept.plus_all(@proposed, @end.claim_count))
 }
 
 pub type Problem =
@@ -119,18 +122,43 @@ pub fn Store.propose(edit self, stated: Claim) -> Proposal {
   :accepted(number)
 }
 
-// Saves all of the proposed claims, or none of them.
-pub fn Store.commit(edit self) {
-  claim before Journal.append(_, end, change) { end == old @end and change == :made(old @proposed) }
-  claim if succeeds and not (old @proposed).is_empty() { Journal.append returned _ }
+fn Store.has_unsaved(self) -> Bool { not @retracted.is_empty() or not @proposed.is_empty() }
 
-  if not @proposed.is_empty() { @end = @log.append(@end, :made(replace(edit @proposed, []))) }
+// Has `commit` save these withdrawals, of claims that stand in the log, before any new claims.
+pub fn Store.retract(edit self, take withdrawals: List<Withdrawal>) {
+  require not @has_unsaved()
+
+  if not @view.withdraw_all(withdrawals) { fail Problem.clusters_differ }
+  @retracted = withdrawals
+}
+
+// Saves all that has been retracted and proposed, or none of it.
+pub fn Store.commit(edit self) {
+  claim before Journal.append(_, end, change) {
+    end == old @end
+      and change.withdrawals() == old @retracted
+      and change.new_claims() == old @proposed
+  }
+
+  claim if succeeds and (old self).has_unsaved() { Journal.append returned _ }
+
+  if @has_unsaved() {
+    (withdrawals, made) = (replace(edit @retracted, []), replace(edit @proposed, []))
+    change: Change = if withdrawals.is_empty() {
+      :made(made)
+    } else {
+      :revised(Revision { withdrawals, made })
+    }
+
+    @end = @log.append(@end, change)
+  }
+
   @update_layers()
 }
 
 // Withdraws a claim and returns it, or returns none if it has already been withdrawn.
 pub fn Store.withdraw(edit self, number: Number, reason: Remark?) -> Claim? {
-  require @proposed.is_empty()
+  require not @has_unsaved()
 
   // Only the claim that stands with this number is withdrawn, and that's in the log on return.
   claim before Journal.append(_, _, change) {
@@ -175,7 +203,7 @@ fn Store.update_layers(edit self) {
 
 // Returns the new snapshot's name.
 pub fn Store.seal(edit self) -> Text {
-  require @proposed.is_empty()
+  require not @has_unsaved()
 
   @view.write_overlay(@end)
   @view.seal()

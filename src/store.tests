@@ -13,13 +13,18 @@ type Step =
   | link(Name, Name)
   | add(List<(Kind, Name, Name, Source)>)
   | withdraw(which: u8)
+  | revise(mask: u8, List<(Kind, Name, Name, Source)>)
   | seal
   | rebuild_all
   | lose_layer(which: u8)
 
-// Adds all of the claims, or none if one is refused.
-fn add_to_both(edit expected: Model, batch: [Claim]) {
+fn add_to_both(edit expected: Model, batch: [Claim]) { revise_both(edit expected, [], batch) }
+
+// Withdraws these claims and adds all of the batch, or does neither if a claim is refused.
+fn revise_both(edit expected: Model, withdrawn: [(Int, Claim)], batch: [Claim]) {
   var opened = open("store", :read_write), then = copy expected
+  opened.retract(withdrawn.map(((number, stated)) => Withdrawal { number, stated, reason: none }))
+  for (number, _) in withdrawn { then.made[number - 1] = none }
   for stated in batch {
     proposal = opened.propose(stated) catch workspace.Refusal(_) {
       expect then.refuses(stated)
@@ -54,6 +59,10 @@ fn take_step(edit expected: Model, step: Step) {
       add_to_both(edit expected, batch.filter_map(it => make_claim(it.0, it.1, it.2, it.3)))
     :withdraw(which) => if not expected.made.is_empty() {
       withdraw_from_both(edit expected, Int(which) % expected.made.size + 1)
+    }
+    :revise(mask, batch) => {
+      chosen = expected.standing().filter(((number, _)) => (mask >> (number % 8)) % 2 == 1)
+      revise_both(edit expected, chosen, batch.filter_map(it => make_claim(it.0, it.1, it.2, it.3)))
     }
     :seal => {
       var opened = open("store", :read_write)
@@ -333,13 +342,28 @@ test "an overlay under a snapshot's name isn't taken for all of the clusters" {
 
 test "a well-formed change that the rules don't allow is damage" {
   _ = sample_store()
+  allowed = Withdrawal { number: 2, stated: same("b", "c"), reason: none }
   change = each<Change>(
     :made([same("d", "e")]),
     :withdrawn(Withdrawal { number: 1, stated: same("a", "b"), reason: none }),
     :withdrawn(Withdrawal { number: 3, stated: same("b", "c"), reason: none }),
+    :revised(Revision { withdrawals: [allowed], made: [same("d", "e")] }),
+    :revised(Revision { withdrawals: [allowed, allowed], made: [] }),
+    :revised(Revision {
+      withdrawals: [Withdrawal { ..allowed, number: 4 }],
+      made: [same("b", "c")],
+    }),
   )
   end = open("store", :read_only).end
   _ = journal.open("store").append(end, change)
   expect read_cluster("b") fails Damage.bad_change(3)
   expect rebuild_layers("store") fails Damage(_)
+}
+
+test "a claim that the clusters lack isn't retracted" {
+  _ = sample_store()
+  var opened = open("store", :read_write)
+  expect opened.retract([
+    Withdrawal { number: 1, stated: same("a", "b"), reason: none },
+  ]) fails Problem.clusters_differ
 }

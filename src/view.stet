@@ -2,7 +2,7 @@
 // is fetched into the workspace before it's read or changed.
 import ./claims { Claim, Number, Record }
 import ./cluster { Cluster }
-import ./journal { Change, Damage, Position }
+import ./journal { Change, Damage, Position, Withdrawal }
 import ./layer { lookups_match }
 import ./layering { Files }
 import ./stack { Stack }
@@ -135,6 +135,13 @@ pub fn View.find(edit self, number: Number) -> Claim? {
   @work.find(number) else @layers.find(:number(number))?.find(number)
 }
 
+// Whether a claim stands with this number. It fetches the clusters that a withdrawal would need.
+fn View.stands(edit self, stated: Claim, number: Number) -> Bool {
+  @fetch(stated.first)
+  @fetch(stated.second)
+  @work.cluster_of(stated.first).claims.get(stated) == number
+}
+
 // Withdraws a claim if it stands with this number, and returns whether it did.
 pub fn View.withdraw(edit self, stated: Claim, number: Number) -> Bool {
   claim every files: Files {
@@ -146,20 +153,9 @@ pub fn View.withdraw(edit self, stated: Claim, number: Number) -> Bool {
     }
   }
 
-  @fetch(stated.first)
-  @fetch(stated.second)
+  if not @stands(stated, number) { return false }
+
   spec before = self
-  its_number = @work.cluster_of(stated.first).claims.get(stated)
-  prove every files: Files {
-    every truth: Standing {
-      if before.shows(files, truth) { its_number == truth.numbers.get(stated) }
-    }
-  } by {
-    held_is_right(before, files, truth, stated.first)
-  }
-
-  if its_number != number { return false }
-
   @work.withdraw(stated)
   prove every files: Files {
     every truth: Standing {
@@ -172,11 +168,30 @@ pub fn View.withdraw(edit self, stated: Claim, number: Number) -> Bool {
   true
 }
 
+// Withdraws all of these claims if each stands with its number and is listed once, or else none.
+// Returns whether it did.
+pub fn View.withdraw_all(edit self, withdrawals: [Withdrawal]) -> Bool {
+  var withdrawn = Set<Claim>()
+  for each in withdrawals {
+    if not @stands(each.stated, each.number) or not withdrawn.add(each.stated) { return false }
+  }
+
+  @work.withdraw_all(withdrawn)
+  true
+}
+
+pub spec fn after_withdrawals(truth: Standing, withdrawals: [Withdrawal]) -> Standing {
+  truth.minus_all(withdrawals.map(each => each.stated))
+}
+
 // The claims that stand after one of the log's changes.
 pub spec fn after_change(truth: Standing, before: Position, change: Change) -> Standing {
   match change {
     :made(made) => truth.plus_all(made, before.claim_count)
     :withdrawn(withdrawal) => truth.minus(withdrawal.stated)
+    :revised(revision) => {
+      after_withdrawals(truth, revision.withdrawals).plus_all(revision.made, before.claim_count)
+    }
   }
 }
 
@@ -192,18 +207,36 @@ pub fn View.replay(edit self, before: Position, change: Change) {
 
   damage = Damage.bad_change(before.change_count + 1)
   match change {
-    :made(made) => for at, stated in made {
-      invariant every files: Files {
-        every truth: Standing {
-          if (old self).shows(files, truth) and lookups_match(files) {
-            @shows(files, truth.plus_all(made[..at], before.claim_count))
-          }
+    :made(made) => @replay_claims(before, made)
+    :withdrawn(withdrawal) => if not @withdraw(withdrawal.stated, withdrawal.number) { fail damage }
+    :revised(revision) => {
+      if not @withdraw_all(revision.withdrawals) { fail damage }
+      @replay_claims(before, revision.made)
+    }
+  }
+}
+
+fn View.replay_claims(edit self, before: Position, made: [Claim]) {
+  claim every files: Files {
+    every truth: Standing {
+      if (old self).shows(files, truth) and lookups_match(files) and succeeds {
+        @shows(files, truth.plus_all(made, before.claim_count))
+      }
+    }
+  }
+
+  for at, stated in made {
+    invariant every files: Files {
+      every truth: Standing {
+        if (old self).shows(files, truth) and lookups_match(files) {
+          @shows(files, truth.plus_all(made[..at], before.claim_count))
         }
       }
-
-      @add(stated, before.claim_count + at + 1) catch Refusal(_) { fail damage }
     }
-    :withdrawn(withdrawal) => if not @withdraw(withdrawal.stated, withdrawal.number) { fail damage }
+
+    @add(stated, before.claim_count + at + 1) catch Refusal(_) {
+      fail Damage.bad_change(before.change_count + 1)
+    }
   }
 }
 
