@@ -1,12 +1,13 @@
 // What each command does. They return their output, so that it's printed after the store's lock
 // has been released.
 import io
-import ./claim_file
+import ./claim_file { Instruction }
 import ./claims { Claim, Number, Record, Remark }
 import ./cluster { Numbered }
-import ./past { Withdrawn }
+import ./journal { Withdrawal }
+import ./past { Targets, Withdrawn }
 import ./report
-import ./store
+import ./store { Proposal, Store }
 import ./workspace { Refusal }
 
 // A command that was understood, and whose answer is no.
@@ -26,23 +27,26 @@ pub fn add(folder: Path, stated: Claim) -> Text {
   }
 
   opened.commit()
-  match proposal {
-    :accepted(number) => "added {report.line(Numbered { number, stated })}"
-    :already_stands(number) => "already standing: {report.line(Numbered { number, stated })}"
-  }
+  report.describe_proposal(proposal, stated)
 }
 
-data ClaimLine { line_number: Int, stated: Claim }
+data Line<T> { line_number: Int, content: T }
 
-fn read_claims(file: Path?) -> List<ClaimLine> {
-  var lines = List<ClaimLine>(), line_number = 0
+fn mistake(line_number: Int, message: Str) -> BadInput {
+  BadInput { message: "line {line_number}: {message}" }
+}
+
+// With no file, it reads standard input. Call it before opening the store, so that a slow pipe
+// doesn't hold the lock.
+fn read_lines<T: Owned>(
+  file: Path?,
+  parse: fn([u8]) -> T? fails claim_file.Problem,
+) -> List<Line<T>> {
+  var lines = List<Line<T>>(), line_number = 0
   io.reader_or_stdin(file).each_line(line => {
     line_number += 1
-    parsed = claim_file.parse_line(line) catch problem {
-      fail BadInput { message: "line {line_number}: {problem.message}" }
-    }
-
-    if parsed is some(stated) { lines.push(ClaimLine { line_number, stated }) }
+    parsed = parse(line) catch problem { fail mistake(line_number, problem.message) }
+    if take parsed is some(content) { lines.push(Line { line_number, content }) }
   }) catch io.Error(reason) {
     fail BadInput { message: reason.unquoted() }
   }
@@ -50,17 +54,24 @@ fn read_claims(file: Path?) -> List<ClaimLine> {
   lines
 }
 
-// Adds all of a file's claims that were never withdrawn, or none. With no file, it reads standard
-// input.
+// `verb` says what a refusal has stopped.
+fn propose_line(edit opened: Store, line_number: Int, stated: Claim, verb: Str) -> Proposal {
+  opened.propose(stated) catch Refusal(refusal) {
+    why = report.describe_refusal(refusal, stated)
+    fail Declined { message: "line {line_number}: {why}nothing was {verb}\n" }
+  }
+}
+
+// Adds all of a file's claims that were never withdrawn, or none.
 pub fn add_all(folder: Path, file: Path?) -> Text {
-  lines = read_claims(file)  // This comes first, so that a slow pipe doesn't hold the lock.
+  lines = read_lines(file, claim_file.parse_line)
   var opened = store.open(folder, :read_write), withdrawn = Withdrawn.new()
   opened.each_change((_, change) => withdrawn.note(change))
 
   var text = "", added = List<Number>(), skipped_count = 0
   for each in lines {
-    if withdrawn.number_of(each.stated) is some(number) {
-      if opened.number_of(each.stated) is none {
+    if withdrawn.number_of(each.content) is some(number) {
+      if opened.number_of(each.content) is none {
         text.add("line {each.line_number}: skipped, withdrawn as #{number}\n")
         skipped_count += 1
       }
@@ -68,16 +79,67 @@ pub fn add_all(folder: Path, file: Path?) -> Text {
       continue
     }
 
-    proposal = opened.propose(each.stated) catch Refusal(refusal) {
-      why = report.describe_refusal(refusal, each.stated)
-      fail Declined { message: "line {each.line_number}: {why}nothing was imported\n" }
-    }
-
+    proposal = propose_line(edit opened, each.line_number, each.content, "imported")
     if proposal is :accepted(number) { added.push(number) }
   }
 
   opened.commit()
   text + report.describe_import(added, lines.size - added.size - skipped_count)
+}
+
+// Makes all of a file's withdrawals and then its claims, or none of them.
+pub fn revise(folder: Path, file: Path?, reason: Remark?) -> Text {
+  lines = read_lines(file, claim_file.parse_instruction)
+  var opened = store.open(folder, :read_write)
+  text = propose_revision(edit opened, lines, reason)
+  opened.commit()
+  text
+}
+
+// Does all of a revision short of saving it, and returns its output.
+fn propose_revision(edit opened: Store, lines: [Line<Instruction>], reason: Remark?) -> Text {
+  withdrawals = find_withdrawals(opened, lines, reason)
+  var text = ""
+  for each in withdrawals {
+    text.add("withdrew {report.line(Numbered { number: each.number, stated: each.stated })}")
+  }
+
+  opened.retract(withdrawals)
+  for each in lines {
+    if each.content is :make(stated) {
+      proposal = propose_line(edit opened, each.line_number, stated, "revised")
+      text.add(report.describe_proposal(proposal, stated))
+    }
+  }
+
+  text
+}
+
+// Fails at the first line that names a number or a source that the log has never had.
+fn find_withdrawals(
+  opened: Store,
+  lines: [Line<Instruction>],
+  reason: Remark?,
+) -> List<Withdrawal> {
+  var numbers = Set<Number>(), sources = Set<Remark>()
+  for each in lines {
+    if each.content is :withdraw(number) { numbers.add(number) }
+    if each.content is :discredit(source) { sources.add(source) }
+  }
+
+  var targets = Targets(numbers, sources)
+  opened.each_change((before, change) => targets.note(before, change))
+  for each in lines {
+    if each.content is :withdraw(number) and number > opened.claim_count() {
+      fail mistake(each.line_number, "there's no claim #{number}")
+    }
+
+    if each.content is :discredit(source) and not targets.was_used(source) {
+      fail mistake(each.line_number, "no earlier claim has had the source [{source}]")
+    }
+  }
+
+  targets.withdrawals(reason)
 }
 
 pub fn withdraw(folder: Path, number: Number, reason: Remark?) -> Text {

@@ -34,6 +34,7 @@ type Command =
   | different(first: Record, second: Record, Evidence)  // claim that they are different people
   | import_file(file: cli.FileOrDash)  // add all of a file's claims, or none
   | withdraw(number: Number, Retraction)  // withdraw a claim
+  | revise(file: cli.FileOrDash, Revising)  // withdraw and add many claims in one step
   | cluster(record: Record)  // show a record's cluster
   | chain(first: Record, second: Record)  // show the shortest chain that joins two records
   | history  // list every claim and withdrawal, oldest first
@@ -49,10 +50,15 @@ data Retraction {
   reason: Remark?,  // why the claim no longer stands
 }
 
+data Revising {
+  reason: Remark?,  // why the withdrawn claims no longer stand
+}
+
 Options is cli.Cli { folder as "STORE", command as "COMMAND" }
 Command is cli.Cli { import_file as "import" }
 Evidence is cli.Cli { source as "-s --source TEXT" }
 Retraction is cli.Cli { reason as "-r --reason TEXT" }
+Revising is cli.Cli { reason as "-r --reason TEXT" }
 
 table Exit  | code: u8 {
   declined  | 1
@@ -78,6 +84,7 @@ fn run(options: Options) -> Text {
     }
     :import_file(file) => commands.add_all(folder, file.path())
     :withdraw(number, retraction) => commands.withdraw(folder, number, retraction.reason)
+    :revise(file, revising) => commands.revise(folder, file.path(), revising.reason)
     :cluster(record) => commands.show_cluster(folder, record)
     :chain(first, second) => commands.show_chain(folder, first, second)
     :history => commands.show_history(folder)

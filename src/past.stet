@@ -1,7 +1,7 @@
 // What only the log can tell, since snapshots and overlays have just the standing claims. Each
 // answer is gathered by noting the log's changes in turn.
-import ./claims { Claim, Number }
-import ./journal { Change }
+import ./claims { Claim, Number, Remark }
+import ./journal { Change, Position, Withdrawal }
 
 // Every claim that has ever been withdrawn, including those that were then made again.
 pub type Withdrawn { numbers: Map<Claim, Number> }
@@ -18,4 +18,35 @@ pub fn Withdrawn.number_of(self, stated: Claim) -> Number? { @numbers.get(in_ord
 
 fn in_order(stated: Claim) -> Claim {
   if stated.first < stated.second { stated } else { stated.reversed() }
+}
+
+// The claims that a revision names, by their numbers or their sources.
+pub type Targets {
+  numbers: Set<Number>,
+  sources: Set<Remark>,
+  standing: Map<Number, Claim> = Map(),  // The named claims that haven't been withdrawn.
+  used_sources: Set<Remark> = Set(),     // The named sources that some claim has had.
+}
+
+pub fn Targets.new(take numbers: Set<Number>, take sources: Set<Remark>) -> Targets {
+  Targets { numbers, sources }
+}
+
+pub fn Targets.note(edit self, before: Position, change: Change) {
+  for each in change.withdrawals() { @standing.swap_remove(each.number) }
+  for at, stated in change.new_claims() {
+    number = before.claim_count + at + 1
+    is_discredited = @sources.has(stated.source)
+    if is_discredited { @used_sources.add(stated.source) }
+    if is_discredited or @numbers.has(number) { @standing[number] = stated }
+  }
+}
+
+pub fn Targets.was_used(self, source: Remark) -> Bool { @used_sources.has(source) }
+
+// One for each named claim that still stands, lowest number first.
+pub fn Targets.withdrawals(self, reason: Remark?) -> List<Withdrawal> {
+  var found = @standing.map((number, stated) => Withdrawal { number, stated, reason })
+  found.sort_by_int(each => each.number)
+  found
 }

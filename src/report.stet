@@ -2,6 +2,7 @@
 import ./claims { Claim, Number, Record }
 import ./cluster { Cluster, Numbered }
 import ./journal { Change, Position }
+import ./store { Proposal }
 import ./workspace { Refusal }
 
 fn sentence(stated: Claim) -> Text {
@@ -9,6 +10,13 @@ fn sentence(stated: Claim) -> Text {
 }
 
 pub fn line(each: Numbered) -> Text { "#{each.number} {sentence(each.stated)}\n" }
+
+pub fn describe_proposal(proposal: Proposal, stated: Claim) -> Text {
+  match proposal {
+    :accepted(number) => "added {line(Numbered { number, stated })}"
+    :already_stands(number) => "already standing: {line(Numbered { number, stated })}"
+  }
+}
 
 fn record_lines(shown: Cluster) -> Text {
   var text = "{shown.records.size.with_noun("record", "records")}:\n"

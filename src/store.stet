@@ -92,6 +92,9 @@ fn warn_of_leftover(log: Journal, end: Position) {
   )
 }
 
+// How many numbers the log has given out.
+pub fn Store.claim_count(self) -> Size { @end.claim_count }
+
 pub fn Store.cluster_of(edit self, record: Record) -> Cluster { @view.cluster_of(record) }
 
 // The number of the standing claim that says the same thing from the same source.
