@@ -64,6 +64,8 @@ pub fn Cluster.find(self, number: Number) -> Claim? {
   none
 }
 
+pub fn Cluster.sorted_records(self) -> List<Record> { @records.keys().sorted() }
+
 // The claims, oldest first.
 pub fn Cluster.numbered(self) -> List<Numbered> {
   @claims.map((stated, number) => Numbered { number, stated }).sorted_by(each => each.number)
@@ -77,7 +79,7 @@ pub spec fn Cluster.has_chain(self, chain: [Claim], from: Str, to: Str) -> Bool 
 
 // The same-person claims, oldest first, so that no answer depends on how the cluster was put
 // together.
-fn Cluster.links(self) -> List<Claim> {
+pub fn Cluster.links(self) -> List<Claim> {
   claim every each: Claim { result.has(each) == @has_link(each) }
 
   @claims.keys().filter(each => each.kind is :same).sorted_by(each => @claims[each])

@@ -4,6 +4,7 @@ import io
 import ./claim_file { Instruction }
 import ./claims { Claim, Number, Record, Remark }
 import ./cluster { Numbered }
+import ./effect
 import ./journal { Withdrawal }
 import ./past { Targets, Withdrawn }
 import ./report
@@ -99,6 +100,9 @@ pub fn revise(folder: Path, file: Path?, reason: Remark?) -> Text {
 // Does all of a revision short of saving it, and returns its output.
 fn propose_revision(edit opened: Store, lines: [Line<Instruction>], reason: Remark?) -> Text {
   withdrawals = find_withdrawals(opened, lines, reason)
+  named = records_named(withdrawals, lines)
+  before = opened.clusters_of(named)
+
   var text = ""
   for each in withdrawals {
     text.add("withdrew {report.line(Numbered { number: each.number, stated: each.stated })}")
@@ -112,7 +116,19 @@ fn propose_revision(edit opened: Store, lines: [Line<Instruction>], reason: Rema
     }
   }
 
-  text
+  text + report.describe_effect(effect.between(before, opened.clusters_of(named)))
+}
+
+// Every cluster that a revision changes has one of these records, both before it and after, since
+// each piece of a split has an end of a withdrawn link.
+fn records_named(withdrawals: [Withdrawal], lines: [Line<Instruction>]) -> Set<Record> {
+  var named = Set<Record>()
+  for each in withdrawals { named.extend([each.stated.first, each.stated.second]) }
+  for each in lines {
+    if each.content is :make(stated) { named.extend([stated.first, stated.second]) }
+  }
+
+  named
 }
 
 // Fails at the first line that names a number or a source that the log has never had.

@@ -425,6 +425,31 @@ const hale_outcome = """
   withdrew #6 marriage is the same person as deed [Hale tree]
   added #7 will is the same person as burial [probate index]
   added #8 baptism is a different person from passenger [ages differ]
+  before:
+  4 records:
+    baptism
+    census
+    passenger
+    will
+  1 record:
+    burial
+  after:
+  1 record:
+    baptism
+  4 records:
+    burial
+    census
+    passenger
+    will
+  before:
+  2 records:
+    deed
+    marriage
+  after:
+  1 record:
+    deed
+  1 record:
+    marriage
 
   """
 
@@ -450,6 +475,7 @@ test "a revision withdraws first, lasts through an import, and can be revised ag
       withdrew #2 passenger is the same person as will [signature]
       added #10 census is the same person as passenger [Hale tree]
       already standing: #3 census is the same person as will [address]
+      no cluster changed its records
 
       """
     expect ok("history") == history + """
@@ -508,7 +534,7 @@ test "a revision that withdraws and adds nothing logs nothing" with scenarios {
     write_file("forged.tsv", "discredit\tHale tree\r\nwithdraw\t1\r\n")
     _ = ok("revise forged.tsv -r forged")
     log = contents("claims.log")
-    expect ok("revise {each("forged.tsv", "-")}") == ""
+    expect ok("revise {each("forged.tsv", "-")}") == "no cluster changed its records\n"
     expect contents("claims.log") == log
   })
 }

@@ -11,8 +11,9 @@ pub fn make_claim(kind: Kind, first: Name, second: Name, source: Source) -> Clai
   Claim { kind, first: first.name, second: second.name, source: source.name }
 }
 
-// Claim n is at n - 1, and is none once it has been withdrawn.
-pub data Model { made: List<Claim?> = [] }
+// Claim n is at n - 1, and is none once it has been withdrawn. `ever` keeps each claim that
+// `revise` or `import_all` has made, in the same place.
+pub data Model { made: List<Claim?> = [], ever: List<Claim> = [] }
 
 pub fn Model.standing(self) -> List<(Int, Claim)> {
   var found = List<(Int, Claim)>()
@@ -49,10 +50,14 @@ pub fn Model.claims_about(self, record: Str) -> List<(Int, Claim)> {
   @standing().filter(((_, stated)) => records.has(stated.first) or records.has(stated.second))
 }
 
+fn is_repeat(one: Claim, other: Claim) -> Bool {
+  is_same_pair = [one.first, one.second].sorted() == [other.first, other.second].sorted()
+  is_same_pair and one.kind == other.kind and one.source == other.source
+}
+
 pub fn Model.number_of(self, stated: Claim) -> Int? {
   for (number, each) in @standing() {
-    is_same_pair = [each.first, each.second].sorted() == [stated.first, stated.second].sorted()
-    if is_same_pair and each.kind == stated.kind and each.source == stated.source { return number }
+    if is_repeat(each, stated) { return number }
   }
 
   none
@@ -77,4 +82,105 @@ pub fn Model.is_shortest_chain(self, chain: [(Int, Claim)], from: Str, to: Str) 
   }
 
   at == to and @distance(from, to) == chain.size
+}
+
+pub type Outcome = printed(Text) | refused | mistake
+
+// The lines of a revision's file.
+pub data Plan { claims: List<Claim>, numbers: List<Int>, sources: List<Text> }
+
+fn line(number: Int, stated: Claim) -> Text {
+  "#{number} {stated.first} {stated.kind.phrase} {stated.second} [{stated.source}]\n"
+}
+
+fn Model.make(edit self, stated: Claim) {
+  @made.push(stated)
+  @ever.push(stated)
+}
+
+pub fn Model.revise(edit self, plan: Plan) -> Outcome {
+  if plan.numbers.any(number => number > @made.size) { return :mistake }
+  if plan.sources.any(source => not @ever.any(each => each.source == source)) { return :mistake }
+
+  var then = copy self, text = ""
+  for (number, stated) in @standing() {
+    if plan.numbers.has(number) or plan.sources.has(stated.source) {
+      then.made[number - 1] = none
+      text.add("withdrew {line(number, stated)}")
+    }
+  }
+
+  for stated in plan.claims {
+    if then.number_of(stated) is some(number) {
+      text.add("already standing: {line(number, stated)}")
+    } else if then.refuses(stated) {
+      return :refused
+    } else {
+      then.make(stated)
+      text.add("added {line(then.made.size, stated)}")
+    }
+  }
+
+  text.add(net_effect(self, then))
+  self = then
+  :printed(text)
+}
+
+// It compares the clusters of every record that has ever been named.
+fn net_effect(before: Model, after: Model) -> Text {
+  var text = "", shown = Set<Text>()
+  everyone = after.ever.map(each => each.first) + after.ever.map(each => each.second)
+  for record in everyone.sorted() {
+    if shown.has(record) or before.records_with(record) == after.records_with(record) { continue }
+    var group: List<Text> = [record], done = 0
+    while done < group.size {
+      for other in before.records_with(group[done]) + after.records_with(group[done]) {
+        group.push_unique(other)
+      }
+
+      done += 1
+    }
+
+    shown.extend(group)
+    text.add("before:\n{before.listing(group)}after:\n{after.listing(group)}")
+  }
+
+  if text.is_empty() { "no cluster changed its records\n" } else { text }
+}
+
+fn Model.listing(self, group: [Text]) -> Text {
+  var text = ""
+  for record in group.sorted() {
+    records = @records_with(record)
+    if records[0] != record { continue }
+    text.add(if records.size == 1 { "1 record:\n" } else { "{records.size} records:\n" })
+    for each in records { text.add("  {each}\n") }
+  }
+
+  text
+}
+
+pub fn Model.import_all(edit self, batch: [Claim]) -> Outcome {
+  var then = copy self, text = "", repeat_count = 0
+  for at, stated in batch {
+    if then.number_of(stated) is not none {
+      repeat_count += 1
+    } else if then.ever.find_last_where(each => is_repeat(each, stated)) is some(newest) {
+      text.add("line {at + 1}: skipped, withdrawn as #{newest + 1}\n")
+    } else if then.refuses(stated) {
+      return :refused
+    } else {
+      then.make(stated)
+    }
+  }
+
+  (first, last) = (@made.size + 1, then.made.size)
+  added = match last - first + 1 {
+    0 => "0 claims"
+    1 => "1 claim (#{last})"
+    count => "{count} claims (#{first} to #{last})"
+  }
+
+  self = then
+  :printed("{text}added {added}; {repeat_count} already standing\n")
 }

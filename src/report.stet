@@ -1,6 +1,7 @@
 // Words the answers. Each text ends with a line break.
 import ./claims { Claim, Number, Record }
 import ./cluster { Cluster, Numbered }
+import ./effect { Group }
 import ./journal { Change, Position }
 import ./store { Proposal }
 import ./workspace { Refusal }
@@ -18,14 +19,14 @@ pub fn describe_proposal(proposal: Proposal, stated: Claim) -> Text {
   }
 }
 
-fn record_lines(shown: Cluster) -> Text {
-  var text = "{shown.records.size.with_noun("record", "records")}:\n"
-  for record in shown.records.keys().sorted() { text.add("  {record}\n") }
+fn record_lines(records: [Record]) -> Text {
+  var text = "{records.size.with_noun("record", "records")}:\n"
+  for record in records { text.add("  {record}\n") }
   text
 }
 
 pub fn describe_cluster(shown: Cluster) -> Text {
-  var text = record_lines(shown)
+  var text = record_lines(shown.sorted_records())
   if shown.claims.is_empty() { return text + "no standing claims\n" }
 
   text.add("{shown.claims.size.with_noun("standing claim", "standing claims")}:\n")
@@ -77,7 +78,22 @@ pub fn describe_withdrawal(withdrawn: Numbered, first: Cluster, second: Cluster)
     return text + "other links still hold the cluster together\n"
   }
 
-  text + "the cluster split in two:\n{record_lines(first)}{record_lines(second)}"
+  sides = record_lines(first.sorted_records()) + record_lines(second.sorted_records())
+  text + "the cluster split in two:\n{sides}"
+}
+
+pub fn describe_effect(groups: [Group]) -> Text {
+  if groups.is_empty() { return "no cluster changed its records\n" }
+
+  var text = ""
+  for group in groups {
+    text.add("before:\n")
+    for records in group.before { text.add(record_lines(records)) }
+    text.add("after:\n")
+    for records in group.after { text.add(record_lines(records)) }
+  }
+
+  text
 }
 
 pub fn describe_import(added: [Number], repeat_count: Int) -> Text {

@@ -97,6 +97,19 @@ pub fn Store.claim_count(self) -> Size { @end.claim_count }
 
 pub fn Store.cluster_of(edit self, record: Record) -> Cluster { @view.cluster_of(record) }
 
+// The clusters that these records are in, each of them once.
+pub fn Store.clusters_of(edit self, records: Set<Record>) -> List<Cluster> {
+  var found = List<Cluster>(), seen = Set<Record>()
+  for record in records {
+    if seen.has(record) { continue }
+    its_cluster = @cluster_of(record)
+    seen.add_all(its_cluster.records)
+    found.push(its_cluster)
+  }
+
+  found
+}
+
 // The number of the standing claim that says the same thing from the same source.
 pub fn Store.number_of(edit self, stated: Claim) -> Number? { @view.number_of(stated) }
 

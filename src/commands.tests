@@ -1,0 +1,113 @@
+// Compares the whole output of revisions and imports with the slow model's.
+import random
+import system { FakeDisk }
+import ./claims { Kind }
+import ./model { Model, Name, Source, make_claim }
+
+with Fs, Disk, FileInfo, FileControl = FakeDisk.new()
+
+fn claim_line(stated: Claim) -> Text {
+  "{stated.kind.name}\t{stated.first}\t{stated.second}\t{stated.source}\n"
+}
+
+fn file_of(plan: model.Plan) -> Text {
+  (
+    plan.claims.map(stated => claim_line(stated))
+      + plan.numbers.map(number => "withdraw\t{number}\n")
+      + plan.sources.map(source => "discredit\t{source}\n")
+  ).join("")
+}
+
+// Runs a command that reads a file, and checks that it logs nothing unless it succeeds.
+fn outcome_of<E>(command: fn() -> Text fails E | Declined | BadInput) -> model.Outcome {
+  log = io.read("store/claims.log")
+  outcome: model.Outcome = {
+    { model.Outcome.printed(command()) } catch Declined(_) { :refused }
+  } catch BadInput(_) {
+    :mistake
+  }
+
+  if outcome is not :printed(_) { expect io.read("store/claims.log") == log }
+  outcome
+}
+
+fn revise_both(edit expected: Model, plan: model.Plan) {
+  io.save("file", file_of(plan))
+  expect outcome_of(() => revise("store", "file", none)) == expected.revise(plan)
+}
+
+fn import_to_both(edit expected: Model, batch: [Claim]) {
+  io.save("file", batch.map(stated => claim_line(stated)).join(""))
+  expect outcome_of(() => add_all("store", "file")) == expected.import_all(batch)
+}
+
+fn expect_standing(expected: Model) {
+  expect store.open("store", :read_only).verify().standing_count == expected.standing().size
+}
+
+type Drawn = List<(Kind, Name, Name, Source)> where it.size <= 4
+
+fn claims_in(drawn: Drawn) -> List<Claim> {
+  drawn.filter_map(it => make_claim(it.0, it.1, it.2, it.3))
+}
+
+type Step =
+  | revise(Drawn, numbers: List<u8>, source: Source?)
+  | import_all(Drawn)
+  | import_all_that_were_made
+  | withdraw(which: u8)
+  | seal
+  | rebuild_all
+
+test "revisions and imports print what the model does" (steps: List<Step>) {
+  set_time_limit(120s)
+  _ = init("store")
+  var expected = Model {}
+  for step in steps {
+    match step {
+      :revise(drawn, numbers, source) => revise_both(edit expected, model.Plan {
+        claims: claims_in(drawn),
+        numbers: numbers.first_items(3).map(which => Int(which) % (expected.made.size + 1) + 1),
+        sources: if source is some(named) { [named.name] } else { [] },
+      })
+      :import_all(drawn) => import_to_both(edit expected, claims_in(drawn))
+      :import_all_that_were_made => {
+        (before, ever) = (expected.standing(), expected.ever.map(stated => stated.reversed()))
+        import_to_both(edit expected, ever)
+        expect expected.standing() == before
+      }
+      :withdraw(which) => if not expected.made.is_empty() {
+        number = Int(which) % expected.made.size + 1
+        _ = withdraw("store", number, none)
+        expected.made[number - 1] = none
+      }
+      :seal => _ = seal("store")
+      :rebuild_all => _ = rebuild("store")
+    }
+
+    expect_standing(expected)
+  }
+}
+
+// It names records that are close, so that there are many clusters, and some have rings.
+fn random_link(edit rng: random.Rng) -> Claim {
+  at = rng.below(40)
+  (first, second) = ("r{at}", "r{at + 1 + rng.below(3)}")
+  Claim { kind: :same, first, second, source: "source {rng.below(4)}" }
+}
+
+test "so do revisions that split and join many clusters at once" {
+  set_time_limit(120s)
+  _ = init("store")
+  var rng = random.new(each(0..8)), expected = Model {}
+  import_to_both(edit expected, List.filled_by(30, _ => random_link(edit rng)))
+  for _ in 0..6 {
+    revise_both(edit expected, model.Plan {
+      claims: List.filled_by(10, _ => random_link(edit rng)),
+      numbers: List.filled_by(4, _ => rng.below(expected.made.size) + 1),
+      sources: ["source {rng.below(4)}"],
+    })
+
+    expect_standing(expected)
+  }
+}
