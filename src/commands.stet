@@ -97,6 +97,12 @@ pub fn revise(folder: Path, file: Path?, reason: Remark?) -> Text {
   text
 }
 
+pub fn preview(folder: Path, file: Path?, reason: Remark?) -> Text {
+  lines = read_lines(file, claim_file.parse_instruction)
+  var opened = store.open(folder, :rehearsal)
+  propose_revision(edit opened, lines, reason) + "preview: nothing was changed\n"
+}
+
 // Does all of a revision short of saving it, and returns its output.
 fn propose_revision(edit opened: Store, lines: [Line<Instruction>], reason: Remark?) -> Text {
   withdrawals = find_withdrawals(opened, lines, reason)

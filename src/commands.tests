@@ -33,7 +33,18 @@ fn outcome_of<E>(command: fn() -> Text fails E | Declined | BadInput) -> model.O
 
 fn revise_both(edit expected: Model, plan: model.Plan) {
   io.save("file", file_of(plan))
-  expect outcome_of(() => revise("store", "file", none)) == expected.revise(plan)
+  files = copy Fs.files
+  previewed = outcome_of(() => preview("store", "file", none))
+  expect Fs.files == files
+
+  outcome = outcome_of(() => revise("store", "file", none))
+  expect outcome == expected.revise(plan)
+  expect previewed
+    == if outcome is :printed(text) {
+      :printed(text + "preview: nothing was changed\n")
+    } else {
+      outcome
+    }
 }
 
 fn import_to_both(edit expected: Model, batch: [Claim]) {
@@ -59,7 +70,7 @@ type Step =
   | seal
   | rebuild_all
 
-test "revisions and imports print what the model does" (steps: List<Step>) {
+test "revisions, their previews and imports print what the model does" (steps: List<Step>) {
   set_time_limit(120s)
   _ = init("store")
   var expected = Model {}

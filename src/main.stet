@@ -52,6 +52,7 @@ data Retraction {
 
 data Revising {
   reason: Remark?,  // why the withdrawn claims no longer stand
+  preview: Bool,    // show what would happen, and change nothing
 }
 
 Options is cli.Cli { folder as "STORE", command as "COMMAND" }
@@ -84,6 +85,9 @@ fn run(options: Options) -> Text {
     }
     :import_file(file) => commands.add_all(folder, file.path())
     :withdraw(number, retraction) => commands.withdraw(folder, number, retraction.reason)
+    :revise(file, revising) if revising.preview => {
+      commands.preview(folder, file.path(), revising.reason)
+    }
     :revise(file, revising) => commands.revise(folder, file.path(), revising.reason)
     :cluster(record) => commands.show_cluster(folder, record)
     :chain(first, second) => commands.show_chain(folder, first, second)

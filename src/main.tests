@@ -419,6 +419,8 @@ fn with_hale_tree(scene: fn()) {
 const hale_revision = "same\twill\tburial\tprobate index\nwithdraw\t6\n"
   + "different\tbaptism\tpassenger\tages differ\ndiscredit\tHale tree\n"
 
+const preview_line = "preview: nothing was changed\n"
+
 const hale_outcome = """
   withdrew #1 baptism is the same person as passenger [Hale tree]
   withdrew #4 census is the same person as passenger [Hale tree]
@@ -457,6 +459,7 @@ test "a revision withdraws first, lasts through an import, and can be revised ag
     with scenarios {
   with_hale_tree(() => {
     history = ok("history")
+    expect ok("revise - --preview", hale_revision) == hale_outcome + preview_line
     expect ok("revise - --reason 'tree was forged'", hale_revision) == hale_outcome
 
     sheet = "# this week's sheet\nsame\tbaptism\tpassenger\tHale tree\n"
@@ -524,7 +527,7 @@ test "a mistake or a refusal stops the whole revision" with scenarios {
         failure(2, "idlinks: line 2: expected two fields, with a tab between them"),
       ),
     )
-    expect run_command("store revise -", input: file) == expected
+    expect run_command("store revise - {each("", "--preview")}", input: file) == expected
     expect contents("claims.log") == log and not has_file("overlay-00000002")
   })
 }
@@ -597,7 +600,7 @@ const lookups: List<Text> = ["cluster will", "chain will passenger"]
 
 const whole_log_commands: List<Text> = [
   "same a b -s x", "different c d -s x", "import -", "withdraw 1", "seal", "rebuild", "verify",
-  "history",
+  "history", "revise -", "revise - --preview",
 ]
 
 const every_command: List<Text> = lookups + whole_log_commands
@@ -800,8 +803,8 @@ fn Ending.after(self, whole: [u8], kept: Size) -> List<u8> {
 }
 
 const store_files: List<Text> = [
-  "claims.log", "overlay-00000001", "overlay-00000002", "snapshot-00000000", "snapshot-00000001",
-  "snapshot-00000002",
+  "claims.log", "overlay-00000001", "overlay-00000002", "overlay-00000003", "snapshot-00000000",
+  "snapshot-00000001", "snapshot-00000002",
 ]
 
 // Spoils a log of two changes from each of its bytes on, with none, one or both of its overlays
@@ -860,6 +863,39 @@ test "however a log ends, verify passes just if it's whole up to a change, and a
     }
 
     expect store_files.map(name => read_file_bytes("store/{name}")) == files
+  })
+}
+
+// Previews a revision and then makes it. They have to agree, and only the second may alter a file.
+fn expect_faithful_preview(file: Str) {
+  files = store_files.map(name => read_file_bytes("store/{name}"))
+  previewed = run_command("store revise - --preview", input: file)
+  expect store_files.map(name => read_file_bytes("store/{name}")) == files
+
+  revised = run_command("store revise -", input: file)
+  last_line = if revised.exit_code == 0 { preview_line } else { "" }
+  expect previewed == CommandResult { ..revised, stdout: revised.stdout + last_line }
+}
+
+test "however a log ends, a preview gives the revision's outcome, and alters no file"
+    with scenarios {
+  set_time_limit(300s)
+  with_each_spoiled_log(_ => expect_faithful_preview("withdraw\t1\nsame\tb\tc\tx\n"))
+}
+
+test "whichever byte of a store is changed, a preview gives the revision's outcome" with scenarios {
+  set_time_limit(300s)
+  damaged = each(store_files[..3])
+  with_empty_store(() => {
+    _ = ok("same a b -s x")
+    _ = ok("same c d -s x")
+    files = store_files[..3].map(name => (name, contents(name)))
+    for at in 0..contents(damaged).size {
+      remove_file("store/overlay-00000003")
+      for (name, bytes) in files { write_file("store/{name}", bytes) }
+      flip_byte(damaged, at)
+      expect_faithful_preview("withdraw\t1\nsame\tb\tc\tx\n")
+    }
   })
 }
 

@@ -14,7 +14,8 @@ import ./stack
 import ./standing { Standing }
 import ./view { View }
 
-pub type Access = read_only | read_write
+// A rehearsal makes a writer's checks, so that it fails where a writer would, but it only reads.
+pub type Access = read_only | rehearsal | read_write
 
 pub type Store {
   lock: io.Lock,
@@ -51,12 +52,13 @@ fn lock_store(folder: Path, access: Access) -> io.Lock {
     fail Problem.no_store
   }
 
-  io.lock("{folder}/", shared: access is :read_only)
+  io.lock("{folder}/", shared: access is not :read_write)
 }
 
 pub fn open(folder: Path, access: Access) -> Store {
-  // A writer has been through all of the log: it checks the start, and reads on from there.
-  claim if succeeds and access is :read_write {
+  // All but a reader have been through all of the log: they check its start, and read on from
+  // there.
+  claim if succeeds and access is not :read_only {
     any Journal.check_up_to(_, checked) returned _ {
       any Journal.read_from(_, from, _) returned end { from == checked and end == result.end }
     }
@@ -72,7 +74,7 @@ pub fn open(folder: Path, access: Access) -> Store {
   }
 
   // The layers can answer a reader, but a change is only safe in a log that can be read up to it.
-  if access is :read_write { log.check_up_to(layers_end) }
+  if access is not :read_only { log.check_up_to(layers_end) }
 
   end = log.read_from(layers_end, (before, change) => current.replay(before, change))
   if end.change_count < stack.changes_witnessed(folder) { fail Damage.out_of_step }
