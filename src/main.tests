@@ -498,6 +498,20 @@ test "a revision withdraws first, lasts through an import, and can be revised ag
   })
 }
 
+test "the log makes up for a revision's overlay, which has only the clusters that it touched"
+    with scenarios {
+  with_hale_tree(() => {
+    _ = ok("same tithe poll -s address")
+    _ = ok("revise -", hale_revision + "same\tpoll\ttithe\taddress\n")
+    expect not contents("overlay-00000003").contains("tithe")
+
+    readers = ["cluster will", "cluster baptism", "cluster deed", "history", "verify"]
+    expected = readers.map(command => ok(command))
+    remove_file("store/overlay-00000003")
+    expect readers.map(command => ok(command)) == expected
+  })
+}
+
 test "a mistake or a refusal stops the whole revision" with scenarios {
   with_hale_tree(() => {
     log = contents("claims.log")
@@ -952,6 +966,7 @@ table Writer  | arguments: Str {
   link_burial | "store same deed burial -s x"
   withdraw    | "store withdraw 2"
   import_file | "store import claims.tsv"
+  revise      | "store revise revision.tsv -r forged"
   seal        | "store seal"
   rebuild     | "store rebuild"
 }
@@ -960,12 +975,13 @@ const state_readers: List<Text> = [
   "store history", "store cluster will", "store cluster deed", "store compare",
 ]
 
-// The family's store, with a snapshot, an overlay and a file to import.
+// The family's store, with a snapshot, an overlay, a file to import and a revision.
 fn with_layers(scene: fn()) {
   with_family(() => {
     _ = ok("seal")
     _ = ok("same deed tithe -s x")
     write_file("claims.tsv", "same\twill\tcensus\tx\ndifferent\tdeed\tcensus\tx\n")
+    write_file("revision.tsv", "same\twill\tburial\ty\ndiscredit\tsignature\nwithdraw\t4\n")
     scene()
   })
 }
@@ -1013,7 +1029,7 @@ test "whatever fails, a command happens completely or not at all" with scenarios
 
 test "whatever fails, verify passes once rebuild has cleared any unfinished write" with scenarios {
   set_time_limit(300s)
-  writer = each(Writer.link_will, Writer.withdraw)
+  writer = each(Writer.link_will, Writer.withdraw, Writer.revise)
   with_layers(() => {
     simulate(() => _ = run_command(writer.arguments))
 
@@ -1112,6 +1128,12 @@ test "a reader sees the store before a command or after it" with scenarios {
   (reader, writer) = ("store cluster will", each(Writer.all).arguments)
   (first, second) = each((reader, writer), (writer, reader))
   with_layers(() => check_concurrent(first, second, reads: state_readers))
+}
+
+test "a preview sees the store before a command or after it" with scenarios {
+  set_time_limit(300s)
+  (reader, writer) = ("store revise revision.tsv --preview", each(Writer.all).arguments)
+  with_layers(() => check_concurrent(reader, writer, reads: state_readers))
 }
 
 test "a claim that's acknowledged after an interrupted one survives a power cut" with scenarios {

@@ -28,6 +28,11 @@ expect '3 records' people cluster p100-r4
 [ "$(wc -c < people/overlay-00000002)" -lt 1000 ]
 [ "$(cksum < people/snapshot-00000001)" = "$sealed" ]
 expect '200,002 clusters from 999,999 standing claims' people verify
+printf 'discredit\tregister\n' > revision.tsv
+expect 'withdrew #999999 ' people revise revision.tsv
+[ "$(grep -c '^before:' out)" -eq 200001 ]
+expect 'added 0 claims; 200000 already standing' people import people.tsv
+[ "$(grep -c skipped out)" -eq 800000 ]
 
 awk 'BEGIN { for (r = 1; r <= 200000; r++) printf "same\tr%d\tr%d\tx\n", r - 1, r }' > line.tsv
 expect 'empty' line init
@@ -36,6 +41,17 @@ expect 'by 200,000 links' line chain r0 r200000
 expect 'split in two' line withdraw 100000
 [ "$(grep -c '^  r' out)" -eq 200001 ]
 expect '2 clusters' line verify
+
+# Every tenth link goes. This and its replay take about a second each, unless the cluster is
+# searched again for each link.
+awk 'BEGIN { for (n = 10; n <= 200000; n += 10) printf "withdraw\t%d\n", n }' > revision.tsv
+timeout 30 "$PROGRAM" line revise revision.tsv --preview > preview || { echo 'too slow'; exit 1; }
+expect 'after:' line revise revision.tsv
+echo 'preview: nothing was changed' | cat out - | cmp - preview
+[ "$(grep -c '^10 records:' out)" -eq 20000 ]
+rm line/overlay-00000003
+timeout 30 "$PROGRAM" line cluster r55 > out || { echo 'the replay was too slow'; exit 1; }
+expect '20,000 clusters' line verify
 
 # New records whose names have the same CRC-32 as those in a large cluster. This takes well under a
 # second, unless that cluster is read for each of them.
