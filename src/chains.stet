@@ -100,14 +100,39 @@ pub fn joined_to(links: [Claim], start: Record) -> Set<Record> {
   Set.of(arrivals.keys())
 }
 
+// Whether each record is joined to its group's start, and no link leads out of a group.
+pub spec fn is_grouping(groups: Map<Record, Size>, links: [Claim], starts: [Record]) -> Bool {
+  (every record, at in groups { at < starts.size and is_joined(links, starts[at], record) })
+    and every link in links { groups.get(link.first) == groups.get(link.second) }
+}
+
 // Maps each record that's joined to any of `starts` to the position of the first such start. So two
 // of them get the same position just if they're joined.
 pub fn groups(links: [Claim], starts: [Record]) -> Map<Record, Size> {
+  claim every start in starts { result.has(start) }
+  claim is_grouping(result, links, starts)
+
   index = index_by_record(links)
   var found = Map<Record, Size>()
   for at, start in starts {
+    invariant every done in starts[..at] { found.has(done) }
+    invariant is_grouping(found, links, starts)
+
     if found.has(start) { continue }
-    for record, _ in search(links, index, start) { found[record] = at }
+    arrivals = search(links, index, start)
+    prove every record, _ in arrivals { is_joined(links, start, record) } by {
+      reached_is_joined(arrivals, links, start, record)
+    }
+
+    spec before = found
+    for record, _ in arrivals {
+      invariant every each: Text {
+        is_done = arrivals.has(each) and not _rest.has(each)
+        found.get(each) == if is_done { some(at) } else { before.get(each) }
+      }
+
+      found[record] = at
+    }
   }
 
   found

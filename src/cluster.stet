@@ -313,22 +313,82 @@ pub fn Cluster.unlink(edit self, link: Claim) -> Cluster? {
   far_side
 }
 
+// Whether it has some of `whole`'s records, and the claims that name them and aren't withdrawn.
+pub spec fn Cluster.is_piece_of(self, whole: Cluster, withdrawn: Set<Claim>) -> Bool {
+  (every record in @records { whole.records.has(record) }) and every each: Claim {
+    is_kept = standing.touches(each, self) and not withdrawn.has(each)
+    @claims.get(each) == if is_kept { whole.claims.get(each) } else { none }
+  }
+}
+
 // The clusters that are left when these claims are withdrawn. It takes one pass however many there
 // are, where `unlink` would search the cluster for each.
 pub fn Cluster.without(self, withdrawn: Set<Claim>) -> List<Cluster> {
-  kept = @claims.filter((stated, _) => not withdrawn.has(stated))
-  groups = chains.groups(kept.keys().filter(each => each.kind is :same), @records.keys())
-
-  var pieces = Map<Size, Cluster>()
-  for record in @records {
-    edit piece = pieces.get_or_insert(groups[record], Cluster { records: Set(), claims: Map() })
-    piece.records.add(record)
+  claim every record in @records {
+    any piece in result { piece.records.has(record) }
   }
 
-  for stated, number in kept {
-    if @records.has(stated.first) { pieces[groups[stated.first]].claims[stated] = number }
-    if @records.has(stated.second) { pieces[groups[stated.second]].claims[stated] = number }
+  claim if @is_whole() {
+    every piece in result { piece.is_whole() and piece.is_piece_of(self, withdrawn) }
+  }
+
+  kept = @claims.filter((stated, _) => not withdrawn.has(stated))
+  (links, starts) = (kept.keys().filter(each => each.kind is :same), @records.keys())
+  groups = chains.groups(links, starts)
+  pieces = share_out(@records, kept, groups)
+  prove every _, piece in pieces { piece.is_piece_of(self, withdrawn) }
+  prove every at, piece in pieces {
+    if @is_whole() { piece.is_whole() }
+  } by {
+    group_is_whole(self, withdrawn, links, starts, groups, at, piece)
   }
 
   pieces.values()
+}
+
+// Makes a cluster of each group's records, with the claims that name them.
+fn share_out(
+  records: Set<Record>,
+  claims: Map<Claim, Number>,
+  groups: Map<Record, Size>,
+) -> Map<Size, Cluster> {
+  claim every record in records { groups.get(record) is some(at) and result.has(at) }
+  claim every at, piece in result {
+    has_group(piece, records, groups, at) and every each: Claim {
+      piece.claims.get(each) == if standing.touches(each, piece) { claims.get(each) } else { none }
+    }
+  }
+
+  var pieces = Map<Size, Cluster>()
+  for record in records {
+    invariant every done in records {
+      _rest.has(done) or (groups.get(done) is some(at) and pieces.has(at))
+    }
+
+    invariant every at, piece in pieces {
+      piece.claims.is_empty() and every each: Text {
+        piece.records.has(each)
+          == (records.has(each) and not _rest.has(each) and groups.get(each) == at)
+      }
+    }
+
+    edit own = pieces.get_or_insert(groups[record], Cluster { records: Set(), claims: Map() })
+    own.records.add(record)
+  }
+
+  for stated, number in claims {
+    invariant every record in records { groups.get(record) is some(at) and pieces.has(at) }
+    invariant every at, piece in pieces { has_group(piece, records, groups, at) }
+    invariant every _, piece in pieces {
+      every each: Claim {
+        is_done = standing.touches(each, piece) and not _rest.has(each)
+        piece.claims.get(each) == if is_done { claims.get(each) } else { none }
+      }
+    }
+
+    if records.has(stated.first) { pieces[groups[stated.first]].claims[stated] = number }
+    if records.has(stated.second) { pieces[groups[stated.second]].claims[stated] = number }
+  }
+
+  pieces
 }

@@ -117,6 +117,28 @@ pub proof fn far_record_stays_right(
   }
 }
 
+// The same goes for withdrawing several claims.
+pub proof fn far_record_is_left_right(
+  files: Files,
+  names: [Text],
+  before: Standing,
+  after: Standing,
+  withdrawn: Set<Claim>,
+  record: Str,
+) {
+  require is_right_about(files, names, before, record), after.is_left_of(before, withdrawn)
+  require not before.joins_any(withdrawn, record)
+  claim is_right_about(files, names, after, record)
+
+  prove every at in 0..names.size {
+    every each in files.of(names[at]) {
+      if each.records.has(record) and before.has_cluster(each) { after.has_cluster(each) }
+    }
+  } by {
+    standing.far_cluster_is_left(before, after, withdrawn, each, record)
+  }
+}
+
 // A new layer of right clusters is right about its own records, and leaves the others as they were.
 pub proof fn new_layer_is_right(
   files: Files,

@@ -28,6 +28,20 @@ pub spec fn Standing.minus_all(self, withdrawn: [Claim]) -> Standing {
   Standing { numbers: @numbers.filter((stated, _) => not withdrawn.has(stated)) }
 }
 
+// Whether these are the claims of `before`, less the withdrawn ones.
+pub spec fn Standing.is_left_of(self, before: Standing, withdrawn: Set<Claim>) -> Bool {
+  every each: Claim {
+    @numbers.get(each) == if withdrawn.has(each) { none } else { before.numbers.get(each) }
+  }
+}
+
+// Whether the record is joined to one that any of these claims names.
+pub spec fn Standing.joins_any(self, named: Set<Claim>, record: Str) -> Bool {
+  any stated in named {
+    @joins(stated.first, record) or @joins(stated.second, record)
+  }
+}
+
 pub spec fn Standing.differs_only_in(self, stated: Claim, other: Standing) -> Bool {
   every each: Claim {
     each == stated or @numbers.get(each) == other.numbers.get(each)

@@ -137,6 +137,21 @@ pub fn View.find(edit self, number: Number) -> Claim? {
 
 // Whether a claim stands with this number. It fetches the clusters that a withdrawal would need.
 fn View.stands(edit self, stated: Claim, number: Number) -> Bool {
+  claim if succeeds { @work.holds(stated.first) and @work.holds(stated.second) }
+  claim every other: Record {
+    if (old @work).holds(other) { @work.holds(other) }
+  }
+
+  claim every files: Files {
+    every truth: Standing {
+      if (old self).shows(files, truth) and lookups_match(files) and succeeds {
+        @shows(files, truth) and result == (truth.numbers.get(stated) == number)
+      }
+    }
+  } by {
+    held_is_right(self, files, truth, stated.first)
+  }
+
   @fetch(stated.first)
   @fetch(stated.second)
   @work.cluster_of(stated.first).claims.get(stated) == number
@@ -171,13 +186,50 @@ pub fn View.withdraw(edit self, stated: Claim, number: Number) -> Bool {
 // Withdraws all of these claims if each stands with its number and is listed once, or else none.
 // Returns whether it did.
 pub fn View.withdraw_all(edit self, withdrawals: [Withdrawal]) -> Bool {
+  claim every files: Files {
+    every truth: Standing {
+      if (old self).shows(files, truth) and lookups_match(files) and succeeds and result {
+        all_stand(truth, withdrawals) and @shows(files, after_withdrawals(truth, withdrawals))
+      }
+    }
+  }
+
   var withdrawn = Set<Claim>()
-  for each in withdrawals {
+  for at, each in withdrawals {
+    invariant @work.holds_records_of(withdrawn)
+    invariant every stated: Claim {
+      withdrawn.has(stated) == any done in withdrawals[..at] { done.stated == stated }
+    }
+
+    invariant every files: Files {
+      every truth: Standing {
+        if (old self).shows(files, truth) and lookups_match(files) {
+          @shows(files, truth) and all_stand(truth, withdrawals[..at])
+        }
+      }
+    }
+
     if not @stands(each.stated, each.number) or not withdrawn.add(each.stated) { return false }
   }
 
+  spec before = self
   @work.withdraw_all(withdrawn)
+  prove every files: Files {
+    every truth: Standing {
+      if before.shows(files, truth) { @shows(files, after_withdrawals(truth, withdrawals)) }
+    }
+  } by {
+    unfold before.shows(files, truth)
+    now = after_withdrawals(truth, withdrawals)
+    prove now.is_left_of(truth, withdrawn)
+    withdrawals_are_shown(before, self, files, truth, now, withdrawn)
+  }
+
   true
+}
+
+pub spec fn all_stand(truth: Standing, withdrawals: [Withdrawal]) -> Bool {
+  every each in withdrawals { truth.numbers.get(each.stated) == each.number }
 }
 
 pub spec fn after_withdrawals(truth: Standing, withdrawals: [Withdrawal]) -> Standing {

@@ -549,25 +549,163 @@ fn Workspace.cut(edit self, home: Int, link: Claim) {
   }
 }
 
+pub spec fn Workspace.holds_records_of(self, named: Set<Claim>) -> Bool {
+  every stated in named { @homes.has(stated.first) and @homes.has(stated.second) }
+}
+
 // Withdraws several standing claims. Each cluster that they name is recomputed once, and no other.
 pub fn Workspace.withdraw_all(edit self, withdrawn: Set<Claim>) {
-  var pieces = List<Cluster>()
-  for stated in withdrawn {
-    if @holds(stated.first) { pieces.append(@unload(stated.first).without(withdrawn)) }
-    if @holds(stated.second) { pieces.append(@unload(stated.second).without(withdrawn)) }
+  claim every was: Standing {
+    every now: Standing {
+      if (old self).agrees_with(was)
+          and (old self).holds_records_of(withdrawn)
+          and now.is_left_of(was, withdrawn) {
+        @agrees_with(now) and every record: Text {
+          if (old self).has_changed(record) or was.joins_any(withdrawn, record) {
+            @has_changed(record)
+          }
+        }
+      }
+    }
   }
 
-  for piece in take pieces {
-    @changed.add(@next_home)
-    @load(piece)
+  spec before = self
+  var pieces = List<Cluster>()
+  for stated in withdrawn {
+    invariant every was: Standing {
+      every now: Standing {
+        if before.agrees_with(was) and now.is_left_of(was, withdrawn) {
+          is_taken_apart(self, before, pieces, was, now) and every done in withdrawn {
+            _rest.has(done) or (not @homes.has(done.first) and not @homes.has(done.second))
+          }
+        }
+      }
+    }
+
+    @take_apart(stated.first, withdrawn, edit pieces)
+    @take_apart(stated.second, withdrawn, edit pieces)
+  }
+
+  prove every was: Standing {
+    every now: Standing {
+      if before.agrees_with(was)
+          and before.holds_records_of(withdrawn)
+          and now.is_left_of(was, withdrawn) {
+        @agrees_with(now) and every record: Text {
+          if was.joins_any(withdrawn, record) { layering.has_record(pieces, record) }
+        }
+      }
+    }
+  } by {
+    all_near_are_taken_apart(self, before, pieces, was, now, withdrawn)
+  }
+
+  @load_changed(pieces)
+}
+
+// If the record is held, this takes its cluster out, and adds what's left of that to `pieces`.
+fn Workspace.take_apart(
+  edit self,
+  record: Record,
+  withdrawn: Set<Claim>,
+  edit pieces: List<Cluster>,
+) {
+  claim every was: Standing {
+    if (old self).agrees_with(was) { not @homes.has(record) }
+  }
+
+  claim every other: Text {
+    if @homes.has(other) { (old self).homes.has(other) }
+  }
+
+  claim every start: Workspace {
+    every was: Standing {
+      every now: Standing {
+        if is_taken_apart(old self, start, old pieces, was, now)
+            and now.is_left_of(was, withdrawn) {
+          is_taken_apart(self, start, pieces, was, now)
+        }
+      }
+    }
+  }
+
+  if not @holds(record) { return }
+  whole = @unload(record)
+  left = whole.without(withdrawn)
+  prove every was: Standing {
+    every now: Standing {
+      every piece in left {
+        if was.has_cluster(whole) and now.is_left_of(was, withdrawn) { now.has_cluster(piece) }
+      }
+    }
+  } by {
+    unfold was.has_cluster(whole)
+    standing.piece_is_cluster(was, now, withdrawn, whole, piece)
+  }
+
+  pieces.append(left)
+}
+
+fn Workspace.unload(edit self, record: Record) -> Cluster {
+  require @holds(record)
+  claim has_unloaded(self, old self, result.records)
+  claim every truth: Standing {
+    if (old self).agrees_with(truth) {
+      @agrees_with(truth) and truth.has_cluster(result) and result.records.has(record)
+    }
+  } by {
+    unloading_agrees(old self, self, truth, (old self).homes[record])
+  }
+
+  spec before = self
+  unloaded = @clusters.swap_remove(@homes[record]) else panic("every home has a cluster")
+  for each in unloaded.records {
+    invariant every other: Text {
+      is_done = unloaded.records.has(other) and not _rest.has(other)
+      @homes.get(other) == if is_done { none } else { before.homes.get(other) }
+    }
+
+    @homes.swap_remove(each)
+  }
+
+  unloaded
+}
+
+// Loads clusters whose records aren't held, and marks them for the next overlay.
+fn Workspace.load_changed(edit self, take pieces: List<Cluster>) {
+  claim every truth: Standing {
+    if (old self).agrees_with(truth) and every piece in old pieces { truth.has_cluster(piece) } {
+      has_loaded(self, old self, old pieces, truth)
+    }
+  }
+
+  for at, piece in take pieces {
+    invariant every truth: Standing {
+      if (old self).agrees_with(truth) and every each in old pieces { truth.has_cluster(each) } {
+        has_loaded(self, old self, (old pieces)[..at], truth)
+      }
+    }
+
+    @load_one_changed(piece)
   }
 }
 
-// Takes a record's cluster out of the workspace.
-fn Workspace.unload(edit self, record: Record) -> Cluster {
-  unloaded = @clusters.swap_remove(@homes[record]) else panic("every home has a cluster")
-  for each in unloaded.records { @homes.swap_remove(each) }
-  unloaded
+fn Workspace.load_one_changed(edit self, take piece: Cluster) {
+  require not piece.records.is_empty(), not @holds(piece.records.key_at(0))
+  claim every truth: Standing {
+    if (old self).agrees_with(truth) and truth.has_cluster(old piece) {
+      @agrees_with(truth) and every record: Text {
+        if (old self).has_changed(record) or (old piece).records.has(record) {
+          @has_changed(record)
+        }
+      }
+    }
+  }
+
+  prove @lacks(piece)
+  home = @next_home
+  @load(piece)
+  @changed.add(home)
 }
 
 fn Workspace.mark_changed(edit self, by_claim: Claim) {

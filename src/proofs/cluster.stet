@@ -115,3 +115,45 @@ proof fn shortest_of_all(
     standing.chain_stays_inside(truth, within, other, from, to)
   }
 }
+
+spec fn has_group(
+  piece: Cluster,
+  records: Set<Record>,
+  groups: Map<Record, Size>,
+  at: Int,
+) -> Bool {
+  every record: Text {
+    piece.records.has(record) == (records.has(record) and groups.get(record) == at)
+  }
+}
+
+proof fn group_is_whole(
+  whole: Cluster,
+  withdrawn: Set<Claim>,
+  links: [Claim],
+  starts: [Record],
+  groups: Map<Record, Size>,
+  at: Int,
+  piece: Cluster,
+) {
+  require whole.is_consistent(), piece.is_piece_of(whole, withdrawn)
+  require every each: Claim {
+    links.has(each) == (whole.has_link(each) and not withdrawn.has(each))
+  }
+
+  require chains.is_grouping(groups, links, starts), has_group(piece, whole.records, groups, at)
+  claim piece.is_whole()
+
+  prove chains.is_closed(piece.records, links)
+  prove piece.is_consistent()
+
+  if not piece.records.is_empty() {
+    hub = piece.records.key_at(0)
+    prove piece.records.has(hub)
+    prove every record in piece.records { chains.is_joined(links, hub, record) } by {
+      chains.joined_through(links, starts[at], hub, record)
+    }
+
+    side_connected(piece, links, hub)
+  }
+}

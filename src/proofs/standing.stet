@@ -102,3 +102,31 @@ pub proof fn closed_set_takes_cluster(
     cluster_is_all_that_is_joined(standing, found, from, to)
   }
 }
+
+pub proof fn piece_is_cluster(
+  before: Standing,
+  after: Standing,
+  withdrawn: Set<Claim>,
+  whole: Cluster,
+  piece: Cluster,
+) {
+  require before.has_cluster(whole), after.is_left_of(before, withdrawn)
+  require piece.is_whole(), piece.is_piece_of(whole, withdrawn)
+  claim after.has_cluster(piece)
+}
+
+pub proof fn far_cluster_is_left(
+  before: Standing,
+  after: Standing,
+  withdrawn: Set<Claim>,
+  found: Cluster,
+  record: Str,
+) {
+  require before.has_cluster(found), found.records.has(record)
+  require after.is_left_of(before, withdrawn), not before.joins_any(withdrawn, record)
+  claim after.has_cluster(found)
+
+  prove every from in found.records { before.joins(from, record) } by {
+    cluster_is_all_that_is_joined(before, found, from, record)
+  }
+}

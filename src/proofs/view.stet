@@ -30,6 +30,32 @@ proof fn change_is_shown(
   }
 }
 
+proof fn withdrawals_are_shown(
+  before: View,
+  after: View,
+  files: Files,
+  was: Standing,
+  now: Standing,
+  withdrawn: Set<Claim>,
+) {
+  require before.shows(files, was), after.layers.names() == before.layers.names()
+  require now.is_left_of(was, withdrawn), after.work.agrees_with(now)
+  require every record: Text {
+    if before.work.has_changed(record) or was.joins_any(withdrawn, record) {
+      after.work.has_changed(record)
+    }
+  }
+
+  claim after.shows(files, now)
+
+  prove every record: Text {
+    after.work.has_changed(record)
+      or layering.is_right_about(files, before.layers.names(), now, record)
+  } by {
+    layering.far_record_is_left_right(files, before.layers.names(), was, now, withdrawn, record)
+  }
+}
+
 proof fn overlay_is_right(before: View, after: View, files: Files, truth: Standing) {
   require before.shows(files, truth), identical(after.work, before.work)
   require after.layers.names().last() is some(name)

@@ -444,3 +444,93 @@ proof fn all_clusters_are_right(work: Workspace, truth: Standing) {
   claim work.is_sound()
     and every home, _ in work.clusters { truth.has_cluster(work.clusters[home]) }
 }
+
+// These records are no longer held, and the others are where they were.
+spec fn has_unloaded(after: Workspace, before: Workspace, records: Set<Record>) -> Bool {
+  identical(after.changed, before.changed) and every record: Text {
+    after.homes.get(record) == if records.has(record) { none } else { before.homes.get(record) }
+  }
+}
+
+proof fn unloading_agrees(before: Workspace, after: Workspace, truth: Standing, home: Int) {
+  require before.agrees_with(truth), before.clusters.has(home), not after.clusters.has(home)
+  require after.next_home == before.next_home, keeps_other_clusters(after, before, home, home)
+  require has_unloaded(after, before, before.clusters[home].records)
+  claim before.is_sound() and after.agrees_with(truth) and truth.has_cluster(before.clusters[home])
+
+  clusters_are_right(before, truth, home)
+  unfold before.agrees_with(truth)
+  prove after.is_sound()
+  prove after.has_numbers_of(truth)
+}
+
+// The clusters that are still held are right for the claims that `was` has, and the pieces are
+// right for `now`. Each record that was held at the start is in a piece, or is held as it was.
+spec fn is_taken_apart(
+  work: Workspace,
+  start: Workspace,
+  pieces: [Cluster],
+  was: Standing,
+  now: Standing,
+) -> Bool {
+  work.agrees_with(was)
+    and (every piece in pieces { now.has_cluster(piece) })
+    and identical(work.changed, start.changed)
+    and every record, home in start.homes {
+      work.homes.get(record) == home or layering.has_record(pieces, record)
+    }
+}
+
+proof fn all_near_are_taken_apart(
+  work: Workspace,
+  start: Workspace,
+  pieces: [Cluster],
+  was: Standing,
+  now: Standing,
+  withdrawn: Set<Claim>,
+) {
+  require start.agrees_with(was), start.holds_records_of(withdrawn), now.is_left_of(was, withdrawn)
+  require is_taken_apart(work, start, pieces, was, now)
+  require every stated in withdrawn {
+    not work.homes.has(stated.first) and not work.homes.has(stated.second)
+  }
+
+  claim work.agrees_with(now)
+  claim every record: Text {
+    if was.joins_any(withdrawn, record) { layering.has_record(pieces, record) }
+  }
+
+  prove work.agrees_with(now) by { unfold work.agrees_with(was) }
+  prove every from, _ in start.homes {
+    every record: Text {
+      if was.joins(from, record) and not work.homes.has(from) {
+        start.homes.has(record) and not work.homes.has(record)
+      }
+    }
+  } by {
+    unloaded_together(work, start, was, from, record)
+  }
+}
+
+proof fn unloaded_together(work: Workspace, start: Workspace, truth: Standing, from: Str, to: Str) {
+  require start.agrees_with(truth), work.agrees_with(truth)
+  require start.homes.has(from), not work.homes.has(from), truth.joins(from, to)
+  claim start.homes.has(to) and not work.homes.has(to)
+
+  together_is_joined(start, truth, from)
+  together_is_joined(start, truth, to)
+  if work.homes.has(to) { together_is_joined(work, truth, to) }
+}
+
+spec fn has_loaded(
+  after: Workspace,
+  before: Workspace,
+  pieces: [Cluster],
+  truth: Standing,
+) -> Bool {
+  after.agrees_with(truth) and every record: Text {
+    if before.has_changed(record) or layering.has_record(pieces, record) {
+      after.has_changed(record)
+    }
+  }
+}
