@@ -5,7 +5,7 @@ import ./claim_file { Instruction }
 import ./claims { Claim, Number, Record, Remark }
 import ./cluster { Numbered }
 import ./effect
-import ./journal { Withdrawal }
+import ./journal { Journal, Withdrawal }
 import ./past { Targets, Withdrawn }
 import ./report
 import ./store { Proposal, Store }
@@ -65,6 +65,14 @@ fn propose_line(edit opened: Store, line_number: Int, stated: Claim, verb: Str) 
 
 // Adds all of a file's claims that were never withdrawn, or none.
 pub fn add_all(folder: Path, file: Path?) -> Text {
+  // It reads the whole log first, and never proposes a claim that it finds to have been withdrawn.
+  claim before Store.propose(_, stated) {
+    Store.each_change returned _
+      and last Withdrawn.number_of(_, asked) returned found
+      and asked == stated
+      and found is none
+  }
+
   lines = read_lines(file, claim_file.parse_line)
   var opened = store.open(folder, :read_write), withdrawn = Withdrawn.new()
   opened.each_change((_, change) => withdrawn.note(change))
@@ -90,6 +98,10 @@ pub fn add_all(folder: Path, file: Path?) -> Text {
 
 // Makes all of a file's withdrawals and then its claims, or none of them.
 pub fn revise(folder: Path, file: Path?, reason: Remark?) -> Text {
+  // It's logged as one change, and only once every line has been accepted.
+  claim Journal.append.calls.size <= 1
+  claim before Journal.append(_, _, _) { propose_revision returned _ }
+
   lines = read_lines(file, claim_file.parse_instruction)
   var opened = store.open(folder, :read_write)
   text = propose_revision(edit opened, lines, reason)
@@ -98,6 +110,22 @@ pub fn revise(folder: Path, file: Path?, reason: Remark?) -> Text {
 }
 
 pub fn preview(folder: Path, file: Path?, reason: Remark?) -> Text {
+  // Mending a receipt is the only write that it could reach, and it never does that.
+  claim never uses files except [
+    io.reader_or_stdin,
+    io.Reader.each_line,
+    io.Reader.fill,
+    io.exists,
+    io.lock,
+    io.list_names,
+    io.open,
+    io.File.size,
+    io.File.read_exact,
+    io.File.reader,
+    Journal.secure,
+  ]
+  claim Journal.secure never called
+
   lines = read_lines(file, claim_file.parse_instruction)
   var opened = store.open(folder, :rehearsal)
   propose_revision(edit opened, lines, reason) + "preview: nothing was changed\n"

@@ -8,8 +8,29 @@ pub type Withdrawn { numbers: Map<Claim, Number> }
 
 pub fn Withdrawn.new() -> Withdrawn { Withdrawn { numbers: Map() } }
 
+// Whether two claims have the same kind and source, and the same records in either order.
+spec fn is_repeat(one: Claim, other: Claim) -> Bool {
+  one.kind == other.kind
+    and one.source == other.source
+    and ((one.first == other.first and one.second == other.second)
+      or (one.first == other.second and one.second == other.first))
+}
+
+spec fn withdraws(change: Change, stated: Claim) -> Bool {
+  match change {
+    :made(_) => false
+    :withdrawn(withdrawal) => is_repeat(withdrawal.stated, stated)
+    :revised(revision) => any each in revision.withdrawals { is_repeat(each.stated, stated) }
+  }
+}
+
 // A claim can only be made again once it's withdrawn, so a later withdrawal is of a newer claim.
 pub fn Withdrawn.note(edit self, change: Change) {
+  claim every stated: Claim {
+    (@number_of(stated) is not none)
+      == ((old self).number_of(stated) is not none or withdraws(change, stated))
+  }
+
   for each in change.withdrawals() { @numbers[in_order(each.stated)] = each.number }
 }
 

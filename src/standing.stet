@@ -25,6 +25,7 @@ pub spec fn Standing.minus(self, stated: Claim) -> Standing {
 }
 
 pub spec fn Standing.minus_all(self, withdrawn: [Claim]) -> Standing {
+  if withdrawn.is_empty() { return self }
   Standing { numbers: @numbers.filter((stated, _) => not withdrawn.has(stated)) }
 }
 

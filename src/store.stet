@@ -145,6 +145,14 @@ fn Store.has_unsaved(self) -> Bool { not @retracted.is_empty() or not @proposed.
 // Has `commit` save these withdrawals, of claims that stand in the log, before any new claims.
 pub fn Store.retract(edit self, take withdrawals: List<Withdrawal>) {
   require not @has_unsaved()
+  claim if succeeds { @retracted == old withdrawals }
+  claim every files: Files {
+    every logged: Standing {
+      if (old self).shows(files, logged) and lookups_match(files) and succeeds {
+        view.all_stand(logged, @retracted) and @shows(files, logged)
+      }
+    }
+  }
 
   if not @view.withdraw_all(withdrawals) { fail Problem.clusters_differ }
   @retracted = withdrawals
@@ -156,6 +164,17 @@ pub fn Store.commit(edit self) {
     end == old @end
       and change.withdrawals() == old @retracted
       and change.new_claims() == old @proposed
+  }
+
+  // A replay of the change will give the clusters that the view has.
+  claim before Journal.append(_, end, change) {
+    every files: Files {
+      every logged: Standing {
+        if (old self).shows(files, logged) {
+          (old @view).shows(files, view.after_change(logged, end, change))
+        }
+      }
+    }
   }
 
   claim if succeeds and (old self).has_unsaved() { Journal.append returned _ }
