@@ -174,7 +174,9 @@ pub fn View.withdraw(edit self, stated: Claim, number: Number) -> Bool {
   @work.withdraw(stated)
   prove every files: Files {
     every truth: Standing {
-      if before.shows(files, truth) { @shows(files, truth.minus(stated)) }
+      if before.shows(files, truth) and truth.numbers.has(stated) {
+        @shows(files, truth.minus(stated))
+      }
     }
   } by {
     change_is_shown(before, self, files, truth, truth.minus(stated), stated)
