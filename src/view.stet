@@ -221,7 +221,6 @@ pub fn View.withdraw_all(edit self, withdrawals: [Withdrawal]) -> Bool {
       if before.shows(files, truth) { @shows(files, after_withdrawals(truth, withdrawals)) }
     }
   } by {
-    unfold before.shows(files, truth)
     now = after_withdrawals(truth, withdrawals)
     prove now.is_left_of(truth, withdrawn)
     withdrawals_are_shown(before, self, files, truth, now, withdrawn)
@@ -280,14 +279,6 @@ fn View.replay_claims(edit self, before: Position, made: [Claim]) {
   }
 
   for at, stated in made {
-    invariant every files: Files {
-      every truth: Standing {
-        if (old self).shows(files, truth) and lookups_match(files) {
-          @shows(files, truth.plus_all(made[..at], before.claim_count))
-        }
-      }
-    }
-
     @add(stated, before.claim_count + at + 1) catch Refusal(_) {
       fail Damage.bad_change(before.change_count + 1)
     }

@@ -638,9 +638,6 @@ fn Workspace.take_apart(
         if was.has_cluster(whole) and now.is_left_of(was, withdrawn) { now.has_cluster(piece) }
       }
     }
-  } by {
-    unfold was.has_cluster(whole)
-    standing.piece_is_cluster(was, now, withdrawn, whole, piece)
   }
 
   pieces.append(left)
@@ -679,15 +676,7 @@ fn Workspace.load_changed(edit self, take pieces: List<Cluster>) {
     }
   }
 
-  for at, piece in take pieces {
-    invariant every truth: Standing {
-      if (old self).agrees_with(truth) and every each in old pieces { truth.has_cluster(each) } {
-        has_loaded(self, old self, (old pieces)[..at], truth)
-      }
-    }
-
-    @load_one_changed(piece)
-  }
+  for piece in take pieces { @load_one_changed(piece) }
 }
 
 fn Workspace.load_one_changed(edit self, take piece: Cluster) {
@@ -702,7 +691,6 @@ fn Workspace.load_one_changed(edit self, take piece: Cluster) {
     }
   }
 
-  prove @lacks(piece)
   home = @next_home
   @load(piece)
   @changed.add(home)

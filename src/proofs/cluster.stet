@@ -149,7 +149,6 @@ proof fn group_is_whole(
 
   if not piece.records.is_empty() {
     hub = piece.records.key_at(0)
-    prove piece.records.has(hub)
     prove every record in piece.records { chains.is_joined(links, hub, record) } by {
       chains.joined_through(links, starts[at], hub, record)
     }

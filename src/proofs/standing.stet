@@ -103,18 +103,6 @@ pub proof fn closed_set_takes_cluster(
   }
 }
 
-pub proof fn piece_is_cluster(
-  before: Standing,
-  after: Standing,
-  withdrawn: Set<Claim>,
-  whole: Cluster,
-  piece: Cluster,
-) {
-  require before.has_cluster(whole), after.is_left_of(before, withdrawn)
-  require piece.is_whole(), piece.is_piece_of(whole, withdrawn)
-  claim after.has_cluster(piece)
-}
-
 pub proof fn far_cluster_is_left(
   before: Standing,
   after: Standing,
