@@ -21,8 +21,8 @@ None.
 9. The two sides of a split list exactly the records that `cluster` then shows for the withdrawn
    claim's two records.
 10. A revision happens completely or not at all, whatever crashes, and nobody ever sees part of one.
-11. A preview shows exactly what the revision would then do, and both list exactly the clusters whose
-    records change.
+11. A preview shows exactly what the revision would then do, and both list exactly the clusters
+    whose records change.
 12. An import never brings back a withdrawn claim.
 
 Rules 5 and 6 have one exception, which README.md gives: with the log alone, an end that was cut or
@@ -39,14 +39,14 @@ wiped is taken for an unfinished write, or for an older log.
 - Withdrawing a claim twice succeeds, and logs nothing the second time.
 - Refused claims aren't logged, and take no number. In a refused import or revision, the file's
   earlier lines are shown with the numbers that they would have had.
-- In a revision's file, a claim's number is just digits, with no `#` or sign. If the file has several
-  faults, the one that's named is its first malformed line, or else its first unknown number or
-  source, or else its first refused claim.
+- In a revision's file, a claim's number is just digits, with no `#` or sign. If the file has
+  several faults, the one that's named is its first malformed line, or else its first unknown number
+  or source, or else its first refused claim.
 - Discrediting a source whose claims have all been withdrawn succeeds, and withdraws nothing.
 - A preview checks the log as a writer does, so it reports the same damage. It only reads, so it
   can't foresee that a write would fail, and it holds nothing back from changes made after it.
-- If several different-person claims forbid a link, the refusal shows the oldest. Among equally short
-  chains, the choice depends only on the standing claims and their order.
+- If several different-person claims forbid a link, the refusal shows the oldest. Among equally
+  short chains, the choice depends only on the standing claims and their order.
 - If a change is logged and its overlay or an automatic seal can't be written, the command warns and
   exits with 0. The next command that writes catches up.
 - A change is acknowledged only after a 16-byte receipt has been synced behind it in the log. A bad
