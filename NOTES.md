@@ -12,9 +12,9 @@ None.
    record and no other claim, and no other cluster is recomputed.
 4. The chain that I'm shown is made of standing same-person claims, really joins the two records,
    and is as short as any. I'm told that there's none only if there's none.
-5. Once a claim or a withdrawal is acknowledged, it's never lost or rewritten, whatever crashes and
-   whoever else is working, and none is acknowledged into a damaged log. One that's interrupted
-   happens completely or not at all.
+5. Once a claim, a withdrawal or a restoration is acknowledged, it's never lost or rewritten,
+   whatever crashes and whoever else is working, and none is acknowledged into a damaged log. One
+   that's interrupted happens completely or not at all.
 6. A damaged file gets me an error, and never a wrong cluster, even if the log is all that I have.
 7. If `verify` says ok, every byte of the log is accounted for, and nothing in it was passed over.
 8. Clearing an unfinished write never removes a change that `history` showed just before.
@@ -24,6 +24,9 @@ None.
 11. A preview shows exactly what the revision would then do, and both list exactly the clusters
     whose records change.
 12. An import never brings back a withdrawn claim.
+13. If I withdraw a claim and restore it straight away, `cluster` and `chain` answer exactly as they
+    did before, numbers included.
+14. A number always means the same claim, and restoring removes nothing from `history`.
 
 Rules 5 and 6 have one exception, which README.md gives: with the log alone, an end that was cut or
 wiped is taken for an unfinished write, or for an older log.
@@ -35,6 +38,10 @@ wiped is taken for an unfinished write, or for an older log.
   nothing, and succeeds with its number. Once it's withdrawn, `import` skips a repeat, and `same`,
   `different` and `revise` make it a new claim. A line whose claim stands again counts as already
   standing.
+- Rule 1 holds for `restore` too. If the claim now clashes with those that stand, it's refused just
+  as `same` or `different` would refuse it, with exit code 1, and a link is shown as `(new)`.
+- A claim's age goes by its number, whenever it was restored. So an import's skipped line names the
+  withdrawn repeat with the highest number, even if another was withdrawn later.
 - In a split, the side with the withdrawn claim's first record comes first.
 - Withdrawing a claim twice succeeds, and logs nothing the second time.
 - Refused claims aren't logged, and take no number. In a refused import or revision, the file's
@@ -61,4 +68,4 @@ wiped is taken for an unfinished write, or for an older log.
 - Snapshots and overlays from earlier builds are read as they are. Builds from before their frames
   were stamped report newer ones as damaged, and their `rebuild` replaces them.
 - Builds from before `revise` can't read a revision that withdraws a claim, and report the log as
-  damaged when they come to it.
+  damaged when they come to it. Builds from before `restore` do the same with a restoration.
