@@ -23,11 +23,18 @@ pub data Withdrawal { number: Number, stated: Claim, reason: Remark? }
 // Its withdrawals come first. It's one change, so that no crash can leave a part of it.
 pub data Revision { withdrawals: List<Withdrawal>, made: List<Claim> }
 
-pub type Change = made(List<Claim>) | withdrawn(Withdrawal) | revised(Revision)
+// A withdrawn claim stands again, under the number that it was made with.
+pub data Restoration { number: Number, stated: Claim, reason: Remark? }
+
+pub type Change =
+  | made(List<Claim>)
+  | withdrawn(Withdrawal)
+  | revised(Revision)
+  | restored(Restoration)
 
 pub fn Change.withdrawals(self) -> List<Withdrawal> {
   match self {
-    :made(_) => []
+    :made(_) | :restored(_) => []
     :withdrawn(withdrawal) => [withdrawal]
     :revised(revision) => revision.withdrawals
   }
@@ -37,7 +44,7 @@ pub fn Change.withdrawals(self) -> List<Withdrawal> {
 pub fn Change.new_claims(self) -> [Claim] {
   match self {
     :made(made) => made
-    :withdrawn(_) => []
+    :withdrawn(_) | :restored(_) => []
     :revised(revision) => revision.made
   }
 }

@@ -18,7 +18,7 @@ spec fn is_repeat(one: Claim, other: Claim) -> Bool {
 
 spec fn withdraws(change: Change, stated: Claim) -> Bool {
   match change {
-    :made(_) => false
+    :made(_) | :restored(_) => false
     :withdrawn(withdrawal) => is_repeat(withdrawal.stated, stated)
     :revised(revision) => any each in revision.withdrawals { is_repeat(each.stated, stated) }
   }

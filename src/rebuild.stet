@@ -11,18 +11,40 @@ import ./workspace { Workspace }
 pub data Rebuilt { work: Workspace, end: Position, standing_count: Size }
 
 pub fn from_log(log: Journal) -> Rebuilt {
-  var kept = Map<Number, Claim>()
+  (kept, end) = read_standing(log)
+  Rebuilt { work: from_claims(kept), end, standing_count: kept.size }
+}
+
+// The claims that stand where the log ends, and that position.
+fn read_standing(log: Journal) -> (Map<Number, Claim>, Position) {
+  var kept = Map<Number, Claim>(), withdrawn = Map<Number, Claim>()
   end = log.read_from(journal.start, (before, change) => {
-    for withdrawal in change.withdrawals() {
-      if kept.swap_remove(withdrawal.number) != withdrawal.stated {
-        fail Damage.bad_change(before.change_count + 1)
-      }
+    damage = Damage.bad_change(before.change_count + 1)
+    for each in change.withdrawals() {
+      if not move_claim(edit kept, edit withdrawn, each.number, each.stated) { fail damage }
+    }
+
+    if change is :restored(each) {
+      if not move_claim(edit withdrawn, edit kept, each.number, each.stated) { fail damage }
     }
 
     for at, stated in change.new_claims() { kept[before.claim_count + at + 1] = stated }
   })
 
-  Rebuilt { work: from_claims(kept), end, standing_count: kept.size }
+  (kept, end)
+}
+
+// Returns false unless `from` had this claim under this number.
+fn move_claim(
+  edit from: Map<Number, Claim>,
+  edit to: Map<Number, Claim>,
+  number: Number,
+  stated: Claim,
+) -> Bool {
+  found = from.swap_remove(number) else return false
+  if found != stated { return false }
+  to[number] = found
+  true
 }
 
 spec fn standing_of(kept: [MapEntry<Number, Claim>]) -> Standing {

@@ -1,5 +1,5 @@
 // Words the answers. Each text ends with a line break.
-import ./claims { Claim, Number, Record }
+import ./claims { Claim, Number, Record, Remark }
 import ./cluster { Cluster, Numbered }
 import ./effect { Group }
 import ./journal { Change, Position }
@@ -106,12 +106,15 @@ pub fn describe_import(added: [Number], repeat_count: Int) -> Text {
   "added {added.size.with_noun("claim", "claims")}{numbers}; {repeat_count} already standing\n"
 }
 
+fn history_line(verb: Str, number: Number, reason: Remark?) -> Text {
+  if reason is some(why) { "{verb} #{number}: {why}\n" } else { "{verb} #{number}\n" }
+}
+
 pub fn describe_change(before: Position, change: Change) -> Text {
+  if change is :restored(each) { return history_line("restored", each.number, each.reason) }
+
   var text = ""
-  for withdrawal in change.withdrawals() {
-    why = if withdrawal.reason is some(reason) { ": {reason}" } else { "" }
-    text.add("withdrew #{withdrawal.number}{why}\n")
-  }
+  for each in change.withdrawals() { text.add(history_line("withdrew", each.number, each.reason)) }
 
   for at, stated in change.new_claims() {
     text.add(line(Numbered { number: before.claim_count + at + 1, stated }))

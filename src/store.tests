@@ -2,6 +2,7 @@ import random
 import system { FakeDisk }
 import ./claims { Kind }
 import ./helpers { different, same }
+import ./journal { Restoration }
 import ./model { Model, Name, Source, make_claim }
 import ./layer
 import ./workspace
@@ -366,4 +367,45 @@ test "a claim that the clusters lack isn't retracted" {
   expect opened.retract([
     Withdrawal { number: 1, stated: same("a", "b"), reason: none },
   ]) fails Problem.clusters_differ
+}
+
+fn log_change(change: Change) {
+  end = open("store", :read_only).end
+  _ = journal.open("store").append(end, change)
+}
+
+fn restoration_of(number: Number, stated: Claim) -> Change {
+  :restored(Restoration { number, stated, reason: none })
+}
+
+test "a replay and a rebuild both give a restored claim its own number" {
+  var expected = sample_store()
+  log_change(restoration_of(1, same("a", "b")))
+  expected.made[0] = same("a", "b")
+  expect_clusters_of(expected)
+
+  add_to_both(edit expected, [same("e", "f")])
+  _ = rebuild_layers("store")
+  expect_clusters_of(expected)
+}
+
+test "restoring a claim that stands, was never made or would be refused is damage" {
+  var expected = sample_store()
+  add_to_both(edit expected, [different("a", "c")])
+  log_change(
+    each(
+      restoration_of(2, same("b", "c")),
+      restoration_of(5, same("e", "f")),
+      restoration_of(1, same("a", "b")),
+    )
+  )
+  expect read_cluster("b") fails Damage.bad_change(4)
+  expect rebuild_layers("store") fails Damage(_)
+}
+
+test "verify and rebuild notice a restoration that gives a number to another claim" {
+  _ = sample_store()
+  log_change(restoration_of(each(1, 2), same("e", "f")))
+  expect open_and_verify() fails Damage.bad_change(3)
+  expect rebuild_layers("store") fails Damage.bad_change(3)
 }

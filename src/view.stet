@@ -245,6 +245,7 @@ pub spec fn after_change(truth: Standing, before: Position, change: Change) -> S
     :revised(revision) => {
       after_withdrawals(truth, revision.withdrawals).plus_all(revision.made, before.claim_count)
     }
+    :restored(restoration) => truth.plus(restoration.stated, restoration.number)
   }
 }
 
@@ -265,6 +266,11 @@ pub fn View.replay(edit self, before: Position, change: Change) {
     :revised(revision) => {
       if not @withdraw_all(revision.withdrawals) { fail damage }
       @replay_claims(before, revision.made)
+    }
+    :restored(restoration) => {
+      (stated, number) = (restoration.stated, restoration.number)
+      if number > before.claim_count or @number_of(stated) is not none { fail damage }
+      @add(stated, number) catch Refusal(_) { fail damage }
     }
   }
 }
