@@ -3,7 +3,7 @@
 import ./claims { Claim, Number, Remark }
 import ./journal { Change, Position, Withdrawal }
 
-// Every claim that has ever been withdrawn, including those that were then made again.
+// Every claim that has ever been withdrawn, including those that were then restored or made again.
 pub type Withdrawn { numbers: Map<Claim, Number> }
 
 pub fn Withdrawn.new() -> Withdrawn { Withdrawn { numbers: Map() } }
@@ -24,14 +24,17 @@ spec fn withdraws(change: Change, stated: Claim) -> Bool {
   }
 }
 
-// A claim can only be made again once it's withdrawn, so a later withdrawal is of a newer claim.
 pub fn Withdrawn.note(edit self, change: Change) {
   claim every stated: Claim {
     (@number_of(stated) is not none)
       == ((old self).number_of(stated) is not none or withdraws(change, stated))
   }
 
-  for each in change.withdrawals() { @numbers[in_order(each.stated)] = each.number }
+  // An older claim can be restored, and then withdrawn after its newer repeat was.
+  for each in change.withdrawals() {
+    edit newest = @numbers.get_or_insert(in_order(each.stated), each.number)
+    newest = max(newest, each.number)
+  }
 }
 
 // The number of the newest withdrawn claim that says the same thing from the same source.
@@ -45,7 +48,7 @@ fn in_order(stated: Claim) -> Claim {
 pub type Targets {
   numbers: Set<Number>,
   sources: Set<Remark>,
-  standing: Map<Number, Claim> = Map(),  // The named claims that haven't been withdrawn.
+  standing: Map<Number, Claim> = Map(),  // The named claims that stand.
   used_sources: Set<Remark> = Set(),     // The named sources that some claim has had.
 }
 
@@ -55,12 +58,14 @@ pub fn Targets.new(take numbers: Set<Number>, take sources: Set<Remark>) -> Targ
 
 pub fn Targets.note(edit self, before: Position, change: Change) {
   for each in change.withdrawals() { @standing.swap_remove(each.number) }
-  for at, stated in change.new_claims() {
-    number = before.claim_count + at + 1
-    is_discredited = @sources.has(stated.source)
-    if is_discredited { @used_sources.add(stated.source) }
-    if is_discredited or @numbers.has(number) { @standing[number] = stated }
-  }
+  if change is :restored(each) { @note_standing(each.number, each.stated) }
+  for at, stated in change.new_claims() { @note_standing(before.claim_count + at + 1, stated) }
+}
+
+fn Targets.note_standing(edit self, number: Number, stated: Claim) {
+  is_discredited = @sources.has(stated.source)
+  if is_discredited { @used_sources.add(stated.source) }
+  if is_discredited or @numbers.has(number) { @standing[number] = stated }
 }
 
 pub fn Targets.was_used(self, source: Remark) -> Bool { @used_sources.has(source) }

@@ -1,0 +1,26 @@
+import ./helpers { same }
+import ./journal { Restoration }
+
+fn withdrawal_of(number: Number, stated: Claim) -> Withdrawal {
+  Withdrawal { number, stated, reason: none }
+}
+
+test "the newest withdrawn claim is the one made last, and not the one withdrawn last" {
+  var withdrawn = Withdrawn.new()
+  withdrawn.note(:withdrawn(withdrawal_of(1, same("a", "b"))))
+  withdrawn.note(:withdrawn(withdrawal_of(2, same("b", "a"))))
+  withdrawn.note(:restored(Restoration { number: 1, stated: same("a", "b"), reason: none }))
+  withdrawn.note(:withdrawn(withdrawal_of(1, same("a", "b"))))
+  expect withdrawn.number_of(same("a", "b")) == 2
+}
+
+test "a revision can name a restored claim by its number or its source" {
+  var targets = each(Targets(Set.of([1]), Set()), Targets(Set(), Set.of(["test"])))
+  (link, later) = (same("a", "b"), Position { ..journal.start, claim_count: 1 })
+  targets.note(journal.start, :made([link]))
+  targets.note(later, :withdrawn(withdrawal_of(1, link)))
+  expect targets.withdrawals(none) == []
+
+  targets.note(later, :restored(Restoration { number: 1, stated: link, reason: none }))
+  expect targets.withdrawals(none) == [withdrawal_of(1, link)]
+}
