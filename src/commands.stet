@@ -5,7 +5,7 @@ import ./claim_file { Instruction }
 import ./claims { Claim, Number, Record, Remark }
 import ./cluster { Numbered }
 import ./effect
-import ./journal { Journal, Withdrawal }
+import ./journal { Journal, Restoration, Withdrawal }
 import ./past { Targets, Withdrawn }
 import ./report
 import ./store { Proposal, Store }
@@ -197,6 +197,25 @@ pub fn withdraw(folder: Path, number: Number, reason: Remark?) -> Text {
   stated = opened.withdraw(number, reason) else return "#{number} was already withdrawn\n"
   (first, second) = (opened.cluster_of(stated.first), opened.cluster_of(stated.second))
   report.describe_withdrawal(Numbered { number, stated }, first, second)
+}
+
+pub fn restore(folder: Path, number: Number, reason: Remark?) -> Text {
+  var opened = store.open(folder, :read_write)
+  stated = opened.claim_with(number)
+  named = Set.of([stated.first, stated.second])
+  before = opened.clusters_of(named)
+  outcome = opened.restore(Restoration { number, stated, reason }) catch Refusal(refusal) {
+    fail Declined { message: report.describe_refusal(refusal, stated) }
+  }
+
+  if outcome is :already_stands(its_number) {
+    // A repeat may name the records in the other order.
+    repeat = opened.cluster_of(stated.first).find(its_number) else panic("it was found there")
+    return report.describe_proposal(outcome, repeat)
+  }
+
+  groups = effect.between(before, opened.clusters_of(named))
+  "restored {report.line(Numbered { number, stated })}{report.describe_effect(groups)}"
 }
 
 pub fn seal(folder: Path) -> Text {

@@ -1,4 +1,4 @@
-// The net effect of a revision: which clusters became which.
+// The net effect of a revision or a restoration: which clusters became which.
 import ./chains
 import ./claims { Claim, Record }
 import ./cluster { Cluster }

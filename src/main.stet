@@ -34,10 +34,11 @@ type Command =
   | different(first: Record, second: Record, Evidence)  // claim that they are different people
   | import_file(file: cli.FileOrDash)  // add all of a file's claims, or none
   | withdraw(number: Number, Retraction)  // withdraw a claim
+  | restore(number: Number, Restoring)  // make a withdrawn claim stand again, with its number
   | revise(file: cli.FileOrDash, Revising)  // withdraw and add many claims in one step
   | cluster(record: Record)  // show a record's cluster
   | chain(first: Record, second: Record)  // show the shortest chain that joins two records
-  | history  // list every claim and withdrawal, oldest first
+  | history  // list every claim, withdrawal and restoration, oldest first
   | seal  // fold the overlays into a new snapshot
   | verify  // check the snapshot and overlays against the log
   | rebuild  // replace them with a snapshot made from the log, and clear an unfinished write
@@ -50,6 +51,10 @@ data Retraction {
   reason: Remark?,  // why the claim no longer stands
 }
 
+data Restoring {
+  reason: Remark?,  // why the claim stands again
+}
+
 data Revising {
   reason: Remark?,  // why the withdrawn claims no longer stand
   preview: Bool,    // show what would happen, and change nothing
@@ -59,6 +64,7 @@ Options is cli.Cli { folder as "STORE", command as "COMMAND" }
 Command is cli.Cli { import_file as "import" }
 Evidence is cli.Cli { source as "-s --source TEXT" }
 Retraction is cli.Cli { reason as "-r --reason TEXT" }
+Restoring is cli.Cli { reason as "-r --reason TEXT" }
 Revising is cli.Cli { reason as "-r --reason TEXT" }
 
 table Exit  | code: u8 {
@@ -85,6 +91,7 @@ fn run(options: Options) -> Text {
     }
     :import_file(file) => commands.add_all(folder, file.path())
     :withdraw(number, retraction) => commands.withdraw(folder, number, retraction.reason)
+    :restore(number, restoring) => commands.restore(folder, number, restoring.reason)
     :revise(file, revising) if revising.preview => {
       commands.preview(folder, file.path(), revising.reason)
     }

@@ -6,7 +6,7 @@
 import io
 import ./claims { Claim, Number, Record, Remark }
 import ./cluster { Cluster }
-import ./journal { Change, Damage, Journal, Position, Revision, Withdrawal }
+import ./journal { Change, Damage, Journal, Position, Restoration, Revision, Withdrawal }
 import ./layer { lookups_match }
 import ./layering { Files }
 import ./rebuild
@@ -223,6 +223,33 @@ pub fn Store.withdraw(edit self, number: Number, reason: Remark?) -> Claim? {
 
   @update_layers()
   withdrawn
+}
+
+// The claim that was given this number, whether or not it stands. It reads the whole log.
+pub fn Store.claim_with(self, number: Number) -> Claim {
+  var found: Claim? = none
+  @each_change((before, change) => {
+    if change.new_claims().get(number - before.claim_count - 1) is some(stated) { found = stated }
+  })
+
+  found else fail Problem.no_such_claim(number)
+}
+
+// Makes a claim stand again under the number that it was given, unless it or a repeat of it stands.
+// It fails with a Refusal where a new claim would.
+pub fn Store.restore(edit self, restoration: Restoration) -> Proposal {
+  require not @has_unsaved()
+
+  var outcome = Proposal.accepted(restoration.number)
+  if @view.number_of(restoration.stated) is some(number) {
+    outcome = :already_stands(number)
+  } else {
+    @view.add(restoration.stated, restoration.number)
+    @end = @log.append(@end, :restored(restoration))
+  }
+
+  @update_layers()
+  outcome
 }
 
 // The change is already in the log, so a failure here mustn't be reported as the change's.
