@@ -1,4 +1,4 @@
-// Compares the whole output of revisions and imports with the slow model's.
+// Compares the whole output of revisions, imports and restorations with the slow model's.
 import random
 import system { FakeDisk }
 import ./claims { Kind }
@@ -18,7 +18,7 @@ fn file_of(plan: model.Plan) -> Text {
   ).join("")
 }
 
-// Runs a command that reads a file, and checks that it logs nothing unless it succeeds.
+// Runs a command, and checks that it logs nothing unless it succeeds.
 fn outcome_of<E>(command: fn() -> Text fails E | Declined | BadInput) -> model.Outcome {
   log = io.read("store/claims.log")
   outcome: model.Outcome = {
@@ -52,6 +52,22 @@ fn import_to_both(edit expected: Model, batch: [Claim]) {
   expect outcome_of(() => add_all("store", "file")) == expected.import_all(batch)
 }
 
+fn restore_both(edit expected: Model, number: Number) {
+  history = show_history("store")
+  outcome = outcome_of(() => restore_if_given(number))
+  expect outcome == expected.restore(number)
+
+  is_restored = outcome is :printed(text) and text.starts_with("restored")
+  expect show_history("store") == history + if is_restored { "restored #{number}\n" } else { "" }
+}
+
+// It's main that takes an unknown number for a mistake.
+fn restore_if_given(number: Number) -> Text {
+  restore("store", number, none) catch store.Problem(:no_such_claim(_)) {
+    fail BadInput { message: "no such claim" }
+  }
+}
+
 fn expect_standing(expected: Model) {
   expect store.open("store", :read_only).verify().standing_count == expected.standing().size
 }
@@ -67,10 +83,11 @@ type Step =
   | import_all(Drawn)
   | import_all_that_were_made
   | withdraw(which: u8)
+  | restore(which: u8)
   | seal
   | rebuild_all
 
-test "revisions, their previews and imports print what the model does" (steps: List<Step>) {
+test "revisions, previews, imports and restorations print what the model does" (steps: List<Step>) {
   set_time_limit(120s)
   _ = init("store")
   var expected = Model {}
@@ -92,6 +109,7 @@ test "revisions, their previews and imports print what the model does" (steps: L
         _ = withdraw("store", number, none)
         expected.made[number - 1] = none
       }
+      :restore(which) => restore_both(edit expected, Int(which) % (expected.made.size + 1) + 1)
       :seal => _ = seal("store")
       :rebuild_all => _ = rebuild("store")
     }
@@ -118,6 +136,56 @@ test "so do revisions that split and join many clusters at once" {
       numbers: List.filled_by(4, _ => rng.below(expected.made.size) + 1),
       sources: ["source {rng.below(4)}"],
     })
+
+    expect_standing(expected)
+  }
+}
+
+// On four records, so that repeats, clashes and equally short chains are all common.
+fn crowded_claim(edit rng: random.Rng) -> Claim {
+  at = rng.below(4)
+  (first, second) = ("r{at}", "r{(at + 1 + rng.below(3)) % 4}")
+  kind: Kind = if rng.below(4) == 0 { :different } else { :same }
+  Claim { kind, first, second, source: "source {rng.below(2)}" }
+}
+
+// All that `cluster` and `chain` say of the four records.
+fn answers() -> List<Text> {
+  var found = List<Text>()
+  for from in 0..4 {
+    found.push(show_cluster("store", "r{from}"))
+    for to in 0..4 {
+      found.push(show_chain("store", "r{from}", "r{to}") catch Declined(no) { no.message })
+    }
+  }
+
+  found
+}
+
+test "in a long run of restorations, each withdrawal that's undone at once changes no answer" {
+  set_time_limit(120s)
+  _ = init("store")
+  var rng = random.new(each(0..8)), expected = Model {}
+  for _ in 0..30 {
+    revise_both(edit expected, model.Plan {
+      claims: [crowded_claim(edit rng)],
+      numbers: if expected.made.is_empty() { [] } else { [rng.below(expected.made.size) + 1] },
+      sources: [],
+    })
+
+    restore_both(edit expected, rng.below(expected.made.size) + 1)
+    import_to_both(edit expected, copy expected.ever)
+    if rng.choice(expected.standing()) is some((number, _)) {
+      before = answers()
+      _ = withdraw("store", number, none)
+      expected.made[number - 1] = none
+      restore_both(edit expected, number)
+      expect answers() == before
+    }
+
+    if rng.below(4) == 0 {
+      _ = if rng.below(2) == 0 { seal("store") } else { rebuild("store") }
+    }
 
     expect_standing(expected)
   }

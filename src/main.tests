@@ -680,6 +680,18 @@ test "to withdraw, revise and import, a restored claim stands like any other" wi
   })
 }
 
+test "a restored link has its old place among equally short chains" with scenarios {
+  with_empty_store(() => {
+    _ = ok("import -", "same\ta\tb\tx\nsame\tb\td\tx\nsame\ta\tc\tx\nsame\tc\td\tx\n")
+    readers = ["chain a d", "chain d a", "chain b c", "chain c b", "cluster a"]
+    (expected, number) = (readers.map(command => ok(command)), each(1..=4))
+    _ = ok("withdraw {number}")
+    expect ok("restore {number}").ends_with("no cluster changed its records\n")
+    _ = ok(each("history", "seal", "rebuild"))
+    expect readers.map(command => ok(command)) == expected
+  })
+}
+
 test "a missing log isn't taken for a new store" with scenarios {
   with_family(() => {
     remove_file("store/claims.log")

@@ -11,8 +11,8 @@ pub fn make_claim(kind: Kind, first: Name, second: Name, source: Source) -> Clai
   Claim { kind, first: first.name, second: second.name, source: source.name }
 }
 
-// Claim n is at n - 1, and is none once it has been withdrawn. `ever` keeps each claim that
-// `revise` or `import_all` has made, in the same place.
+// Claim n is at n - 1, and is none while it's withdrawn. `ever` keeps each claim in the same
+// place, for `revise`, `import_all` and `restore`.
 pub data Model { made: List<Claim?> = [], ever: List<Claim> = [] }
 
 pub fn Model.standing(self) -> List<(Int, Claim)> {
@@ -124,6 +124,19 @@ pub fn Model.revise(edit self, plan: Plan) -> Outcome {
   text.add(net_effect(self, then))
   self = then
   :printed(text)
+}
+
+pub fn Model.restore(edit self, number: Int) -> Outcome {
+  if number > @made.size { return :mistake }
+  stated = @ever[number - 1]
+  if @number_of(stated) is some(repeat) {
+    return :printed("already standing: {line(repeat, @ever[repeat - 1])}")
+  }
+
+  if @refuses(stated) { return :refused }
+  before = copy self
+  @made[number - 1] = stated
+  :printed("restored {line(number, stated)}{net_effect(before, self)}")
 }
 
 // It compares the clusters of every record that has ever been named.

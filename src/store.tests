@@ -2,7 +2,6 @@ import random
 import system { FakeDisk }
 import ./claims { Kind }
 import ./helpers { different, same }
-import ./journal { Restoration }
 import ./model { Model, Name, Source, make_claim }
 import ./layer
 import ./workspace
@@ -15,6 +14,7 @@ type Step =
   | add(List<(Kind, Name, Name, Source)>)
   | withdraw(which: u8)
   | revise(mask: u8, List<(Kind, Name, Name, Source)>)
+  | restore(which: u8)
   | seal
   | rebuild_all
   | lose_layer(which: u8)
@@ -37,6 +37,7 @@ fn revise_both(edit expected: Model, withdrawn: [(Int, Claim)], batch: [Claim]) 
     } else {
       expect not then.refuses(stated)
       then.made.push(stated)
+      then.ever.push(stated)
       expect proposal == :accepted(then.made.size)
     }
   }
@@ -49,6 +50,27 @@ fn withdraw_from_both(edit expected: Model, number: Number) {
   var opened = open("store", :read_write)
   expect opened.withdraw(number, none) == expected.made[number - 1]
   expected.made[number - 1] = none
+}
+
+fn restore_to_both(edit expected: Model, number: Number) {
+  var opened = open("store", :read_write)
+  stated = opened.claim_with(number)
+  expect stated == expected.ever[number - 1]
+  outcome = opened.restore(Restoration {
+    number,
+    stated,
+    reason: none,
+  }) catch workspace.Refusal(_) {
+    expect expected.refuses(stated)
+    return
+  }
+
+  if expected.number_of(stated) is some(repeat) {
+    expect outcome == :already_stands(repeat)
+  } else {
+    expect outcome == :accepted(number) and not expected.refuses(stated)
+    expected.made[number - 1] = stated
+  }
 }
 
 fn take_step(edit expected: Model, step: Step) {
@@ -64,6 +86,9 @@ fn take_step(edit expected: Model, step: Step) {
     :revise(mask, batch) => {
       chosen = expected.standing().filter(((number, _)) => (mask >> (number % 8)) % 2 == 1)
       revise_both(edit expected, chosen, batch.filter_map(it => make_claim(it.0, it.1, it.2, it.3)))
+    }
+    :restore(which) => if not expected.made.is_empty() {
+      restore_to_both(edit expected, Int(which) % expected.made.size + 1)
     }
     :seal => {
       var opened = open("store", :read_write)
