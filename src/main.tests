@@ -1155,16 +1155,18 @@ test "whatever fails, a command that reports a failure has changed nothing, or s
     with scenarios {
   set_time_limit(300s)
   writer = each(Writer.all)
-  with_layers(() => {
-    before = ok("history")
-    outcome = simulate(() => run_command(writer.arguments))
-    was_killed = outcome.exit_code >= 128
-    says_so = says_it_may_be_saved(outcome) or outcome.stderr.contains("was carried out")
-    is_message_lost = outcome.exit_code == 3 and outcome.stderr.is_empty()
-    if outcome.exit_code != 0 and not was_killed and not is_message_lost and not says_so {
-      expect run_command("store history").stdout == before
-    }
-  })
+  with_layers(() => expect_honest_failure(writer.arguments))
+}
+
+fn expect_honest_failure(arguments: Str) {
+  before = ok("history")
+  outcome = simulate(() => run_command(arguments))
+  was_killed = outcome.exit_code >= 128
+  says_so = says_it_may_be_saved(outcome) or outcome.stderr.contains("was carried out")
+  is_message_lost = outcome.exit_code == 3 and outcome.stderr.is_empty()
+  if outcome.exit_code != 0 and not was_killed and not is_message_lost and not says_so {
+    expect run_command("store history").stdout == before
+  }
 }
 
 test "whatever fails, a command happens completely or not at all" with scenarios {
@@ -1292,4 +1294,33 @@ test "a claim that's acknowledged after an interrupted one survives a power cut"
     expect ok("history") == expected
     expect ok("verify").starts_with("ok")
   })
+}
+
+// Claim 5 is the one that `link_will` makes, so `link_will` repeats it and `link_burial` clashes.
+fn with_withdrawn_link(scene: fn()) {
+  with_layers(() => {
+    _ = ok("same will deed -s x")
+    _ = ok("withdraw 5")
+    scene()
+  })
+}
+
+const restore_link = "store restore 5 -r 'wrong number'"
+
+test "whatever fails, a restoration happens completely or not at all" with scenarios {
+  set_time_limit(300s)
+  with_withdrawn_link(() => check_all_or_nothing(restore_link, reads: state_readers))
+}
+
+test "whatever fails, a restore that reports a failure has changed nothing, or says that it may have"
+    with scenarios {
+  set_time_limit(300s)
+  with_withdrawn_link(() => expect_honest_failure(restore_link))
+}
+
+test "a restoration and another command at once act as if one ran after the other" with scenarios {
+  set_time_limit(300s)
+  others: List<Text> = [restore_link, "store withdraw 5", "store cluster will"]
+  other = each(others + Writer.all.map(writer => "{writer.arguments}"))
+  with_withdrawn_link(() => check_concurrent(restore_link, other, reads: state_readers))
 }

@@ -33,11 +33,17 @@ expect 'withdrew #999999 ' people revise revision.tsv
 [ "$(grep -c '^before:' out)" -eq 200001 ]
 expect 'added 0 claims; 200000 already standing' people import people.tsv
 [ "$(grep -c skipped out)" -eq 800000 ]
+expect 'restored #999999 p199999-r3 is the same person as p199999-r4' people restore 999999
+expect '#999999 ' people chain p199999-r4 p199999-r3
 
 awk 'BEGIN { for (r = 1; r <= 200000; r++) printf "same\tr%d\tr%d\tx\n", r - 1, r }' > line.tsv
 expect 'empty' line init
 expect 'added 200,000 claims' line import line.tsv
 expect 'by 200,000 links' line chain r0 r200000
+mv out chain
+expect 'split in two' line withdraw 100000
+expect '200,001 records:' line restore 100000
+"$PROGRAM" line chain r0 r200000 | cmp - chain
 expect 'split in two' line withdraw 100000
 [ "$(grep -c '^  r' out)" -eq 200001 ]
 expect '2 clusters' line verify
@@ -49,7 +55,7 @@ timeout 30 "$PROGRAM" line revise revision.tsv --preview > preview || { echo 'to
 expect 'after:' line revise revision.tsv
 echo 'preview: nothing was changed' | cat out - | cmp - preview
 [ "$(grep -c '^10 records:' out)" -eq 20000 ]
-rm line/overlay-00000003
+rm line/overlay-00000005
 timeout 30 "$PROGRAM" line cluster r55 > out || { echo 'the replay was too slow'; exit 1; }
 expect '20,000 clusters' line verify
 
