@@ -31,6 +31,10 @@ pub fn Withdrawn.note(edit self, change: Change) {
   }
 
   // An older claim can be restored, and then withdrawn after its newer repeat was.
+  claim every stated: Claim {
+    if (old self).number_of(stated) is some(was) { @number_of(stated) is some(now) and now >= was }
+  }
+
   for each in change.withdrawals() {
     edit newest = @numbers.get_or_insert(in_order(each.stated), each.number)
     newest = max(newest, each.number)

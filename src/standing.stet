@@ -6,7 +6,7 @@ import ./cluster { Cluster, Numbered }
 
 part proofs/standing
 
-// Every claim that has been made and not withdrawn, with its number.
+// Every claim that has been made and isn't withdrawn, with its number.
 pub spec data Standing { numbers: SpecMap<Claim, Number> }
 
 pub spec fn Standing.plus(self, stated: Claim, number: Number) -> Standing {
@@ -18,6 +18,11 @@ pub spec fn Standing.plus_all(self, made: [Claim], count: Size) -> Standing {
   last = made.last() else return self
   number = Number.of(count + made.size) else return self
   @plus_all(made[..made.size - 1], count).plus(last, number)
+}
+
+// The number of the claim that says the same thing from the same source.
+pub spec fn Standing.number_of(self, stated: Claim) -> Number? {
+  @numbers.get(stated) else @numbers.get(stated.reversed())
 }
 
 pub spec fn Standing.minus(self, stated: Claim) -> Standing {
@@ -135,5 +140,31 @@ pub proof fn only_one_cluster(standing: Standing, one: Cluster, other: Cluster, 
   prove every each: Text { one.records.has(each) == other.records.has(each) } by {
     cluster_is_all_that_is_joined(standing, one, record, each)
     cluster_is_all_that_is_joined(standing, other, record, each)
+  }
+}
+
+// A claim that has just been withdrawn is never refused, and putting it back under its number gives
+// every cluster as it was. `own` is the cluster of its first record.
+pub proof fn restoring_undoes_withdrawal(
+  before: Standing,
+  own: Cluster,
+  stated: Claim,
+  number: Number,
+) {
+  require before.numbers.get(stated) == number
+  require before.has_cluster(own), own.records.has(stated.first)
+  claim not before.minus(stated).refuses(stated)
+  claim every found: Cluster {
+    before.minus(stated).plus(stated, number).has_cluster(found) == before.has_cluster(found)
+  }
+
+  unfold before.has_cluster(own)
+  prove every from in own.records {
+    every to: Text {
+      if before.minus(stated).joins(from, to) { own.records.has(to) }
+    }
+  } by {
+    joined_before_withdrawal(before, stated, from, to)
+    cluster_is_all_that_is_joined(before, own, from, to)
   }
 }

@@ -13,6 +13,7 @@ import ./rebuild
 import ./stack
 import ./standing { Standing }
 import ./view { View }
+import ./workspace { Refusal }
 
 // A rehearsal makes a writer's checks, so that it fails where a writer would, but it only reads.
 pub type Access = read_only | rehearsal | read_write
@@ -239,6 +240,48 @@ pub fn Store.claim_with(self, number: Number) -> Claim {
 // It fails with a Refusal where a new claim would.
 pub fn Store.restore(edit self, restoration: Restoration) -> Proposal {
   require not @has_unsaved()
+
+  // It logs just this restoration, and only if the claim neither stands nor clashes with any that
+  // do.
+  claim before Journal.append(_, end, change) {
+    end == old @end and change == :restored(restoration) and every files: Files {
+      every logged: Standing {
+        if (old self).shows(files, logged) and lookups_match(files) {
+          logged.number_of(restoration.stated) is none and not logged.refuses(restoration.stated)
+        }
+      }
+    }
+  }
+
+  claim if succeeds {
+    match result {
+      :accepted(number) => number == restoration.number and Journal.append returned _
+      :already_stands(_) => Journal.append never called
+    }
+  }
+
+  claim every files: Files {
+    every logged: Standing {
+      if (old self).shows(files, logged) and lookups_match(files) {
+        (if succeeds and result is :already_stands(number) {
+          logged.number_of(restoration.stated) == number
+        })
+          and if fails Refusal(refusal) {
+            logged.refuses(restoration.stated) and refusal.explains(restoration.stated, logged)
+          }
+      }
+    }
+  }
+
+  // The view gets the claim under the same number as a replay will give it.
+  claim before View.add(_, stated, number) {
+    stated == restoration.stated and number == restoration.number
+  }
+
+  claim before Journal.append(_, _, _) { View.add returned _ }
+
+  // It uses up no number.
+  claim @end.claim_count == old @end.claim_count
 
   var outcome = Proposal.accepted(restoration.number)
   if @view.number_of(restoration.stated) is some(number) {
