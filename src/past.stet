@@ -35,7 +35,14 @@ pub fn Withdrawn.note(edit self, change: Change) {
     if (old self).number_of(stated) is some(was) { @number_of(stated) is some(now) and now >= was }
   }
 
-  for each in change.withdrawals() {
+  withdrawals = change.withdrawals()
+  for at, each in withdrawals {
+    invariant every key: Claim {
+      @numbers.has(key)
+        == ((old @numbers).has(key)
+          or any done in withdrawals[..at] { in_order(done.stated) == key })
+    }
+
     edit newest = @numbers.get_or_insert(in_order(each.stated), each.number)
     newest = max(newest, each.number)
   }
