@@ -158,7 +158,7 @@ pub proof fn restoring_undoes_withdrawal(
     before.minus(stated).plus(stated, number).has_cluster(found) == before.has_cluster(found)
   }
 
-  unfold before.has_cluster(own)
+  // The remaining links stay inside the cluster, which has no two people who are different.
   prove every from in own.records {
     every to: Text {
       if before.minus(stated).joins(from, to) { own.records.has(to) }

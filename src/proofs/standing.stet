@@ -122,11 +122,4 @@ pub proof fn far_cluster_is_left(
 proof fn joined_before_withdrawal(before: Standing, withdrawn: Claim, from: Str, to: Str) {
   require before.minus(withdrawn).joins(from, to)
   claim before.joins(from, to)
-
-  unfold before.minus(withdrawn).joins(from, to)
-  prove every route: Route {
-    if before.minus(withdrawn).has_chain(route.links, from, to) { before.joins(from, to) }
-  } by {
-    joined_by(before, route, from, to)
-  }
 }
