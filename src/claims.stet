@@ -16,7 +16,7 @@ pub type Record = Text
   where is_name(it),
     "a record's name can't be empty, begin or end with a space, or have control characters"
 
-// A claim's source, or the reason for a withdrawal.
+// A claim's source, or the reason for a withdrawal or a restoration.
 pub type Remark = Text where is_remark(it), "can't be blank, or have control characters"
 
 // Claims are numbered from 1, in the order that they were made.

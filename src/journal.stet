@@ -1,5 +1,6 @@
-// The log of every claim and withdrawal, which is the store's only source of truth. It begins with
-// a line that names its format, and then has one frame for each command that changed something.
+// The log of every claim, withdrawal and restoration, which is the store's only source of truth. It
+// begins with a line that names its format, and then has one frame for each command that changed
+// something.
 //
 // Once a change is synced, a receipt is added after it and synced too, and only then is the change
 // acknowledged. So the log alone tells a change that was damaged from one that a crash tore. The
