@@ -1,0 +1,107 @@
+# Reviews
+
+## 2027-01-07, of commit 9d6ec8b
+I found six bugs, and none in clusters, chains, refusals or `restore`.
+
+**What I tried,** on the built program. All went well but for the bugs and gaps below.
+- 30,000 random steps of every command against a separate model, with awkward names, ties, repeats,
+  previews and lost overlays.
+- A log that was changed, cut, wiped, shortened or lengthened at each byte, with and without its
+  overlays. Each overlay changed, cut or shortened at each byte. A store from before receipts.
+- Four users at once with random kills, a failed write, links, files replaced while in use, a store
+  inside a store, and the program piped into itself.
+- Byte-order marks, line endings, names like options, odd numbers, a 50 MB name, and three million
+  claims.
+
+### Bugs, worst first
+**1. A write silently erases claims from a log that was replaced while it ran.** This is what
+happens if someone puts back a newer copy of the log, or a sync tool does.
+
+    awk 'BEGIN { for (n = 0; n < 1000000; n++) printf "same\ta%d\tb%d\tx\n", n, n }' > big.tsv
+    idlinks estate init; cp -a estate newer
+    idlinks newer same baptism will -s signature        # added #1
+    idlinks estate import big.tsv & sleep 1; mv newer/claims.log estate/; wait
+    idlinks estate cluster will
+
+- Right: the import fails, or adds its claims after #1. The log is append-only, an acknowledged
+  claim is never lost, and a number always means the same claim (rules 5 and 14 in NOTES.md).
+- Seen: `added 1,000,000 claims (#1 to #1000000)`, with no warning. `will` has `no standing claims`,
+  #1 is another claim, and `verify` says ok. The move has to come after the import has opened the
+  store and before it saves, so adjust the `sleep`.
+- Copying with `dd conv=notrunc` loses the claim too. Swapping the whole folder during the import
+  also cuts the new folder's log, and lookups and `verify` then fail with exit code 3.
+
+**2. Bytes that are missing from the middle of a lone log can pass for an unfinished write, and all
+the later changes are then erased.**
+
+    idlinks estate init
+    idlinks estate same baptism passenger -s age
+    idlinks estate same passenger will -s signature
+    idlinks estate withdraw 1
+    idlinks estate different baptism will -s mothers
+    mkdir copy                                          # it gets the log, less one byte
+    { head -c 113 estate/claims.log; tail -c +115 estate/claims.log; } > copy/claims.log
+    idlinks copy cluster baptism
+    idlinks copy same x y -s z
+
+- Right: both report damage with exit code 3, and leave the log alone (rules 5 and 6). Their one
+  exception is an end that was cut or wiped, and this log's end is all there.
+- Seen: both warn of 249 bytes of "an unfinished write", and exit with 0. `cluster` shows the
+  withdrawn #1 as standing. `same` prints `added #2` and erases the three later changes. `verify`
+  failed before that, and passes after it.
+- A byte that's lost or inserted anywhere in a change's header does it. So did a lost 4,096-byte
+  block, at 4 of 18 places in a log of 1,000 single claims. With the second block gone, `rebuild`
+  exited with 0 and kept 51 of them. With overlays beside the log there's an error, but it offers
+  removing them, which leads to this case.
+
+**3. Two folders whose logs are hard links to one file lose acknowledged claims.** With `big.tsv`
+from bug 1:
+
+    idlinks estate init; cp -al estate twin
+    idlinks estate import big.tsv & sleep 1; idlinks twin same baptism will -s signature; wait
+
+- Right: the changes take turns, or one fails, as a symbolic link to another folder's log does.
+  Rule 5 holds "whoever else is working".
+- Seen: both succeed, and both are given #1. The claim about `baptism` is gone from the log.
+  `estate` passes `verify`, and `twin` says that its log lacks changes. Two loops of plain `same`
+  commands, one in each folder, also gave one number twice.
+
+**4. Readers that overlap keep a writer out for as long as they go on.** On a store of a million
+claims, run `history` over and over in two shells, and then `same a b -s x` in a third.
+
+- Right: the claim waits for the readers that had begun, which take under a second each. README.md
+  says that several people can use a store at once.
+- Seen: it waited 38 s, until the loops stopped, and advised ending the run that has the lock.
+
+**5. Checking a backup takes over a minute where a second would do.** Import 100,000 links from
+`r1`…`r100000` to one record, and run `withdraw` on each of #1 to #1000. Copy `claims.log` to an
+empty folder, as README.md says to, and `verify` that.
+
+- Right: a few seconds at most. `rebuild` does that log in 0.14 s, and `verify` then takes 0.23 s.
+- Seen: `verify` took 72 s, and `cluster r1` took 69 s. Running `rebuild` first is no way around it,
+  since that clears the unfinished write that `verify` is there to find.
+
+**6. A file with CR line endings that begins with a comment is silently skipped.** Some spreadsheets
+on a Mac save tab-separated text that way.
+
+    printf '# revisions\rwithdraw\t2\rsame\tq\tr\tx\r' | idlinks estate revise -
+
+- Right: it's carried out, or refused with exit code 2, as such a file is without the comment.
+- Seen: `no cluster changed its records` and exit code 0, with nothing withdrawn or added. `import`
+  says `added 0 claims; 0 already standing`.
+
+### For the owner to decide
+The first three are gaps that README.md or NOTES.md names. I tried each, and each could hurt a user.
+- **A lone log whose end was cut or wiped** gives old clusters with exit code 0 and a warning. The
+  next change clears what's left and reuses the lost claims' numbers, so a report can cite the wrong
+  claim. One that was cut between changes gets no warning, and passes `verify`. Should writes wait
+  for a `rebuild`, and should `verify` show the last number, to compare with the live store's?
+- **One bad byte in the log stops every write** if no backup has that part, even when it's in an
+  earlier receipt and no claim is harmed. Is a salvage command wanted?
+- **Text that looks the same can differ.** `José` with a combining accent can be the same person as
+  `x`, while `José` with a plain `é` is a different person from `x`. Discrediting `Hale tree` leaves
+  the claims from `Hale tree ` (with a space) standing, with no warning, and an import with that
+  space brings back a withdrawn link. Should such text be made uniform, or refused?
+- **An import adds new lines from a discredited source,** with no warning. Should it warn?
+- **Overlays don't follow the log's permissions.** After `chmod 600 claims.log`, a new claim's names
+  and source went into an overlay that anyone could read. Should README.md say to protect the folder?
