@@ -830,6 +830,43 @@ test "with the log alone, every command reports a damaged change, and none cuts 
   })
 }
 
+// With this log alone, every command reports the damaged change, and leaves the log as it is.
+fn expect_refused_alone(log: [u8], change: Int) {
+  write_file("copy/claims.log", log)
+  for command in every_command { expect run_command("copy {command}") == damaged_at(change) }
+  expect read_file_bytes("copy/claims.log") == copy log
+}
+
+test "a byte that's missing from a change's header isn't taken for an unfinished write"
+    with scenarios {
+  with_empty_store(() => {
+    _ = ok("same baptism passenger -s age")
+    _ = ok("same passenger will -s signature")
+    _ = ok("withdraw 1")
+    _ = ok("different baptism will -s mothers")
+    log = contents("claims.log")
+    expect_refused_alone(concat([log[..113], log[114..]]), 2)
+  })
+}
+
+test "nor is a block that's missing from an import, even after a backup is written over it"
+    with scenarios {
+  with_empty_store(() => {
+    _ = ok("same baptism will -s signature")
+    _ = ok("import -", List.filled_by(1000, n => "same\ta{n}\tb{n}\tx\n").join(""))
+    backup = contents("claims.log")
+    for command in ["withdraw 1", "different baptism will -s mothers"][..each(0..=2)] {
+      _ = ok(command)
+    }
+
+    log = contents("claims.log")
+    expect_refused_alone(concat([log[..8192], log[12288..]]), 2)
+    if log != backup {
+      expect_refused_alone(concat([backup, log[backup.size + 1..]]), 3)
+    }
+  })
+}
+
 fn leftover_warning(size: Int) -> Text {
   "warning: claims.log ends with {size} bytes of an unfinished write. Unless a command was "
     + "interrupted, the file is damaged or was cut short\n"
