@@ -59,6 +59,9 @@ wiped is taken for an unfinished write, or for an older log.
 - A change is acknowledged only after a 16-byte receipt has been synced behind it in the log. A bad
   change is damage if anything follows it, or if a layer's name shows that it had been saved.
   Otherwise it's an unfinished write.
+- A bad change is damage too if a whole change or a receipt is found anywhere after it, however far
+  that has moved. So bytes that are lost from inside the last change are damage, as long as its last
+  16 bytes and its receipt are there.
 - A bad last receipt is an unfinished write too. It loses nothing, and any command that writes mends
   it. A last receipt that's wholly missing gets no warning, and `verify` passes.
 - If a store has both an unfinished write and other damage, `verify` reports both, the damage last.

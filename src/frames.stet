@@ -31,12 +31,17 @@ pub fn encode(at: Size, payload: [u8], stamp: u32 = 0) -> List<u8> {
   frame
 }
 
+// What the header at the start of `raw` says, whether or not it's valid where it is.
+pub fn unchecked_header(raw: [u8]) -> Header? {
+  if raw.size < header_size { return none }
+  Header { size: try Size.of(try raw.le64(0)), checksum: try raw.le32(8) }
+}
+
 // Reads the header at the start of `raw`, which came from offset `at`.
 pub fn decode_header(at: Size, raw: [u8], stamp: u32 = 0) -> Header? {
-  size = try Size.of(try raw.le64(0))
-  checksum = try raw.le32(8)
-  if try raw.le32(12) != header_checksum(at, raw[..12], stamp) { return none }
-  Header { size, checksum }
+  header = try unchecked_header(raw)
+  if raw.le32(12) != header_checksum(at, raw[..12], stamp) { return none }
+  header
 }
 
 pub fn read_header(file: io.File, at: Size, stamp: u32 = 0) -> Header? {

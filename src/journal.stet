@@ -161,6 +161,7 @@ pub fn Journal.read_from<E>(self, from: Position, visit: fn(Position, Change) fa
     damage = Damage.bad_change(position.change_count + 1)
     payload = frames.read_payload(@file, frame_at) else {
       if not @could_be_torn(frame_at, follows_receipt: frame_at > position.size) { fail damage }
+      if @has_moved_frame_after(position, frame_at) { fail damage }
       return position
     }
 
@@ -183,6 +184,41 @@ fn Journal.could_be_torn(self, at: Size, follows_receipt: Bool) -> Bool {
   // A change from before receipts may have been acknowledged, if all of its length is there.
   frame_size = frames.header_size + header.size
   left < frame_size or (left == frame_size and follows_receipt)
+}
+
+// Whether a whole change or a receipt follows `end`, other than in the place of the next change,
+// which is `frame_at`. A crash never moves a byte, so some must have been lost or inserted. A frame
+// that has moved fails its header's checksum, so it's known by the rest of it.
+fn Journal.has_moved_frame_after(self, end: Position, frame_at: Size) -> Bool {
+  rest = @file.read_exact(end.size, @file.size() - end.size) else fail @file.error(:changed)
+  next_at = frame_at - end.size
+  for at in 0..rest.size {
+    if previous_if_whole(rest[at..]) is some(previous) {
+      if at != next_at or previous != end.last_checksum { return true }
+    }
+
+    if at >= next_at + frames.header_size and is_receipt_shaped(rest, at) { return true }
+  }
+
+  false
+}
+
+// The `previous` of the change that `raw` begins with, if all of that change is there.
+fn previous_if_whole(raw: [u8]) -> u32? {
+  header = try frames.unchecked_header(raw)
+  frame = try raw.slice(0, frames.header_size + header.size)
+  previous = try previous_in(frame)  // This is first, since it rules out junk without reading on.
+  if frames.Header.of(frame[frames.header_size..]) != header { return none }
+  previous
+}
+
+// A receipt is twelve zeros and a checksum, after a change's last byte, which isn't zero. No change
+// has so many zeros in a row, and those that a power cut leaves in one fill a sector or run to the
+// end.
+fn is_receipt_shaped(raw: [u8], at: Size) -> Bool {
+  frames.unchecked_header(raw[at..]) == frames.Header.of([])
+    and raw[at - 1] != 0
+    and raw.le32(at + 12) != 0
 }
 
 // How many bytes follow `end` and its receipt.

@@ -21,7 +21,7 @@ const out_of_step = "claims.log lacks changes that the other files were made fro
 
 // A backup is an earlier part of the log, so putting it in the log's place would lose the rest.
 const how_to_mend = "Keep a copy of it. Then write a backup over its start, which keeps the later "
-  + "changes: dd if=BACKUP of=STORE/claims.log conv=notrunc"
+  + "changes unless bytes were lost or inserted: dd if=BACKUP of=STORE/claims.log conv=notrunc"
 
 const may_be_saved = "The change may have been saved even so, which history will show"
 
