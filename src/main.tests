@@ -1,4 +1,6 @@
 // These tests run the real main on a simulated machine.
+import file_details
+import sim
 import server/scenarios {
   CommandResult, check_all_or_nothing, check_concurrent, main_host, power_loss, read_file_bytes,
   remove_file, run_command, write_file,
@@ -1360,4 +1362,58 @@ test "a restoration and another command at once act as if one ran after the othe
   others: List<Text> = [restore_link, "store withdraw 5", "store cluster will"]
   other = each(others + Writer.all.map(writer => "{writer.arguments}"))
   with_withdrawn_link(() => check_concurrent(restore_link, other, reads: state_readers))
+}
+
+// Runs `command`, and `meanwhile` just before its nth file operation. The second result is none if
+// the command has fewer operations.
+fn interrupt<T>(
+  command: Str,
+  operation: Int,
+  meanwhile: concurrent fn() -> T,
+) -> (CommandResult, T?) {
+  sim.pause_at_file_operation(operation, 1s, () => run_command(command), _ => meanwhile())
+}
+
+// No command in these tests makes this many.
+const operation_limit = 200
+
+const will_line = "baptism is the same person as will [signature]\n"
+
+test "an import doesn't erase the claim in a newer log that's moved in while it runs"
+    with scenarios {
+  set_time_limit(120s)
+  with_empty_store(() => {
+    write_file("claims.tsv", "same\ta\tb\tx\n")
+    expect run_command("newer init").exit_code == 0
+    expect run_command("newer same baptism will -s signature").stdout == "added #1 {will_line}"
+    (_, moved) = interrupt("store import claims.tsv", each(1..=operation_limit), () => {
+      main_host().run_function(() => io.rename("newer/claims.log", "store/claims.log"))
+      true
+    })
+
+    if moved is not none { expect contents("claims.log").contains("signature") }
+  })
+}
+
+// Makes a folder, twin, whose log is the store's under another name.
+fn link_twin() {
+  main_host().run_function(() => {
+    io.make_folders("twin")
+    file_details.make_hard_link("store/claims.log", "twin/claims.log")
+  })
+}
+
+test "an import doesn't erase a claim that's made through another link to its log" with scenarios {
+  set_time_limit(120s)
+  with_empty_store(() => {
+    write_file("claims.tsv", "same\ta\tb\tx\n")
+    link_twin()
+    (_, added) = interrupt("store import claims.tsv", each(1..=operation_limit), () => {
+      run_command("twin same baptism will -s signature")
+    })
+
+    if added is some(outcome) and outcome.exit_code == 0 {
+      expect ok("history").contains(outcome.stdout.trim_prefix("added "))
+    }
+  })
 }
