@@ -227,3 +227,19 @@ test "whichever sectors of a change a power cut loses, it's an unfinished write 
     }
   }
 }
+
+test "a log that's written over isn't added to or cut, even if it keeps its size and time" {
+  ends = write_sample()
+  whole = copy Fs.files[log_path]
+  Fs.files[log_path].truncate(ends[1].last_frame_at)
+  Fs.files[log_path].grow_to(whole.size, 0)
+  var log = open("store")
+  expect log.read_from(start, (_, _) => {}) == ends[0]
+
+  before = io.stat(log_path)
+  Fs.files[log_path] = copy whole
+  expect io.stat(log_path) == before
+  expect log.append(ends[0], :made([same("c", "d")])) fails io.Error { reason: :changed, .. }
+  expect log.cut_after_receipt(ends[0]) fails io.Error { reason: :changed, .. }
+  expect Fs.files[log_path] == whole
+}
