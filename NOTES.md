@@ -27,9 +27,12 @@ None.
 13. If I withdraw a claim and restore it straight away, `cluster` and `chain` answer exactly as they
     did before, numbers included.
 14. A number always means the same claim, and restoring removes nothing from `history`.
+15. No command erases an acknowledged change that's still whole in the log, or gives its number to
+    another claim.
 
-Rules 5 and 6 have one exception, which README.md gives: with the log alone, an end that was cut or
-wiped is taken for an unfinished write, or for an older log.
+Rules 5 and 6 have an exception, which README.md gives: with the log alone, an end that was cut or
+wiped is taken for an unfinished write, or for an older log. README.md also gives the limit of rules
+5 and 15, for a log that's copied over just as a command writes to it.
 
 ## Other rules
 - Names are compared byte for byte, so case and the Unicode form of an accent both matter.
@@ -56,6 +59,9 @@ wiped is taken for an unfinished write, or for an older log.
   short chains, the choice depends only on the standing claims and their order.
 - If a change is logged and its overlay or an automatic seal can't be written, the command warns and
   exits with 0. The next command that writes catches up.
+- A command that finds its log replaced or added to exits with 3, and doesn't try again by itself.
+  Until it has saved its change, that goes for an identical copy too, or a new modification time.
+  After that, any log that has the change will do.
 - A change is acknowledged only after a 16-byte receipt has been synced behind it in the log. A bad
   change is damage if anything follows it, or if a layer's name shows that it had been saved.
   Otherwise it's an unfinished write.

@@ -119,6 +119,9 @@ pub fn preview(folder: Path, file: Path?, reason: Remark?) -> Text {
     io.lock,
     io.list_names,
     io.open,
+    io.stat,
+    io.File.lock,
+    io.File.stat,
     io.File.size,
     io.File.read_exact,
     io.File.reader,

@@ -105,14 +105,30 @@ pub fn create(folder: Path) {
   io.save_new("{folder}/{file_name}", concat([signature, receipt_at(start.size)]))
 }
 
-pub type Journal { path: Path, file: io.File }
+// The folder's lock doesn't keep out a program that replaces the log, or a command in a folder that
+// has another link to it. So `seen` is the file as it was before it was read, or as this command's
+// last write left it.
+pub type Journal { path: Path, file: io.File, seen: io.Stat }
 
 pub fn open(folder: Path) -> Journal {
   path: Path = "{folder}/{file_name}"
   file = io.open(path)
+  file.lock(shared: true)  // So a write through another link isn't read when it's half done.
+  seen = file.stat()
   is_a_log = file.read_exact(0, signature.size) is some(found) and found == signature.bytes
   if not is_a_log { fail Damage.not_a_log }
-  Journal { path, file }
+  Journal { path, file, seen }
+}
+
+// Fails with `changed` if anything else has replaced the log or written to it.
+pub fn Journal.check_unchanged(self) {
+  if io.stat(@path) != @seen { fail @file.error(:changed) }
+}
+
+// Fails with `changed` unless the log that's in the folder now has every change up to `end`. It may
+// have later ones too.
+pub fn Journal.check_in_place(self, end: Position) {
+  if not Journal { ..self, file: io.open(@path) }.reaches(end) { fail @file.error(:changed) }
 }
 
 // Whether the log's history passes through this position. The last change's header shows that, or
@@ -222,14 +238,16 @@ fn is_receipt_shaped(raw: [u8], at: Size) -> Bool {
 }
 
 // How many bytes follow `end` and its receipt.
-pub fn Journal.leftover_size(self, end: Position) -> Size { @file.size() - @next_frame_at(end) }
+pub fn Journal.leftover_size(self, end: Position) -> Size {
+  Size.of(@file.size() - @next_frame_at(end)) else fail @file.error(:changed)
+}
 
 // Makes the change that ends at `end` durable, with its receipt, in case its writer was killed
 // before it could. `is_witnessed` says that a layer was made from it, which is done after that.
 //
 // Bytes that look right are written again, since a sync that failed leaves them readable but marked
 // as saved.
-pub fn Journal.secure(self, end: Position, is_witnessed: Bool) {
+pub fn Journal.secure(edit self, end: Position, is_witnessed: Bool) {
   claim before io.Appender.add(_, _) {
     is_synced() and after io.File.write_at(_, _, _) returned _ { io.File.sync returned _ }
   }
@@ -239,34 +257,58 @@ pub fn Journal.secure(self, end: Position, is_witnessed: Bool) {
   has_receipt = @has_receipt_at(end.size)
   if has_receipt and is_witnessed { return }
 
-  if not has_receipt and not is_witnessed {
-    frame = @file.read_exact(end.last_frame_at, end.size - end.last_frame_at)
-      else fail @file.error(:changed)
-    io.open_to_write(@path).write_at(end.last_frame_at, frame)
-  }
+  if not has_receipt and not is_witnessed { @write_again(end) }
 
   // A power cut can leave zeros in place of what was being cut off. Straight after a change, more
   // than a receipt's worth of those is damage, so the rest goes first.
   @cut_after_receipt(end)
-  var log = @open_at(end.size)
+  var log = @open_at(end, end.size)
   log.add(receipt_at(end.size))
   log.sync()
+  @seen = log.file.stat()
+}
+
+// Writes the change that ends at `end` over itself.
+fn Journal.write_again(edit self, end: Position) {
+  frame = @file.read_exact(end.last_frame_at, end.size - end.last_frame_at)
+    else fail @file.error(:changed)
+  turn = @take_turn(end)
+  file = io.open_to_write(@path, create: false)
+  if file.stat() != @seen { fail @file.error(:changed) }
+  file.write_at(end.last_frame_at, frame)
+  @seen = turn.file.stat()
 }
 
 // Removes whatever lies beyond the place of `end`'s receipt.
-pub fn Journal.cut_after_receipt(self, end: Position) {
+pub fn Journal.cut_after_receipt(edit self, end: Position) {
   size = end.size + receipt_size
-  if @file.size() > size { _ = @open_at(size) }
+  if @file.size() > size { _ = @open_at(end, size) }
 }
 
 // Opens the log to add to it at `size`, and removes whatever a crash left after that. That's
 // synced, along with all else in the file, or a second crash could leave some of it behind what's
 // added.
-fn Journal.open_at(self, size: Size) -> io.Appender {
-  var log = io.open_appender(@path)
+fn Journal.open_at(edit self, end: Position, size: Size) -> io.Appender {
+  var log = @take_turn(end)
   log.cut_to(size)
+  @seen = log.file.stat()
   log.file.sync()
+  @check_in_place(end)
   log
+}
+
+// Waits until no other command is using the log, and fails with `changed` unless it's still as this
+// one saw it, with no change after `end`. The Appender checks its size again before each write.
+fn Journal.take_turn(self, end: Position) -> io.Appender {
+  @check_unchanged()  // If the log is gone, opening an Appender would make an empty one.
+  @file.unlock()
+  turn = io.open_appender(@path)
+  if turn.file.stat() != @seen { fail @file.error(:changed) }
+
+  // A copy can have the same size and time.
+  is_last = @reaches(end) and frames.read_payload(@file, @next_frame_at(end)) is none
+  if not is_last { fail @file.error(:changed) }
+  turn
 }
 
 spec fn is_synced() -> Bool {
@@ -278,7 +320,7 @@ spec fn is_synced() -> Bool {
 pub data Unconfirmed { cause: io.Error }
 
 // Durably adds a change at `end`, which has been secured, and returns the new end.
-pub fn Journal.append(self, end: Position, change: Change) -> Position {
+pub fn Journal.append(edit self, end: Position, change: Change) -> Position {
   // Each frame is synced before the next is added, and the last before the change is acknowledged.
   claim before io.Appender.add(_, _) { is_synced() }
   claim if succeeds { io.Appender.add.calls.size == 2 and is_synced() }
@@ -287,12 +329,14 @@ pub fn Journal.append(self, end: Position, change: Change) -> Position {
   frame_at = end.size + receipt_size
   new_end = end.after(change, frame_at, payload)
 
-  var log = @open_at(frame_at)
+  var log = @open_at(end, frame_at)
   {
     log.add(frames.encode(frame_at, payload))
     log.sync()
+    @check_in_place(new_end)
     log.add(receipt_at(new_end.size))
     log.sync()
+    @seen = log.file.stat()
   } catch cause {
     fail Unconfirmed { cause }
   }

@@ -136,6 +136,9 @@ fn main() -> u8 {
       store.Problem(:clusters_differ) => {
         stop(:failed, "the stored clusters differ from the log's. Run rebuild")
       }
+      io.Error(reason) if reason.reason is :changed => {
+        stop(:failed, "{reason.unquoted()}. Nothing was saved, so run the command again")
+      }
       io.Error(reason) => stop(:failed, reason.unquoted())
     }
   }

@@ -108,6 +108,13 @@ pub fn Stack.add_overlay(
   @layers.push(layer.open(@folder, name))
 }
 
+// Removes the overlay that was just added to reach `to`. If the folder has been swapped for
+// another, the one with that name may be the other folder's own, which stays.
+pub fn Stack.discard_overlay(self, to: Position) {
+  name = LayerName { kind: :overlay, change_count: to.change_count }.text()
+  if layer.open(@folder, name).span().to == to { io.remove("{@folder}/{name}") }
+}
+
 // Visits the current cluster of each record that a standing claim names.
 fn Stack.each_cluster<E>(self, visit: fn(Cluster) fails E) {
   claim every files: Files {
@@ -314,8 +321,14 @@ pub fn replace_all(
 
 fn remove_layers_except(folder: Path, kept: Str) {
   io.sync(folder)  // A run that was killed may have named the snapshot, and not made that durable.
-  for name in list_layers(folder) {
-    if name.text() != kept { io.remove("{folder}/{name.text()}") }
+
+  // If the folder has been swapped for another, it may lack the snapshot, or have later layers.
+  names = list_layers(folder)
+  snapshot = names.first_where(name => name.text() == kept) else fail io.error(folder, :changed)
+  for name in names {
+    if name != snapshot and name.change_count <= snapshot.change_count {
+      io.remove("{folder}/{name.text()}")
+    }
   }
 
   _ = file_changes.remove_temps(folder)

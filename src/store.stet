@@ -66,7 +66,7 @@ pub fn open(folder: Path, access: Access) -> Store {
   }
 
   lock = lock_store(folder, access)
-  log = journal.open(folder)
+  var log = journal.open(folder)
   var current = View(stack.open(folder))
   layers_end = current.layers.end()
   if not log.reaches(layers_end) {
@@ -297,14 +297,30 @@ pub fn Store.restore(edit self, restoration: Restoration) -> Proposal {
 
 // The change is already in the log, so a failure here mustn't be reported as the change's.
 fn Store.update_layers(edit self) {
-  @view.write_overlay(@end) catch e {
-    io.print_error("warning: the change is saved, but its overlay isn't yet: {e}")
+  @write_overlay() catch e {
+    @warn_if_saved("its overlay isn't yet: {e}")
     return
   }
 
   if not @view.layers.is_due_for_seal() { return }
-  _ = @view.seal() catch e {
-    io.print_error("warning: the change is saved, but the overlays couldn't be sealed: {e}")
+  _ = @seal_layers() catch e { @warn_if_saved("the overlays couldn't be sealed: {e}") }
+}
+
+// The trouble may be that the log has been replaced, and then the change isn't acknowledged.
+fn Store.warn_if_saved(self, trouble: Str) {
+  @log.check_in_place(@end) catch cause { fail journal.Unconfirmed { cause } }
+  io.print_error("warning: the change is saved, but {trouble}")
+}
+
+// Brings the layers up to date, unless the log has been replaced by one that they wouldn't match.
+fn Store.write_overlay(edit self) {
+  @log.check_in_place(@end)
+  if @view.layers.end() == @end { return }
+
+  @view.write_overlay(@end)
+  @log.check_in_place(@end) catch e {
+    @view.layers.discard_overlay(@end)
+    fail e
   }
 }
 
@@ -312,8 +328,14 @@ fn Store.update_layers(edit self) {
 pub fn Store.seal(edit self) -> Text {
   require not @has_unsaved()
 
-  @view.write_overlay(@end)
-  @view.seal()
+  @write_overlay()
+  @seal_layers()
+}
+
+fn Store.seal_layers(edit self) -> Text {
+  name = @view.seal()
+  @log.check_in_place(@end)
+  name
 }
 
 pub data Census { cluster_count: Size, standing_count: Size }
@@ -376,18 +398,26 @@ pub fn rebuild_layers(folder: Path) -> Text {
   }
 
   _lock = lock_store(folder, :read_write)
-  log = journal.open(folder)
+  var log = journal.open(folder)
   rebuilt = rebuild.from_log(log)
   witnessed = stack.changes_witnessed(folder)
   if rebuilt.end.change_count < witnessed { fail Damage.out_of_step }
   warn_of_leftover(log, rebuilt.end)
   log.secure(rebuilt.end, is_witnessed: rebuilt.end.change_count == witnessed)
   log.cut_after_receipt(rebuilt.end)
-  rebuilt.save(folder)
+  log.check_in_place(rebuilt.end)
+  name = rebuilt.save(folder)
+  log.check_in_place(rebuilt.end)
+  name
 }
 
 // Visits every change, oldest first, with the position before it.
 pub fn Store.each_change(self, visit: fn(Position, Change)) {
-  reached = @log.read_from(journal.start, visit)
-  if reached != @end { fail Damage.bad_change(reached.change_count + 1) }
+  {
+    reached = @log.read_from(journal.start, visit)
+    if reached != @end { fail Damage.bad_change(reached.change_count + 1) }
+  } catch Damage(damage) {
+    @log.check_unchanged()  // A log that has been added to since it was opened isn't damaged.
+    fail damage
+  }
 }
