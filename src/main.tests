@@ -336,6 +336,41 @@ test "an import numbers its new claims, and skips those that stand" with scenari
   })
 }
 
+test "a spreadsheet's quotation marks aren't part of a name, and the command line's are"
+    with scenarios {
+  scenarios.run(main, autostart: false, () => {
+    write_file("store/claims.log", "identity-links log 1\n")
+    jack = `John "Jack" Hale is a different person from will [mothers]`
+    expect ok(`different 'John "Jack" Hale' will -s mothers`) == "added #1 {jack}\n"
+
+    quoted_jack = `"John ""Jack"" Hale"`
+    refused = run_command("store import -", input: "same\t{quoted_jack}\twill\tsignature\r\n")
+    expect (refused.exit_code, refused.stdout) == (1, "") and refused.stderr.contains("refused")
+
+    link = [`"same"`, `"Novak, Anna"`, `"Jack" or "John"`, `"""Hale tree"""`].join("\t")
+    expect ok("revise -", "\"withdraw\"\t\"1\"\n{link}\n") == """
+      withdrew #1 {jack}
+      added #2 Novak, Anna is the same person as "Jack" or "John" ["Hale tree"]
+      before:
+      1 record:
+        "Jack" or "John"
+      1 record:
+        Novak, Anna
+      after:
+      2 records:
+        "Jack" or "John"
+        Novak, Anna
+
+      """
+    expect ok("import -", "# notes\r\n\r\ndifferent\twill\t{quoted_jack}\t\"mothers\"\r\n")
+      == "line 3: skipped, withdrawn as #1\nadded 0 claims; 0 already standing\n"
+    expect run_command("store import -", input: "same\tdeed\twill\t\"\"\n")
+      == failure(2, "idlinks: line 1: a source can't be blank, or have control characters")
+    expect ok(`same '"Nan"' will -s '"Hale tree"'`)
+      == `added #3 "Nan" is the same person as will ["Hale tree"]` + "\n"
+  })
+}
+
 test "an import's overlay leaves out the clusters that it only read" with scenarios {
   with_family(() => {
     _ = ok("import -", "same\twill\tpassenger\tsignature\nsame\tdeed\ttithe\tx\n")
