@@ -1,7 +1,8 @@
 # Notes
 
 ## Open questions
-None.
+- Should a comment or an empty row that a spreadsheet has quoted be skipped? A line such as
+  `"# the ""Hale"" tree"` doesn't begin with `#`, so for now it's malformed, and stops the file.
 
 ## Rules that must always hold
 1. Two records that are claimed to be different people are never in one cluster. A claim that would
@@ -29,6 +30,7 @@ None.
 14. A number always means the same claim, and restoring removes nothing from `history`.
 15. No command erases an acknowledged change that's still whole in the log, or gives its number to
     another claim.
+16. Any valid name or source, once quoted in a file, is read back exactly.
 
 Rules 5 and 6 have an exception, which README.md gives: with the log alone, an end that was cut or
 wiped is taken for an unfinished write, or for an older log. README.md also gives the limit of rules

@@ -1,5 +1,6 @@
 // Reads a file of claims. Each line has four fields with tabs between them: "same" or "different",
-// two records and a source. Blank lines, and those that begin with #, are skipped.
+// two records and a source. Blank lines, and those that begin with #, are skipped. Any field may be
+// quoted, as a spreadsheet does it.
 //
 // A revision's file can also have lines of two fields: "withdraw" and a claim's number, or
 // "discredit" and a source.
@@ -17,11 +18,39 @@ pub table Problem | message: Str {
   bad_number      | "expected a claim's number, in digits. Claims are numbered from 1"
 }
 
+const mark = `"`
+const two_marks = `""`
+
+spec fn quoted(text: [u8]) -> [u8] { mark.bytes + text.replace(mark, two_marks) + mark.bytes }
+
+fn unquote(field: Str) -> Text {
+  // Any text is read back exactly once it's quoted, and any other field is taken as written.
+  claim every text: Text {
+    if field.bytes == quoted(text.bytes) { result == text }
+  } by {
+    halving_undoes_doubling(text.bytes)
+  }
+
+  claim result == field or field.bytes == quoted(result.bytes)
+
+  inside = field.strip_prefix(mark)?.strip_suffix(mark) else return field
+  text = inside.replace(two_marks, mark)
+  if text.replace(mark, two_marks) == inside { text } else { field }
+}
+
+proof fn halving_undoes_doubling(text: [u8]) {
+  claim text.replace(mark, two_marks).replace(two_marks, mark) == text
+  decreases text.size
+
+  at = text.find_bytes(mark) else return
+  halving_undoes_doubling(text[at + 1..])
+}
+
 // Each of these three returns none for a line that's skipped.
-fn fields_of(line: [u8]) -> List<Str>? {
+fn fields_of(line: [u8]) -> List<Text>? {
   text = line.utf8() else fail Problem.not_utf8
   if text.is_blank() or text.starts_with("#") { return none }
-  text.split('\t').list()
+  text.split('\t').map(field => unquote(field))
 }
 
 pub fn parse_line(line: [u8]) -> Claim? { parse_claim(try fields_of(line)) }
@@ -41,7 +70,7 @@ pub fn parse_instruction(line: [u8]) -> Instruction? {
 
 fn parse_number(digits: Str) -> Number? { Number.of(try digits.parse_digits(10)) }
 
-fn parse_claim(fields: [Str]) -> Claim {
+fn parse_claim(fields: [Text]) -> Claim {
   [kind_field, first_field, second_field, source_field] = fields else fail Problem.field_count
   kind = Kind.from_name(kind_field) else fail Problem.bad_kind
   first = Record.of(first_field) else fail Problem.bad_record
