@@ -583,6 +583,20 @@ test "a mistake or a refusal stops the whole revision" with scenarios {
   })
 }
 
+test "a file whose lines end in CR isn't taken for one long comment" with scenarios {
+  with_family(() => {
+    log = contents("claims.log")
+    problem = "a comment can't have a carriage return in it. Save the file with LF or CRLF endings"
+    revision = "# revisions\rwithdraw\t2\rsame\tdeed\twill\twitnesses\r"
+    expect run_command("store revise - {each("", "--preview")}", input: revision)
+      == failure(2, "idlinks: line 1: {problem}")
+
+    sheet = "same\tdeed\twill\twitnesses\n# more\rsame\twill\tburial\tage\n"
+    expect run_command("store import -", input: sheet) == failure(2, "idlinks: line 2: {problem}")
+    expect contents("claims.log") == log
+  })
+}
+
 test "a revision that withdraws and adds nothing logs nothing" with scenarios {
   with_hale_tree(() => {
     write_file("forged.tsv", "discredit\tHale tree\r\nwithdraw\t1\r\n")
