@@ -190,3 +190,27 @@ test "in a long run of restorations, each withdrawal that's undone at once chang
     expect_standing(expected)
   }
 }
+
+table Row | text: Str {
+  comment | "# notes"
+  blank   | ""
+  link    | "same\ta\tb\tx"
+}
+
+table Ending | text: Str {
+  lf         | "\n"
+  crlf       | "\r\n"
+  cr         | "\r"
+}
+
+test "however a file's lines end, each of its claims is read or the file is refused" (
+  rows: List<(Row, Ending)>,
+) {
+  io.save("file", rows.map(((row, ending)) => row.text + ending.text).join(""))
+  lines = read_lines("file", claim_file.parse_instruction) catch BadInput(_) {
+    expect rows.any(((_, ending)) => ending is :cr)
+    return
+  }
+
+  expect lines.size == rows.count(((row, _)) => row is :link)
+}
