@@ -8,6 +8,7 @@ import ./claims { Claim, Kind, Number, Record, Remark }
 
 pub table Problem | message: Str {
   not_utf8        | "it isn't UTF-8"
+  cr_in_comment   | "a comment can't have a carriage return in it. Save the file with LF or CRLF endings"
   field_count     | "expected four fields, with tabs between them"
   bad_kind        | "the first field has to be same or different"
   bad_record      | "a record's name can't be empty, begin or end with a space, or have control characters"
@@ -49,6 +50,7 @@ proof fn halving_undoes_doubling(text: [u8]) {
 // Each of these three returns none for a line that's skipped.
 fn fields_of(line: [u8]) -> List<Text>? {
   text = line.utf8() else fail Problem.not_utf8
+  if text.starts_with("#") and text.has('\r') { fail Problem.cr_in_comment }  // It may hide lines.
   if text.is_blank() or text.starts_with("#") { return none }
   text.split('\t').map(field => unquote(field))
 }
@@ -84,6 +86,7 @@ test "a line is a claim, is skipped, or has a problem" {
   expect parse_line("different\twill 7\tburial\tage at death")
     == Claim { kind: :different, first: "will 7", second: "burial", source: "age at death" }
   expect parse_line(each("", " \t", "# a comment")) is none
+  expect parse_line(each("# a comment\r", "#\rsame\ta\tb\tx")) fails :cr_in_comment
   expect parse_line([0xff]) fails :not_utf8
   expect parse_line(each("same a b x", "same\ta\tb\tx\ty")) fails :field_count
   expect parse_line("Same\ta\tb\tx") fails :bad_kind
