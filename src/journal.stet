@@ -300,6 +300,12 @@ fn Journal.open_at(edit self, end: Position, size: Size) -> io.Appender {
 // Waits until no other command is using the log, and fails with `changed` unless it's still as this
 // one saw it, with no change after `end`. The Appender checks its size again before each write.
 fn Journal.take_turn(self, end: Position) -> io.Appender {
+  claim if succeeds {
+    after io.open_appender(_, _, _, _) returned _ {
+      (any io.File.stat(_) returned found { found == @seen }) and frames.read_payload returned none
+    }
+  }
+
   @check_unchanged()  // If the log is gone, opening an Appender would make an empty one.
   @file.unlock()
   turn = io.open_appender(@path)

@@ -14,6 +14,10 @@ claim before journal.Journal.append(_, _, _) {
   journal.Journal.check_up_to returned _ and journal.Journal.secure returned _
 }
 
+// Each write to the log is made in a turn, which begins by checking that the log is as it was read.
+claim never uses io.open_appender except [journal.Journal.take_turn]
+claim before io.File.write_at(_, _, _) { last journal.Journal.take_turn returned _ }
+
 const program = "idlinks"
 
 const out_of_step = "claims.log lacks changes that the other files were made from. Restore it, or "
