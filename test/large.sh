@@ -81,3 +81,29 @@ wait
 [ "$(cat left.out right.out | grep -c '^added')" -eq 50 ]
 [ "$(cat left.out right.out | grep -c '^refused')" -eq 50 ]
 expect '2 clusters from 51 standing claims' busy verify
+
+# Two researchers add claims in two folders whose logs are one file. A command may give way to the
+# other, and the log has to have just the claims that were acknowledged, with their numbers.
+expect 'empty' here init
+mkdir there
+ln here/claims.log there/claims.log
+for folder in here there; do
+  for n in $(seq 50); do
+    "$PROGRAM" "$folder" same "$folder-$n" will --source x 2>&1 || echo "exit $?"
+  done > "$folder.out" &
+done
+wait
+if cat here.out there.out | grep -v -e '^added' -e 'Nothing was saved' -e '^exit 3$'; then exit 1; fi
+sed -n 's/^added //p' here.out there.out | sort > acknowledged
+"$PROGRAM" there history | sort | cmp - acknowledged
+expect 'ok: the files match a rebuild of 1 cluster' here verify
+
+# A block is missing from the million-claim import, in a copy of the log that ends just after it.
+# That's damage, though the same copy cut short is an unfinished write.
+expect 'empty' once init
+expect '(#1 to #1000000)' once import people.tsv
+mkdir gap cut
+{ head -c 8192 once/claims.log; tail -c +12289 once/claims.log; } > gap/claims.log
+timeout 30 "$PROGRAM" gap rebuild 2>&1 | grep -q 'damaged at change 1'
+head -c "$(wc -c < gap/claims.log)" once/claims.log > cut/claims.log
+timeout 30 "$PROGRAM" cut rebuild 2>&1 | grep -q 'an unfinished write'
