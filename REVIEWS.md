@@ -1,4 +1,6 @@
 # Reviews
+Bugs 1, 2, 3, 6 and 7 have since been fixed, and a spreadsheet's quotation marks are now read. For
+bug 8, README.md says what a backup can't mend. The rest are open.
 
 ## 2027-01-07, of commit 9d6ec8b
 I found six bugs, and none in clusters, chains, refusals or `restore`.
