@@ -39,6 +39,7 @@ fn unquote(field: Str) -> Text {
   if text.replace(mark, two_marks) == inside { text } else { field }
 }
 
+// The first pair of marks is where the first mark was, and the same goes for the rest of the text.
 proof fn halving_undoes_doubling(text: [u8]) {
   claim text.replace(mark, two_marks).replace(two_marks, mark) == text
   decreases text.size

@@ -301,8 +301,9 @@ fn Journal.open_at(edit self, end: Position, size: Size) -> io.Appender {
 // one saw it, with no change after `end`. The Appender checks its size again before each write.
 fn Journal.take_turn(self, end: Position) -> io.Appender {
   claim if succeeds {
-    after io.open_appender(_, _, _, _) returned _ {
-      (any io.File.stat(_) returned found { found == @seen }) and frames.read_payload returned none
+    after io.open_appender(_, _, _, _) returned turn {
+      (any io.File.stat(file) returned found { identical(file, turn.file) and found == @seen })
+        and frames.read_payload returned none
     }
   }
 
