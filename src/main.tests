@@ -5,16 +5,11 @@ import server/scenarios {
   CommandResult, check_all_or_nothing, check_concurrent, main_host, power_loss, read_file_bytes,
   remove_file, run_command, write_file,
 }
-
-// Runs a command on the test's store, and returns its output. It has to succeed, with no warning.
-fn ok(command: Str, input: Str = "") -> Text {
-  outcome = run_command("store {command}", input: input)
-  expect (outcome.exit_code, outcome.stderr) == (0, "")
-  outcome.stdout
+import ./end_to_end/helpers {
+  Files, contents, failure, files_in, flip_byte, has_file, lay_out, ok, receipt_size,
 }
-
-fn failure(exit_code: Int, message: Str) -> CommandResult {
-  CommandResult { exit_code, stderr: "{message}\n" }
+import ./end_to_end/stores {
+  Tear, keep_only_the_log, with_empty_store, with_family, with_old_store, with_torn_store,
 }
 
 // Adds a command, `compare`, that makes all of verify's checks except the one for an unfinished
@@ -26,22 +21,7 @@ fn main_with_compare() -> u8 {
   0
 }
 
-fn with_empty_store(scene: fn()) {
-  scenarios.run(main_with_compare, autostart: false, () => {
-    _ = ok("init")
-    scene()
-  })
-}
-
-// A baptism, a passenger list and a will are one person, who isn't the one in a burial entry.
-fn with_family(scene: fn()) {
-  with_empty_store(() => {
-    _ = ok("same baptism passenger --source 'age and parish'")
-    _ = ok("same will passenger --source signature")
-    _ = ok("different baptism burial --source 'died an infant'")
-    scene()
-  })
-}
+pub fn with_program(scene: fn()) { scenarios.run(main_with_compare, autostart: false, scene) }
 
 test "a cluster lists its records and their claims" with scenarios {
   with_family(() => {
@@ -124,7 +104,7 @@ test "withdrawing the only link between two records splits their cluster" with s
 }
 
 test "a split shows each side's count and records, which may have commas" with scenarios {
-  scenarios.run(main, autostart: false, () => {
+  with_program(() => {
     write_file("store/claims.log", "identity-links log 1\n")
     file = "same\tNovak, Anna\tNowak, Anna, 1873\tage and parish\n"
       + "same\tNowak, Anna, 1873\tNoble, Ann\tsignature\nsame\tNoble, Ann\tNoble\twill\n"
@@ -229,8 +209,6 @@ test "mistakes on the command line exit with 2" with scenarios {
   })
 }
 
-fn contents(name: Str) -> List<u8> { read_file_bytes("store/{name}") else panic("no {name}") }
-
 test "a withdrawal's overlay has the cluster that it touched, and no other" with scenarios {
   with_family(() => {
     _ = ok("same census tithe -s address")
@@ -275,8 +253,6 @@ test "layers aren't used with another store's log" with scenarios {
     expect run_command("store cluster a") == failure(3, "idlinks: {out_of_step}")
   })
 }
-
-fn has_file(name: Str) -> Bool { read_file_bytes("store/{name}") is not none }
 
 test "a sealed cluster splits by an overlay, and its snapshot doesn't change" with scenarios {
   with_family(() => {
@@ -338,7 +314,7 @@ test "an import numbers its new claims, and skips those that stand" with scenari
 
 test "a spreadsheet's quotation marks aren't part of a name, and the command line's are"
     with scenarios {
-  scenarios.run(main, autostart: false, () => {
+  with_program(() => {
     write_file("store/claims.log", "identity-links log 1\n")
     jack = `John "Jack" Hale is a different person from will [mothers]`
     expect ok(`different 'John "Jack" Hale' will -s mothers`) == "added #1 {jack}\n"
@@ -608,7 +584,7 @@ test "a revision that withdraws and adds nothing logs nothing" with scenarios {
 }
 
 test "a restored claim has its own number again, and history keeps its withdrawal" with scenarios {
-  scenarios.run(main, autostart: false, () => {
+  with_program(() => {
     write_file("store/claims.log", "identity-links log 1\n")
     file = "same\tbaptism\tpassenger\tage and parish\nsame\tpassenger\twill\tsignature\n"
       + "different\tbaptism\tburial\tmothers differ\nsame\tmarriage\tdeed\twitnesses\n"
@@ -751,12 +727,6 @@ test "a missing log isn't taken for a new store" with scenarios {
   })
 }
 
-fn flip_byte(name: Str, at: Size) {
-  var damaged = contents(name)
-  damaged[at] ^= 1
-  write_file("store/{name}", damaged)
-}
-
 test "rebuild mends a damaged snapshot or overlay" with scenarios {
   with_family(() => {
     _ = ok("seal")
@@ -793,8 +763,6 @@ test "an overlay that has another's bytes in it gives no answer, and lets in no 
     expect ok("chain c d").contains("by 1 link")
   })
 }
-
-const receipt_size = 16
 
 // Each of them works on the family's store.
 const lookups: List<Text> = ["cluster will", "chain will passenger"]
@@ -862,11 +830,6 @@ test "nothing is added to a log that was mended with the wrong backup" with scen
     for command in whole_log_commands { expect run_command("store {command}") == damaged_at(2) }
     expect contents("claims.log") == spliced
   })
-}
-
-// Leaves what a backup has.
-fn keep_only_the_log() {
-  for number in 1..=3 { remove_file("store/overlay-0000000{number}") }
 }
 
 test "with the log alone, every command reports a damaged change, and none cuts it off"
@@ -943,7 +906,7 @@ test "verify fails a backup that was wiped from its first change on" with scenar
 
 test "verify fails on an unfinished write until rebuild clears it, and lookups go on"
     with scenarios {
-  scenarios.run(main, autostart: false, () => {
+  with_program(() => {
     write_file("store/claims.log", "identity-links log 1\nxxxxxxxxx")
     expect run_command("store verify") == unfinished(9)
     expect run_command("store cluster 'Noble, Ann'") == CommandResult {
@@ -1155,16 +1118,6 @@ test "the history keeps withdrawn claims, even after a seal" with scenarios {
   })
 }
 
-// The family's store, sealed and with claim 2 withdrawn, as an earlier build wrote it.
-const old_store = embed "samples/before-receipts/"
-
-fn with_old_store(scene: fn()) {
-  scenarios.run(main_with_compare, autostart: false, () => {
-    for (name, bytes) in old_store { write_file("store/{name}", bytes) }
-    scene()
-  })
-}
-
 test "a store that an earlier build wrote is read, and added to" with scenarios {
   with_old_store(() => {
     log = contents("claims.log")
@@ -1314,31 +1267,6 @@ test "a power cut while a restored backup's unfinished write is cleared leaves i
   })
 }
 
-// Where a crash stopped a store's last change, and what the store had before it.
-type Tear = after_overlay | after_bare_log | in_receipt | before_receipts
-
-fn with_torn_store(tear: Tear, scene: fn()) {
-  if tear is :before_receipts {
-    with_old_store(() => {
-      tear_last_change(5)
-      scene()
-    })
-  } else {
-    with_family(() => {
-      _ = ok("same census tithe -s address")
-      tear_last_change(if tear is :in_receipt { 5 } else { receipt_size + 5 })
-      if tear is :after_bare_log { keep_only_the_log() }
-      scene()
-    })
-  }
-}
-
-fn tear_last_change(lost_size: Size) {
-  log = contents("claims.log")
-  write_file("store/claims.log", log[..log.size - lost_size])
-  remove_file("store/overlay-00000004")
-}
-
 test "whatever fails, clearing an unfinished write loses no change" with scenarios {
   set_time_limit(300s)
   writer = each(Writer.rebuild, Writer.link_will)
@@ -1348,9 +1276,7 @@ test "whatever fails, clearing an unfinished write loses no change" with scenari
 }
 
 test "whatever fails, init can be run again" with scenarios {
-  scenarios.run(main, autostart: false, () => {
-    check_all_or_nothing("store init", reads: ["store verify"])
-  })
+  with_program(() => { check_all_or_nothing("store init", reads: ["store verify"]) })
 }
 
 test "two commands at once act as if one ran after the other" (first: Writer, second: Writer)
@@ -1465,18 +1391,6 @@ test "an import doesn't erase a claim that's made through another link to its lo
       expect ok("history").contains(outcome.stdout.trim_prefix("added "))
     }
   })
-}
-
-type Files = List<(Text, List<u8>)>
-
-fn files_in(folder: Str) -> Files {
-  names = main_host().run_function(() => io.list_names("./{folder}"))
-  names.map(name => (name, read_file_bytes("{folder}/{name}") else panic("it was listed")))
-}
-
-fn lay_out(folder: Str, files: Files) {
-  main_host().run_function(() => io.remove_tree("./{folder}"))
-  for (name, bytes) in files { write_file("{folder}/{name}", bytes) }
 }
 
 // How the log in the folder newer takes the place of the store's.

@@ -1,0 +1,38 @@
+// Runs commands on the store in the folder `store`, and reads and spoils its files.
+import io
+import server/scenarios { CommandResult, main_host, read_file_bytes, run_command, write_file }
+
+// Runs a command on the test's store, and returns its output. It has to succeed, with no warning.
+pub fn ok(command: Str, input: Str = "") -> Text {
+  outcome = run_command("store {command}", input: input)
+  expect (outcome.exit_code, outcome.stderr) == (0, "")
+  outcome.stdout
+}
+
+pub fn failure(exit_code: Int, message: Str) -> CommandResult {
+  CommandResult { exit_code, stderr: "{message}\n" }
+}
+
+pub fn contents(name: Str) -> List<u8> { read_file_bytes("store/{name}") else panic("no {name}") }
+
+pub fn has_file(name: Str) -> Bool { read_file_bytes("store/{name}") is not none }
+
+pub fn flip_byte(name: Str, at: Size) {
+  var damaged = contents(name)
+  damaged[at] ^= 1
+  write_file("store/{name}", damaged)
+}
+
+pub type Files = List<(Text, List<u8>)>
+
+pub fn files_in(folder: Str) -> Files {
+  names = main_host().run_function(() => io.list_names("./{folder}"))
+  names.map(name => (name, read_file_bytes("{folder}/{name}") else panic("it was listed")))
+}
+
+pub fn lay_out(folder: Str, files: Files) {
+  main_host().run_function(() => io.remove_tree("./{folder}"))
+  for (name, bytes) in files { write_file("{folder}/{name}", bytes) }
+}
+
+pub const receipt_size = 16
