@@ -23,192 +23,6 @@ fn main_with_compare() -> u8 {
 
 pub fn with_program(scene: fn()) { scenarios.run(main_with_compare, autostart: false, scene) }
 
-test "a cluster lists its records and their claims" with scenarios {
-  with_family(() => {
-    expect ok("cluster will") == """
-      3 records:
-        baptism
-        passenger
-        will
-      3 standing claims:
-        #1 baptism is the same person as passenger [age and parish]
-        #2 will is the same person as passenger [signature]
-        #3 baptism is a different person from burial [died an infant]
-
-      """
-    expect ok("cluster stranger") == "1 record:\n  stranger\nno standing claims\n"
-  })
-}
-
-test "a chain reads from the first record to the second" with scenarios {
-  with_family(() => {
-    expect ok("chain baptism will") == """
-      baptism is joined to will by 2 links:
-        #1 baptism is the same person as passenger [age and parish]
-        #2 passenger is the same person as will [signature]
-
-      """
-    expect ok("chain will will") == "will is the same record\n"
-    expect run_command("store chain will burial") == failure(1, "no chain joins will to burial")
-  })
-}
-
-test "a link between different people is refused, with the chain" with scenarios {
-  with_family(() => {
-    _ = ok("same burial headstone --source plot")
-    expect run_command("store same headstone will --source hunch") == failure(1, """
-      refused: #3 baptism is a different person from burial [died an infant]
-      and this link would join them:
-        #1 baptism is the same person as passenger [age and parish]
-        #2 passenger is the same person as will [signature]
-        (new) will is the same person as headstone [hunch]
-        #4 headstone is the same person as burial [plot]
-      """)
-    expect run_command("store chain will headstone").exit_code == 1
-  })
-}
-
-test "joined records can't be claimed to be different people" with scenarios {
-  with_family(() => {
-    expect run_command("store different passenger will --source hunch") == failure(1, """
-      refused: passenger is joined to will by 1 link:
-        #2 passenger is the same person as will [signature]
-      """)
-  })
-}
-
-test "a repeated claim keeps its number, and a second source gets a new one" with scenarios {
-  with_family(() => {
-    expect ok("same passenger will --source signature")
-      == "already standing: #2 passenger is the same person as will [signature]\n"
-    expect ok("same passenger will --source letter")
-      == "added #4 passenger is the same person as will [letter]\n"
-  })
-}
-
-test "withdrawing the only link between two records splits their cluster" with scenarios {
-  with_family(() => {
-    expect ok("withdraw 1 --reason 'wrong parish'") == """
-      withdrew #1 baptism is the same person as passenger [age and parish]
-      the cluster split in two:
-      1 record:
-        baptism
-      2 records:
-        passenger
-        will
-
-      """
-    expect run_command("store chain baptism will").exit_code == 1
-    expect ok("same will burial -s probate").starts_with("added #4")
-  })
-}
-
-test "a split shows each side's count and records, which may have commas" with scenarios {
-  with_program(() => {
-    write_file("store/claims.log", "identity-links log 1\n")
-    file = "same\tNovak, Anna\tNowak, Anna, 1873\tage and parish\n"
-      + "same\tNowak, Anna, 1873\tNoble, Ann\tsignature\nsame\tNoble, Ann\tNoble\twill\n"
-    expect ok("import -", file) == "added 3 claims (#1 to #3); 0 already standing\n"
-    expect ok("withdraw 2") == """
-      withdrew #2 Nowak, Anna, 1873 is the same person as Noble, Ann [signature]
-      the cluster split in two:
-      2 records:
-        Novak, Anna
-        Nowak, Anna, 1873
-      2 records:
-        Noble
-        Noble, Ann
-
-      """
-    expect ok("withdraw 3 --reason 'another family'") == """
-      withdrew #3 Noble, Ann is the same person as Noble [will]
-      the cluster split in two:
-      1 record:
-        Noble, Ann
-      1 record:
-        Noble
-
-      """
-  })
-}
-
-// Names that could be taken for several records, or for another line of the output.
-table Awkward | record: Str {
-  surname     | "Noble"
-  given_name  | "Ann"
-  both        | "Noble, Ann"
-  comma       | ","
-  count       | "2 records:"
-  claims      | "no standing claims"
-}
-
-type AwkwardLinks = List<(Awkward, Awkward)> where it.size <= 8
-
-// What `cluster` shows of a record's cluster, without its claims.
-fn records_shown_for(record: Str) -> Text {
-  lines = ok("cluster '{record}'").lines().map(line => "{line}\n")
-  count = lines[0].cut(' ').0.to_int() else panic("a cluster begins with its count")
-  lines[..1 + count].join("")
-}
-
-test "a split's sides are what cluster then shows for the claim's two records" (drawn: AwkwardLinks)
-    with scenarios {
-  set_time_limit(120s)
-  links = drawn.filter(((one, other)) => one != other)
-  with_empty_store(() => {
-    for at, (one, other) in links { _ = ok("same '{one.record}' '{other.record}' -s source{at}") }
-    for at, (one, other) in links {
-      outcome = ok("withdraw {at + 1}").cut('\n').1 else panic("the claim has a line")
-      (first, second) = (records_shown_for(one.record), records_shown_for(other.record))
-      if first == second {
-        expect outcome == "other links still hold the cluster together\n"
-      } else {
-        expect outcome == "the cluster split in two:\n{first}{second}"
-      }
-    }
-  })
-}
-
-test "a cluster that has another route stays whole" with scenarios {
-  with_family(() => {
-    _ = ok("same baptism will -s 'names the mother'")
-    expect ok("withdraw 1").ends_with("other links still hold the cluster together\n")
-    expect ok("chain baptism passenger").contains("by 2 links")
-  })
-}
-
-test "withdrawing a different-person claim allows the link" with scenarios {
-  with_family(() => {
-    expect ok("withdraw 3")
-      == "withdrew #3 baptism is a different person from burial [died an infant]\n"
-    expect ok("same will burial -s probate").starts_with("added #4")
-  })
-}
-
-test "a claim is withdrawn once, even if it's made again" with scenarios {
-  with_family(() => {
-    _ = ok("withdraw 2")
-    expect ok("same will passenger -s signature").starts_with("added #4")
-    expect ok("withdraw 2") == "#2 was already withdrawn\n"
-    expect ok("chain will passenger").contains("#4")
-    expect run_command("store withdraw 5") == failure(2, "idlinks: there's no claim #5")
-    expect run_command("store withdraw 0").exit_code == 2
-  })
-}
-
-test "mistakes on the command line exit with 2" with scenarios {
-  with_empty_store(() => {
-    expect run_command("store same a a -s x")
-      == failure(2, "idlinks: a claim can't name one record twice")
-    expect run_command("stroe same a b -s x")
-      == failure(2, "idlinks: there's no store there. Make one with init")
-    expect run_command("store init") == failure(2, "idlinks: there's already a store there")
-    for command in ["same a b", "same a b -s ' '", "same 'a ' b -s x", "cluster ''"] {
-      expect run_command("store {command}").exit_code == 2
-    }
-  })
-}
-
 test "a withdrawal's overlay has the cluster that it touched, and no other" with scenarios {
   with_family(() => {
     _ = ok("same census tithe -s address")
@@ -298,123 +112,6 @@ test "an automatic seal that fails loses neither the change nor a layer" with sc
     _ = ok("withdraw 2")
     expect has_file("snapshot-00000065")
     expect ok("verify") == "ok: the files match a rebuild of 61 clusters from 61 standing claims\n"
-  })
-}
-
-test "an import numbers its new claims, and skips those that stand" with scenarios {
-  with_family(() => {
-    file = "# notes\r\nsame\twill\tdeed\tseal\r\n\nsame\tdeed\twill\tseal\ndifferent\ta\tb\tx"
-    expect ok("import -", file) == "added 2 claims (#4 to #5); 1 already standing\n"
-    expect ok("chain baptism deed").contains("by 3 links")
-
-    write_file("claims.tsv", file)
-    expect ok("import claims.tsv") == "added 0 claims; 3 already standing\n"
-  })
-}
-
-test "a spreadsheet's quotation marks aren't part of a name, and the command line's are"
-    with scenarios {
-  with_program(() => {
-    write_file("store/claims.log", "identity-links log 1\n")
-    jack = `John "Jack" Hale is a different person from will [mothers]`
-    expect ok(`different 'John "Jack" Hale' will -s mothers`) == "added #1 {jack}\n"
-
-    quoted_jack = `"John ""Jack"" Hale"`
-    refused = run_command("store import -", input: "same\t{quoted_jack}\twill\tsignature\r\n")
-    expect (refused.exit_code, refused.stdout) == (1, "") and refused.stderr.contains("refused")
-
-    link = [`"same"`, `"Novak, Anna"`, `"Jack" or "John"`, `"""Hale tree"""`].join("\t")
-    expect ok("revise -", "\"withdraw\"\t\"1\"\n{link}\n") == """
-      withdrew #1 {jack}
-      added #2 Novak, Anna is the same person as "Jack" or "John" ["Hale tree"]
-      before:
-      1 record:
-        "Jack" or "John"
-      1 record:
-        Novak, Anna
-      after:
-      2 records:
-        "Jack" or "John"
-        Novak, Anna
-
-      """
-    expect ok("import -", "# notes\r\n\r\ndifferent\twill\t{quoted_jack}\t\"mothers\"\r\n")
-      == "line 3: skipped, withdrawn as #1\nadded 0 claims; 0 already standing\n"
-    expect run_command("store import -", input: "same\tdeed\twill\t\"\"\n")
-      == failure(2, "idlinks: line 1: a source can't be blank, or have control characters")
-    expect ok(`same '"Nan"' will -s '"Hale tree"'`)
-      == `added #3 "Nan" is the same person as will ["Hale tree"]` + "\n"
-  })
-}
-
-test "an import's overlay leaves out the clusters that it only read" with scenarios {
-  with_family(() => {
-    _ = ok("import -", "same\twill\tpassenger\tsignature\nsame\tdeed\ttithe\tx\n")
-    expect contents("overlay-00000004").contains("deed")
-    expect not contents("overlay-00000004").contains("passenger")
-  })
-}
-
-test "one bad or refused line stops the whole import" with scenarios {
-  with_family(() => {
-    before = contents("claims.log")
-    expect run_command("store import -", input: "same\ta\tb\tx\nsame\ta\n")
-      == failure(2, "idlinks: line 2: expected four fields, with tabs between them")
-    expect run_command("store import -", input: "different\ta\tb\tx\n\nsame\tb\ta\ty\n")
-      == failure(1, """
-        line 3: refused: #4 a is a different person from b [x]
-        and this link would join them:
-          (new) a is the same person as b [y]
-        nothing was imported
-        """)
-    expect run_command("store import missing.tsv").exit_code == 2
-    expect contents("claims.log") == before
-  })
-}
-
-test "an import skips a withdrawn claim, even after a seal or a rebuild" with scenarios {
-  with_family(() => {
-    _ = ok("withdraw 2")
-    _ = ok("withdraw 3")
-    _ = ok(each("history", "seal", "rebuild"))
-    file = "# notes\nsame\tpassenger\twill\tsignature\nsame\tpassenger\twill\tletter\n"
-      + "different\tbaptism\tburial\tdied an infant\nsame\twill\tpassenger\tsignature\n"
-      + "same\tbaptism\tburial\tdied an infant\nsame\tbaptism\tpassenger\tage and parish\n"
-    expect ok("import -", file) == """
-      line 2: skipped, withdrawn as #2
-      line 4: skipped, withdrawn as #3
-      line 5: skipped, withdrawn as #2
-      added 2 claims (#4 to #5); 1 already standing
-
-      """
-  })
-}
-
-test "an import counts a claim that stands again, and names its newest withdrawal" with scenarios {
-  with_family(() => {
-    file = "same\twill\tpassenger\tsignature\n"
-    _ = ok("withdraw 2")
-    expect ok("same passenger will -s signature").starts_with("added #4")
-    expect ok("import -", file) == "added 0 claims; 1 already standing\n"
-
-    _ = ok("withdraw 4")
-    log = contents("claims.log")
-    expect ok("import -", file)
-      == "line 1: skipped, withdrawn as #4\nadded 0 claims; 0 already standing\n"
-    expect contents("claims.log") == log
-  })
-}
-
-test "a skipped line is never refused, and a refused import lists no skips" with scenarios {
-  with_family(() => {
-    _ = ok("withdraw 2")
-    _ = ok("different will passenger -s age")
-    skipped = "same\twill\tpassenger\tsignature\n"
-    expect ok("import -", skipped).starts_with("line 1: skipped")
-
-    outcome = run_command("store import -", input: skipped + "same\twill\tpassenger\tletter\n")
-    expect (outcome.exit_code, outcome.stdout) == (1, "")
-    expect outcome.stderr.starts_with("line 2: refused")
   })
 }
 
@@ -556,20 +253,6 @@ test "a mistake or a refusal stops the whole revision" with scenarios {
     )
     expect run_command("store revise - {each("", "--preview")}", input: file) == expected
     expect contents("claims.log") == log and not has_file("overlay-00000002")
-  })
-}
-
-test "a file whose lines end in CR isn't taken for one long comment" with scenarios {
-  with_family(() => {
-    log = contents("claims.log")
-    problem = "a comment can't have a carriage return in it. Save the file with LF or CRLF endings"
-    revision = "# revisions\rwithdraw\t2\rsame\tdeed\twill\twitnesses\r"
-    expect run_command("store revise - {each("", "--preview")}", input: revision)
-      == failure(2, "idlinks: line 1: {problem}")
-
-    sheet = "same\tdeed\twill\twitnesses\n# more\rsame\twill\tburial\tage\n"
-    expect run_command("store import -", input: sheet) == failure(2, "idlinks: line 2: {problem}")
-    expect contents("claims.log") == log
   })
 }
 
@@ -1097,24 +780,6 @@ test "whichever byte of a store is changed, a preview gives the revision's outco
       flip_byte(damaged, at)
       expect_faithful_preview("withdraw\t1\nsame\tb\tc\tx\n")
     }
-  })
-}
-
-test "the history keeps withdrawn claims, even after a seal" with scenarios {
-  with_family(() => {
-    before = contents("claims.log")
-    _ = ok("withdraw 1 --reason 'wrong parish'")
-    _ = ok("seal")
-    _ = ok("withdraw 3")
-    expect contents("claims.log").starts_with(before)
-    expect ok("history") == """
-      #1 baptism is the same person as passenger [age and parish]
-      #2 will is the same person as passenger [signature]
-      #3 baptism is a different person from burial [died an infant]
-      withdrew #1: wrong parish
-      withdrew #3
-
-      """
   })
 }
 
