@@ -6,7 +6,8 @@ import server/scenarios {
   remove_file, run_command, write_file,
 }
 import ./end_to_end/helpers {
-  Files, contents, failure, files_in, flip_byte, has_file, lay_out, ok, receipt_size,
+  Files, contents, expect_faithful_preview, failure, files_in, flip_byte, has_file, lay_out, ok,
+  receipt_size, store_files,
 }
 import ./end_to_end/stores {
   Tear, keep_only_the_log, with_empty_store, with_family, with_old_store, with_torn_store,
@@ -112,293 +113,6 @@ test "an automatic seal that fails loses neither the change nor a layer" with sc
     _ = ok("withdraw 2")
     expect has_file("snapshot-00000065")
     expect ok("verify") == "ok: the files match a rebuild of 61 clusters from 61 standing claims\n"
-  })
-}
-
-// Three of its six claims come from a forged family tree.
-fn with_hale_tree(scene: fn()) {
-  with_empty_store(() => {
-    file = "same\tbaptism\tpassenger\tHale tree\nsame\tpassenger\twill\tsignature\n"
-      + "same\tcensus\twill\taddress\nsame\tcensus\tpassenger\tHale tree\n"
-      + "different\tbaptism\tburial\tmothers differ\nsame\tmarriage\tdeed\tHale tree\n"
-    expect ok("import -", file) == "added 6 claims (#1 to #6); 0 already standing\n"
-    scene()
-  })
-}
-
-const hale_revision = "same\twill\tburial\tprobate index\nwithdraw\t6\n"
-  + "different\tbaptism\tpassenger\tages differ\ndiscredit\tHale tree\n"
-
-const preview_line = "preview: nothing was changed\n"
-
-const hale_outcome = """
-  withdrew #1 baptism is the same person as passenger [Hale tree]
-  withdrew #4 census is the same person as passenger [Hale tree]
-  withdrew #6 marriage is the same person as deed [Hale tree]
-  added #7 will is the same person as burial [probate index]
-  added #8 baptism is a different person from passenger [ages differ]
-  before:
-  4 records:
-    baptism
-    census
-    passenger
-    will
-  1 record:
-    burial
-  after:
-  1 record:
-    baptism
-  4 records:
-    burial
-    census
-    passenger
-    will
-  before:
-  2 records:
-    deed
-    marriage
-  after:
-  1 record:
-    deed
-  1 record:
-    marriage
-
-  """
-
-test "a revision withdraws first, lasts through an import, and can be revised again"
-    with scenarios {
-  with_hale_tree(() => {
-    history = ok("history")
-    expect ok("revise - --preview", hale_revision) == hale_outcome + preview_line
-    expect ok("revise - --reason 'tree was forged'", hale_revision) == hale_outcome
-
-    sheet = "# this week's sheet\nsame\tbaptism\tpassenger\tHale tree\n"
-      + "same\tpassenger\twill\tsignature\nsame\tdeed\tmarriage\tHale tree\n"
-      + "same\tdeed\tmarriage\twitnesses\n"
-    expect ok("import -", sheet) == """
-      line 2: skipped, withdrawn as #1
-      line 4: skipped, withdrawn as #6
-      added 1 claim (#9); 1 already standing
-
-      """
-
-    file =
-      "same\tcensus\tpassenger\tHale tree\nwithdraw\t2\nwithdraw\t1\nsame\tcensus\twill\taddress\n"
-    expect ok("revise -", file) == """
-      withdrew #2 passenger is the same person as will [signature]
-      added #10 census is the same person as passenger [Hale tree]
-      already standing: #3 census is the same person as will [address]
-      no cluster changed its records
-
-      """
-    expect ok("history") == history + """
-      withdrew #1: tree was forged
-      withdrew #4: tree was forged
-      withdrew #6: tree was forged
-      #7 will is the same person as burial [probate index]
-      #8 baptism is a different person from passenger [ages differ]
-      #9 deed is the same person as marriage [witnesses]
-      withdrew #2
-      #10 census is the same person as passenger [Hale tree]
-
-      """
-    expect ok("withdraw 4") == "#4 was already withdrawn\n"
-    expect ok("withdraw 8").starts_with("withdrew #8 baptism is a different person")
-    expect ok("verify").starts_with("ok")
-  })
-}
-
-test "the log makes up for a revision's overlay, which has only the clusters that it touched"
-    with scenarios {
-  with_hale_tree(() => {
-    _ = ok("same tithe poll -s address")
-    _ = ok("revise -", hale_revision + "same\tpoll\ttithe\taddress\n")
-    expect not contents("overlay-00000003").contains("tithe")
-
-    readers = ["cluster will", "cluster baptism", "cluster deed", "history", "verify"]
-    expected = readers.map(command => ok(command))
-    remove_file("store/overlay-00000003")
-    expect readers.map(command => ok(command)) == expected
-  })
-}
-
-test "a mistake or a refusal stops the whole revision" with scenarios {
-  with_hale_tree(() => {
-    log = contents("claims.log")
-    (file, expected) = each(
-      (
-        "withdraw\t4\nsame\twill\tburial\tprobate index\n",
-        failure(1, """
-          line 2: refused: #5 baptism is a different person from burial [mothers differ]
-          and this link would join them:
-            #1 baptism is the same person as passenger [Hale tree]
-            #2 passenger is the same person as will [signature]
-            (new) will is the same person as burial [probate index]
-          nothing was revised
-          """),
-      ),
-      (
-        "withdraw\t2\ndiscredit\thale tree\n",
-        failure(2, "idlinks: line 2: no earlier claim has had the source [hale tree]"),
-      ),
-      (
-        "same\ta\tb\tx\ndiscredit\tx\n",
-        failure(2, "idlinks: line 2: no earlier claim has had the source [x]"),
-      ),
-      ("same\ta\tb\tx\n\nwithdraw\t7\n", failure(2, "idlinks: line 3: there's no claim #7")),
-      (
-        "withdraw\t7\nwithdraw\t1\t2\n",
-        failure(2, "idlinks: line 2: expected two fields, with a tab between them"),
-      ),
-    )
-    expect run_command("store revise - {each("", "--preview")}", input: file) == expected
-    expect contents("claims.log") == log and not has_file("overlay-00000002")
-  })
-}
-
-test "a revision that withdraws and adds nothing logs nothing" with scenarios {
-  with_hale_tree(() => {
-    write_file("forged.tsv", "discredit\tHale tree\r\nwithdraw\t1\r\n")
-    _ = ok("revise forged.tsv -r forged")
-    log = contents("claims.log")
-    expect ok("revise {each("forged.tsv", "-")}") == "no cluster changed its records\n"
-    expect contents("claims.log") == log
-  })
-}
-
-test "a restored claim has its own number again, and history keeps its withdrawal" with scenarios {
-  with_program(() => {
-    write_file("store/claims.log", "identity-links log 1\n")
-    file = "same\tbaptism\tpassenger\tage and parish\nsame\tpassenger\twill\tsignature\n"
-      + "different\tbaptism\tburial\tmothers differ\nsame\tmarriage\tdeed\twitnesses\n"
-    expect ok("import -", file) == "added 4 claims (#1 to #4); 0 already standing\n"
-    revision =
-      "withdraw\t1\ndiscredit\tmothers differ\nwithdraw\t4\nsame\tdeed\tmarriage\twitnesses\n"
-    _ = ok("revise -", revision)
-    _ = ok(each("history", "seal", "rebuild"))
-
-    expect ok("restore 1 --reason 'wrong number'") == """
-      restored #1 baptism is the same person as passenger [age and parish]
-      before:
-      1 record:
-        baptism
-      2 records:
-        passenger
-        will
-      after:
-      3 records:
-        baptism
-        passenger
-        will
-
-      """
-    expect ok("restore 3") == """
-      restored #3 baptism is a different person from burial [mothers differ]
-      no cluster changed its records
-
-      """
-    expect ok("restore 4")
-      == "already standing: #5 deed is the same person as marriage [witnesses]\n"
-    expect run_command("store restore 6") == failure(2, "idlinks: there's no claim #6")
-    expect ok("cluster will") == """
-      3 records:
-        baptism
-        passenger
-        will
-      3 standing claims:
-        #1 baptism is the same person as passenger [age and parish]
-        #2 passenger is the same person as will [signature]
-        #3 baptism is a different person from burial [mothers differ]
-
-      """
-    expect ok("history") == """
-      #1 baptism is the same person as passenger [age and parish]
-      #2 passenger is the same person as will [signature]
-      #3 baptism is a different person from burial [mothers differ]
-      #4 marriage is the same person as deed [witnesses]
-      withdrew #1
-      withdrew #3
-      withdrew #4
-      #5 deed is the same person as marriage [witnesses]
-      restored #1: wrong number
-      restored #3
-
-      """
-    expect ok("same census will -s address").starts_with("added #6")
-    expect ok("verify").starts_with("ok")
-  })
-}
-
-test "restoring a standing claim, or with a mistake, logs nothing" with scenarios {
-  with_family(() => {
-    log = contents("claims.log")
-    expect ok("restore 2 -r again")
-      == "already standing: #2 will is the same person as passenger [signature]\n"
-    for arguments in ["", "0", "4", "9223372036854775807", "two", "2 -r ' '"] {
-      expect run_command("store restore {arguments}").exit_code == 2
-    }
-
-    expect contents("claims.log") == log
-  })
-}
-
-test "a claim that now clashes isn't restored, and the refusal shows the chain" with scenarios {
-  with_family(() => {
-    _ = ok("withdraw 3")
-    _ = ok("same will burial -s probate")
-    log = contents("claims.log")
-    expect run_command("store restore 3") == failure(1, """
-      refused: baptism is joined to burial by 3 links:
-        #1 baptism is the same person as passenger [age and parish]
-        #2 passenger is the same person as will [signature]
-        #4 will is the same person as burial [probate]
-      """)
-    expect contents("claims.log") == log
-
-    _ = ok("withdraw 4")
-    _ = ok("different burial will -s age")
-    _ = ok("restore 3")
-
-    // The objection is the claim with the lower number, though it came to stand later.
-    expect run_command("store restore 4") == failure(1, """
-      refused: #3 baptism is a different person from burial [died an infant]
-      and this link would join them:
-        #1 baptism is the same person as passenger [age and parish]
-        #2 passenger is the same person as will [signature]
-        (new) will is the same person as burial [probate]
-      """)
-    expect ok("history").ends_with("restored #3\n")
-  })
-}
-
-test "to withdraw, revise and import, a restored claim stands like any other" with scenarios {
-  with_family(() => {
-    (line, file) =
-      ("#2 will is the same person as passenger [signature]\n", "same\twill\tpassenger\tsignature")
-    _ = ok("withdraw 2")
-    for (command, input) in [
-      ("withdraw 2", ""),
-      ("revise -", "withdraw\t2"),
-      ("revise -", "discredit\tsignature"),
-    ] {
-      expect ok("restore 2").starts_with("restored {line}")
-      _ = ok(each("history", "seal", "rebuild"))
-      expect ok("import -", file) == "added 0 claims; 1 already standing\n"
-      expect ok(command, input).starts_with("withdrew {line}")
-      expect ok("import -", file).starts_with("line 1: skipped, withdrawn as #2\n")
-    }
-  })
-}
-
-test "a restored link has its old place among equally short chains" with scenarios {
-  with_empty_store(() => {
-    _ = ok("import -", "same\ta\tb\tx\nsame\tb\td\tx\nsame\ta\tc\tx\nsame\tc\td\tx\n")
-    readers = ["chain a d", "chain d a", "chain b c", "chain c b", "cluster a"]
-    (expected, number) = (readers.map(command => ok(command)), each(1..=4))
-    _ = ok("withdraw {number}")
-    expect ok("restore {number}").ends_with("no cluster changed its records\n")
-    _ = ok(each("history", "seal", "rebuild"))
-    expect readers.map(command => ok(command)) == expected
   })
 }
 
@@ -686,11 +400,6 @@ fn Ending.after(self, whole: [u8], kept: Size) -> List<u8> {
   }
 }
 
-const store_files: List<Text> = [
-  "claims.log", "overlay-00000001", "overlay-00000002", "overlay-00000003", "snapshot-00000000",
-  "snapshot-00000001", "snapshot-00000002",
-]
-
 // Spoils a log of two changes from each of its bytes on, with none, one or both of its overlays
 // beside it. `scene` gets the log as it had been with no change, with one and with both.
 fn with_each_spoiled_log(scene: fn([List<u8>])) {
@@ -748,17 +457,6 @@ test "however a log ends, verify passes just if it's whole up to a change, and a
 
     expect store_files.map(name => read_file_bytes("store/{name}")) == files
   })
-}
-
-// Previews a revision and then makes it. They have to agree, and only the second may alter a file.
-fn expect_faithful_preview(file: Str) {
-  files = store_files.map(name => read_file_bytes("store/{name}"))
-  previewed = run_command("store revise - --preview", input: file)
-  expect store_files.map(name => read_file_bytes("store/{name}")) == files
-
-  revised = run_command("store revise -", input: file)
-  last_line = if revised.exit_code == 0 { preview_line } else { "" }
-  expect previewed == CommandResult { ..revised, stdout: revised.stdout + last_line }
 }
 
 test "however a log ends, a preview gives the revision's outcome, and alters no file"
