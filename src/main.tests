@@ -6,8 +6,8 @@ import server/scenarios {
   remove_file, run_command, write_file,
 }
 import ./end_to_end/helpers {
-  Files, contents, expect_faithful_preview, failure, files_in, flip_byte, has_file, lay_out, ok,
-  receipt_size, store_files,
+  Files, contents, damaged_at, every_command, expect_faithful_preview, failure, files_in, flip_byte,
+  has_file, lay_out, ok, receipt_size, store_files,
 }
 import ./end_to_end/stores {
   Tear, keep_only_the_log, with_empty_store, with_family, with_old_store, with_torn_store,
@@ -23,260 +23,6 @@ fn main_with_compare() -> u8 {
 }
 
 pub fn with_program(scene: fn()) { scenarios.run(main_with_compare, autostart: false, scene) }
-
-test "a withdrawal's overlay has the cluster that it touched, and no other" with scenarios {
-  with_family(() => {
-    _ = ok("same census tithe -s address")
-    _ = ok("withdraw 2")
-    overlay = contents("overlay-00000005")
-    expect ["baptism", "passenger", "will"].all(record => overlay.contains(record))
-    expect not overlay.contains("census")
-  })
-}
-
-test "the log makes up for a missing overlay" with scenarios {
-  with_family(() => {
-    expected = ok("cluster will")
-    remove_file("store/overlay-0000000{each(1, 2, 3)}")
-    expect ok("cluster will") == expected
-
-    _ = ok("same census tithe -s address")
-    expect ok("cluster will") == expected
-  })
-}
-
-test "a log that has lost changes isn't read or added to" with scenarios {
-  with_family(() => {
-    backup = contents("claims.log")
-    _ = ok("withdraw 2")
-    write_file("store/claims.log", backup)
-    if each(false, true) { remove_file("store/overlay-00000002") }
-    for command in ["cluster will", "same a b -s x", "rebuild"] {
-      expect run_command("store {command}") == failure(3, "idlinks: {out_of_step}")
-    }
-
-    expect contents("claims.log") == backup
-  })
-}
-
-test "layers aren't used with another store's log" with scenarios {
-  with_empty_store(() => {
-    _ = ok("same a b -s x")
-    expect run_command("other init").exit_code == 0
-    expect run_command("other same a c -s x").exit_code == 0
-    write_file("store/claims.log", read_file_bytes("other/claims.log") else panic("no log"))
-    expect run_command("store cluster a") == failure(3, "idlinks: {out_of_step}")
-  })
-}
-
-test "a sealed cluster splits by an overlay, and its snapshot doesn't change" with scenarios {
-  with_family(() => {
-    expect ok("seal") == "sealed snapshot-00000003\n"
-    expect ok("seal") == "sealed snapshot-00000003\n"
-    expect not has_file("overlay-00000003")
-    snapshot = contents("snapshot-00000003")
-
-    expect ok("withdraw 2").contains("split")
-    expect has_file("overlay-00000004") and contents("snapshot-00000003") == snapshot
-    expect ok("cluster will") == "1 record:\n  will\nno standing claims\n"
-
-    expect ok("seal") == "sealed snapshot-00000004\n"
-    expect not has_file("snapshot-00000003")
-    expect ok("cluster will") == "1 record:\n  will\nno standing claims\n"
-    expect ok("withdraw 2") == "#2 was already withdrawn\n"
-  })
-}
-
-test "overlays are sealed without being asked, once there are 64" with scenarios {
-  with_empty_store(() => {
-    for number in 1..=65 { _ = ok("same r{number} r{number + 1} -s x") }
-    expect has_file("snapshot-00000064") and has_file("overlay-00000065")
-    expect not has_file("overlay-00000064")
-    expect ok("chain r1 r66").contains("by 65 links")
-  })
-}
-
-test "an automatic seal that fails loses neither the change nor a layer" with scenarios {
-  with_empty_store(() => {
-    for number in 1..=63 { _ = ok("same a{number} b{number} -s x") }
-    flip_byte("overlay-00000005", 20)
-    expect run_command("store withdraw 1") == CommandResult {
-      stdout: "withdrew #1 a1 is the same person as b1 [x]\nthe cluster split in two:\n"
-        + "1 record:\n  a1\n1 record:\n  b1\n",
-      stderr: "warning: the change is saved, but the overlays couldn't be sealed: "
-        + "overlay-00000005 is damaged\n",
-    }
-
-    expect not has_file("snapshot-00000064")
-
-    flip_byte("overlay-00000005", 20)
-    _ = ok("withdraw 2")
-    expect has_file("snapshot-00000065")
-    expect ok("verify") == "ok: the files match a rebuild of 61 clusters from 61 standing claims\n"
-  })
-}
-
-test "a missing log isn't taken for a new store" with scenarios {
-  with_family(() => {
-    remove_file("store/claims.log")
-    expect run_command("store cluster will") == failure(3, "idlinks: {out_of_step}")
-    expect run_command("store init").exit_code == 2
-  })
-}
-
-test "rebuild mends a damaged snapshot or overlay" with scenarios {
-  with_family(() => {
-    _ = ok("seal")
-    _ = ok("withdraw 2")
-    expected = ok("cluster baptism")
-    name = each("snapshot-00000003", "overlay-00000004")
-    flip_byte(name, each(20, contents(name).size - 1))
-    expect run_command("store verify") == failure(3, "idlinks: {name} is damaged. Run rebuild")
-
-    expect ok("rebuild") == "rebuilt snapshot-00000004 from the log\n"
-    expect ok("verify") == "ok: the files match a rebuild of 2 clusters from 2 standing claims\n"
-    expect ok("cluster baptism") == expected
-  })
-}
-
-test "an overlay that has another's bytes in it gives no answer, and lets in no clash"
-    with scenarios {
-  with_empty_store(() => {
-    _ = ok("same a b -s x")
-    _ = ok("same c d -s x")
-    other = contents("overlay-00000001")
-    frame_size = 16 + Int(other[0])
-    write_file("store/overlay-00000002", concat([
-      other[..frame_size],
-      contents("overlay-00000002")[frame_size..],
-    ]))
-
-    for command in ["different c d -s y", "cluster c", "verify"] {
-      expect run_command("store {command}")
-        == failure(3, "idlinks: overlay-00000002 is damaged. Run rebuild")
-    }
-
-    _ = ok("rebuild")
-    expect ok("chain c d").contains("by 1 link")
-  })
-}
-
-// Each of them works on the family's store.
-const lookups: List<Text> = ["cluster will", "chain will passenger"]
-
-const whole_log_commands: List<Text> = [
-  "same a b -s x", "different c d -s x", "import -", "withdraw 1", "seal", "rebuild", "verify",
-  "history", "revise -", "revise - --preview", "restore 1",
-]
-
-const every_command: List<Text> = lookups + whole_log_commands
-
-fn damaged_at(change: Int) -> CommandResult {
-  failure(3, "idlinks: claims.log is damaged at change {change}. {how_to_mend}")
-}
-
-test "a damaged last change isn't dropped as if a crash had torn it" with scenarios {
-  with_family(() => {
-    flip_byte("claims.log", contents("claims.log").size - receipt_size - 1)
-    for command in ["verify", "rebuild"] { expect run_command("store {command}") == damaged_at(3) }
-  })
-}
-
-test "nothing is added to a log that's damaged under its layers, until it's mended" with scenarios {
-  with_family(() => {
-    backup = contents("claims.log")
-    _ = ok("same census tithe -s address")
-    if each(false, true) { _ = ok("seal") }
-    (history, answers) = (ok("history"), lookups.map(command => ok(command)))
-
-    flip_byte("claims.log", backup.find_bytes("signature") else panic("claim 2 is in the log"))
-    damaged = contents("claims.log")
-    for command in whole_log_commands { expect run_command("store {command}") == damaged_at(2) }
-    expect contents("claims.log") == damaged
-    expect lookups.map(command => ok(command)) == answers
-
-    // This is what the message says to do.
-    write_file("store/claims.log", concat([backup, damaged[backup.size..]]))
-    expect ok("history") == history
-    expect ok("same a b -s x").starts_with("added #5")
-  })
-}
-
-test "a damaged header on the last change isn't taken for a log that lacks it" with scenarios {
-  with_family(() => {
-    header_at = contents("claims.log").size
-    _ = ok("same census tithe -s address")
-    answers = lookups.map(command => ok(command))
-
-    flip_byte("claims.log", header_at)
-    for command in whole_log_commands { expect run_command("store {command}") == damaged_at(4) }
-    expect lookups.map(command => ok(command)) == answers
-  })
-}
-
-test "nothing is added to a log that was mended with the wrong backup" with scenarios {
-  with_empty_store(() => {
-    _ = ok("same a b -s x")
-    _ = ok("same d e -s x")
-    expect run_command("other init").exit_code == 0
-    expect run_command("other same a c -s x").exit_code == 0
-    backup = read_file_bytes("other/claims.log") else panic("no log")
-    spliced = concat([backup, contents("claims.log")[backup.size..]])
-    write_file("store/claims.log", spliced)
-
-    for command in whole_log_commands { expect run_command("store {command}") == damaged_at(2) }
-    expect contents("claims.log") == spliced
-  })
-}
-
-test "with the log alone, every command reports a damaged change, and none cuts it off"
-    with scenarios {
-  with_family(() => {
-    keep_only_the_log()
-    flip_byte("claims.log", contents("claims.log").size - receipt_size - 1)
-    damaged = contents("claims.log")
-    for command in every_command { expect run_command("store {command}") == damaged_at(3) }
-
-    expect contents("claims.log") == damaged
-  })
-}
-
-// With this log alone, every command reports the damaged change, and leaves the log as it is.
-fn expect_refused_alone(log: [u8], change: Int) {
-  write_file("copy/claims.log", log)
-  for command in every_command { expect run_command("copy {command}") == damaged_at(change) }
-  expect read_file_bytes("copy/claims.log") == copy log
-}
-
-test "a byte that's missing from a change's header isn't taken for an unfinished write"
-    with scenarios {
-  with_empty_store(() => {
-    _ = ok("same baptism passenger -s age")
-    _ = ok("same passenger will -s signature")
-    _ = ok("withdraw 1")
-    _ = ok("different baptism will -s mothers")
-    log = contents("claims.log")
-    expect_refused_alone(concat([log[..113], log[114..]]), 2)
-  })
-}
-
-test "nor is a block that's missing from an import, even after a backup is written over it"
-    with scenarios {
-  with_empty_store(() => {
-    _ = ok("same baptism will -s signature")
-    _ = ok("import -", List.filled_by(1000, n => "same\ta{n}\tb{n}\tx\n").join(""))
-    backup = contents("claims.log")
-    for command in ["withdraw 1", "different baptism will -s mothers"][..each(0..=2)] {
-      _ = ok(command)
-    }
-
-    log = contents("claims.log")
-    expect_refused_alone(concat([log[..8192], log[12288..]]), 2)
-    if log != backup {
-      expect_refused_alone(concat([backup, log[backup.size + 1..]]), 3)
-    }
-  })
-}
 
 fn leftover_warning(size: Int) -> Text {
   "warning: claims.log ends with {size} bytes of an unfinished write. Unless a command was "
@@ -463,22 +209,6 @@ test "however a log ends, a preview gives the revision's outcome, and alters no 
     with scenarios {
   set_time_limit(300s)
   with_each_spoiled_log(_ => expect_faithful_preview("withdraw\t1\nsame\tb\tc\tx\n"))
-}
-
-test "whichever byte of a store is changed, a preview gives the revision's outcome" with scenarios {
-  set_time_limit(300s)
-  damaged = each(store_files[..3])
-  with_empty_store(() => {
-    _ = ok("same a b -s x")
-    _ = ok("same c d -s x")
-    files = store_files[..3].map(name => (name, contents(name)))
-    for at in 0..contents(damaged).size {
-      remove_file("store/overlay-00000003")
-      for (name, bytes) in files { write_file("store/{name}", bytes) }
-      flip_byte(damaged, at)
-      expect_faithful_preview("withdraw\t1\nsame\tb\tc\tx\n")
-    }
-  })
 }
 
 test "a store that an earlier build wrote is read, and added to" with scenarios {

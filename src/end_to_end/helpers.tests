@@ -54,3 +54,20 @@ pub fn expect_faithful_preview(file: Str) {
   last_line = if revised.exit_code == 0 { preview_line } else { "" }
   expect previewed == CommandResult { ..revised, stdout: revised.stdout + last_line }
 }
+
+// Each of them works on the family's store.
+pub const lookups: List<Text> = ["cluster will", "chain will passenger"]
+
+pub const whole_log_commands: List<Text> = [
+  "same a b -s x", "different c d -s x", "import -", "withdraw 1", "seal", "rebuild", "verify",
+  "history", "revise -", "revise - --preview", "restore 1",
+]
+
+pub const every_command: List<Text> = lookups + whole_log_commands
+
+const how_to_mend = "Keep a copy of it. Then write a backup over its start, which keeps the later "
+  + "changes unless bytes were lost or inserted: dd if=BACKUP of=STORE/claims.log conv=notrunc"
+
+pub fn damaged_at(change: Int) -> CommandResult {
+  failure(3, "idlinks: claims.log is damaged at change {change}. {how_to_mend}")
+}
