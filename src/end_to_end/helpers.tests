@@ -71,3 +71,7 @@ const how_to_mend = "Keep a copy of it. Then write a backup over its start, whic
 pub fn damaged_at(change: Int) -> CommandResult {
   failure(3, "idlinks: claims.log is damaged at change {change}. {how_to_mend}")
 }
+
+pub const distrust =
+  "claims.log has an unfinished write, so changes may have been lost. A backup like "
+    + "this shouldn't be trusted. If a command was interrupted, rebuild clears it"
