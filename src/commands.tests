@@ -125,7 +125,7 @@ fn random_link(edit rng: random.Rng) -> Claim {
   Claim { kind: :same, first, second, source: "source {rng.below(4)}" }
 }
 
-test "so do revisions that split and join many clusters at once" {
+test "revisions that split and join many clusters at once print what the model does" {
   set_time_limit(120s)
   _ = init("store")
   var rng = random.new(each(0..8)), expected = Model {}

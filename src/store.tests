@@ -162,7 +162,7 @@ fn layers_named(kind: Str) -> List<Text> {
 type Seed = Int where 0 <= it < 32
 
 // Nothing here asks for a seal. The second one folds overlays that hide parts of the first.
-test "they stay equal through two automatic seals of 150 records" (seed: Seed) {
+test "the clusters of 150 records match the model's through two automatic seals" (seed: Seed) {
   set_time_limit(300s)
   create("store")
   everyone = List.filled_by(record_count, number => nth_record(number))

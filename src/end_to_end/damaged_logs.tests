@@ -126,7 +126,7 @@ test "a byte that's missing from a change's header isn't taken for an unfinished
   })
 }
 
-test "nor is a block that's missing from an import, even after a backup is written over it"
+test "a block that's missing from an import is damage, even after a backup is written over it"
     with scenarios {
   with_empty_store(() => {
     _ = ok("same baptism will -s signature")
