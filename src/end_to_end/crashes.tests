@@ -2,24 +2,19 @@
 import server/scenarios {
   CommandResult, check_all_or_nothing, main_host, power_loss, run_command, write_file,
 }
-import ./helpers { contents, distrust, failure, has_file, ok }
+import ./helpers { contents, distrust, failure, files_in, lay_out, ok }
 import ./stores { Tear, keep_only_the_log, with_family, with_old_store, with_torn_store }
-import ./writers { Writer, restore_link, state_readers, with_layers, with_withdrawn_link }
+import ./writers { Writer, state_readers, with_layers }
 import ../main { with_program }
 
 fn says_it_may_be_saved(outcome: CommandResult) -> Bool {
   outcome.stderr.ends_with("The change may have been saved even so, which history will show\n")
 }
 
-fn expect_honest_failure(arguments: Str) {
-  before = ok("history")
-  outcome = simulate(() => run_command(arguments))
-  was_killed = outcome.exit_code >= 128
-  says_so = says_it_may_be_saved(outcome) or outcome.stderr.contains("was carried out")
-  is_message_lost = outcome.exit_code == 3 and outcome.stderr.is_empty()
-  if outcome.exit_code != 0 and not was_killed and not is_message_lost and not says_so {
-    expect run_command("store history").stdout == before
-  }
+// The warning is the last line only if the output was lost, and so was the message about that.
+fn says_it_is_saved(outcome: CommandResult) -> Bool {
+  last_line = outcome.stderr.lines().last() else return false
+  last_line.contains("was carried out") or last_line.starts_with("warning: the change is saved")
 }
 
 // A new layer's stamp is random, so its bytes differ from run to run. The state's readers check it.
@@ -47,24 +42,22 @@ test "whatever fails, a command that reports a failure has changed nothing, or s
     with scenarios {
   set_time_limit(300s)
   writer = each(Writer.all)
-  with_layers(() => expect_honest_failure(writer.arguments))
-}
-
-test "whatever fails, a restore that reports a failure has changed nothing, or says that it may have"
-    with scenarios {
-  set_time_limit(300s)
-  with_withdrawn_link(() => expect_honest_failure(restore_link))
+  with_layers(() => {
+    before = ok("history")
+    outcome = simulate(() => run_command(writer.arguments))
+    was_killed = outcome.exit_code >= 128
+    says_so = says_it_may_be_saved(outcome) or says_it_is_saved(outcome)
+    is_message_lost = outcome.exit_code == 3 and outcome.stderr.is_empty()
+    if outcome.exit_code != 0 and not was_killed and not is_message_lost and not says_so {
+      expect run_command("store history").stdout == before
+    }
+  })
 }
 
 test "whatever fails, a command happens completely or not at all" with scenarios {
   set_time_limit(300s)
   writer = each(Writer.all)
   with_layers(() => check_all_or_nothing(writer.arguments, reads: state_readers))
-}
-
-test "whatever fails, a restoration happens completely or not at all" with scenarios {
-  set_time_limit(300s)
-  with_withdrawn_link(() => check_all_or_nothing(restore_link, reads: state_readers))
 }
 
 test "whatever fails, verify passes once rebuild has cleared any unfinished write" with scenarios {
@@ -74,10 +67,7 @@ test "whatever fails, verify passes once rebuild has cleared any unfinished writ
     simulate(() => _ = run_command(writer.arguments))
 
     // It's a copy that's checked, since a later power cut may undo an unacknowledged change.
-    for name in ["claims.log", "snapshot-00000003", "overlay-00000004", "overlay-00000005"] {
-      if has_file(name) { write_file("copy/{name}", contents(name)) }
-    }
-
+    lay_out("copy", files_in("store"))
     history = run_command("copy history")
     if not history.stderr.is_empty() {
       expect run_command("copy verify") == failure(3, "{history.stderr}idlinks: {distrust}")

@@ -1,18 +1,19 @@
 // Two commands in one folder at the same time.
 import server/scenarios { check_concurrent }
-import ./writers { Writer, restore_link, state_readers, with_layers, with_withdrawn_link }
+import ./writers { Writer, state_readers, with_layers }
 
-test "two commands at once act as if one ran after the other" (first: Writer, second: Writer)
-    with scenarios {
+test "two commands at once act as if one ran after the other" with scenarios {
   set_time_limit(300s)
+  (first, second) = (each(Writer.all), each(Writer.all))
   with_layers(() => check_concurrent(first.arguments, second.arguments, reads: state_readers))
 }
 
-test "a restoration and another command at once act as if one ran after the other" with scenarios {
+test "restoring and withdrawing one claim at once is like doing one and then the other"
+    with scenarios {
   set_time_limit(300s)
-  others: List<Text> = [restore_link, "store withdraw 5", "store cluster will"]
-  other = each(others + Writer.all.map(writer => "{writer.arguments}"))
-  with_withdrawn_link(() => check_concurrent(restore_link, other, reads: state_readers))
+  with_layers(() => {
+    check_concurrent(Writer.restore.arguments, "store withdraw 5", reads: state_readers)
+  })
 }
 
 test "a reader sees the store before a command or after it" with scenarios {

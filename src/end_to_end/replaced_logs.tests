@@ -7,7 +7,7 @@ import server/scenarios {
 }
 import ./helpers { Files, contents, files_in, lay_out, ok }
 import ./stores { Tear, with_empty_store, with_family, with_torn_store }
-import ./writers { Writer, restore_link, with_layers, with_withdrawn_link }
+import ./writers { Writer, with_layers }
 
 // Runs `command`, and `meanwhile` just before its nth file operation. The second result is none if
 // the command has fewer operations.
@@ -142,9 +142,8 @@ test "an import doesn't erase the claim in a newer log that's moved in while it 
 test "whenever and however its log is replaced, a command adds to the newer one or leaves it alone"
     with scenarios {
   set_time_limit(300s)
-  others: List<Text> = [long_link, restore_link]
-  command = each(others + Writer.all[2..].map(writer => "{writer.arguments}"))
-  with_withdrawn_link(() => expect_newer_log_kept(command))
+  command = each(Writer.all.map(writer => "{writer.arguments}") + [long_link])
+  with_layers(() => expect_newer_log_kept(command))
 }
 
 test "a command that clears an unfinished write or mends a receipt keeps a newer log"
