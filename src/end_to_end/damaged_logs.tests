@@ -1,8 +1,8 @@
 // A log that is damaged, or that doesn't match the files beside it, is reported and left alone.
 import server/scenarios { read_file_bytes, remove_file, run_command, write_file }
 import ./helpers {
-  contents, damaged_at, every_command, expect_faithful_preview, failure, flip_byte, lookups, ok,
-  receipt_size, store_files, whole_log_commands,
+  contents, damaged_at, every_command, expect_faithful_preview, failure, files_in, flip_byte,
+  lay_out, lookups, ok, receipt_size, whole_log_commands,
 }
 import ./stores { keep_only_the_log, with_empty_store, with_family }
 
@@ -146,14 +146,13 @@ test "a block that's missing from an import is damage, even after a backup is wr
 
 test "whichever byte of a store is changed, a preview gives the revision's outcome" with scenarios {
   set_time_limit(300s)
-  damaged = each(store_files[..3])
+  damaged = each("claims.log", "overlay-00000001", "overlay-00000002")
   with_empty_store(() => {
     _ = ok("same a b -s x")
     _ = ok("same c d -s x")
-    files = store_files[..3].map(name => (name, contents(name)))
+    files = files_in("store")
     for at in 0..contents(damaged).size {
-      remove_file("store/overlay-00000003")
-      for (name, bytes) in files { write_file("store/{name}", bytes) }
+      lay_out("store", files)
       flip_byte(damaged, at)
       expect_faithful_preview("withdraw\t1\nsame\tb\tc\tx\n")
     }

@@ -39,16 +39,11 @@ pub const receipt_size = 16
 
 pub const preview_line = "preview: nothing was changed\n"
 
-pub const store_files: List<Text> = [
-  "claims.log", "overlay-00000001", "overlay-00000002", "overlay-00000003", "snapshot-00000000",
-  "snapshot-00000001", "snapshot-00000002",
-]
-
 // Previews a revision and then makes it. They have to agree, and only the second may alter a file.
 pub fn expect_faithful_preview(file: Str) {
-  files = store_files.map(name => read_file_bytes("store/{name}"))
+  files = files_in("store")
   previewed = run_command("store revise - --preview", input: file)
-  expect store_files.map(name => read_file_bytes("store/{name}")) == files
+  expect files_in("store") == files
 
   revised = run_command("store revise -", input: file)
   last_line = if revised.exit_code == 0 { preview_line } else { "" }

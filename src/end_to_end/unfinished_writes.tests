@@ -1,8 +1,8 @@
 // A log that ends with part of a change, as a crash or a short copy leaves it.
-import server/scenarios { CommandResult, read_file_bytes, remove_file, run_command, write_file }
+import server/scenarios { CommandResult, read_file_bytes, run_command, write_file }
 import ./helpers {
-  contents, damaged_at, distrust, every_command, expect_faithful_preview, failure, flip_byte, ok,
-  receipt_size, store_files,
+  contents, damaged_at, distrust, every_command, expect_faithful_preview, failure, files_in,
+  flip_byte, lay_out, ok, receipt_size,
 }
 import ./stores { keep_only_the_log, with_empty_store, with_family }
 import ../main { with_program }
@@ -38,10 +38,9 @@ fn with_each_spoiled_log(scene: fn([List<u8>])) {
       logs.push(contents("claims.log"))
     }
 
-    overlays = store_files[1..1 + overlay_count].map(name => (name, contents(name)))
+    overlays = files_in("store").filter(((name, _)) => name.starts_with("overlay"))
     for kept in 0..=logs[2].size {
-      for name in store_files { remove_file("store/{name}") }
-      for (name, bytes) in overlays { write_file("store/{name}", bytes) }
+      lay_out("store", overlays[..overlay_count])  // The oldest come first.
       write_file("store/claims.log", ending.after(logs[2], kept))
       scene(logs)
     }
@@ -169,7 +168,7 @@ test "however a log ends, verify passes just if it's whole up to a change, and a
     with scenarios {
   set_time_limit(300s)
   with_each_spoiled_log(logs => {
-    files = store_files.map(name => read_file_bytes("store/{name}"))
+    files = files_in("store")
     (log, history) = (contents("claims.log"), run_command("store history"))
     is_whole = logs.any(saved => log == saved or log == saved[..saved.size - receipt_size])
 
@@ -181,7 +180,7 @@ test "however a log ends, verify passes just if it's whole up to a change, and a
       expect verified.stderr.contains(distrust) == history.stderr.contains("unfinished write")
     }
 
-    expect store_files.map(name => read_file_bytes("store/{name}")) == files
+    expect files_in("store") == files
   })
 }
 
