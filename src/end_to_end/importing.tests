@@ -89,6 +89,16 @@ test "a file whose lines end in CR isn't taken for one long comment" with scenar
   })
 }
 
+test "a comment that a spreadsheet has quoted is a malformed line" with scenarios {
+  with_family(() => {
+    comment = `"# the ""Hale"" tree"`
+    expect run_command("store import -", input: "same\tburial\tprobate\tindex\n{comment}\t\t\t\n")
+      == failure(2, "idlinks: line 2: the first field has to be same or different")
+    expect run_command("store chain burial probate")
+      == failure(1, "no chain joins burial to probate")
+  })
+}
+
 test "an import skips a withdrawn claim, even after a seal or a rebuild" with scenarios {
   with_family(() => {
     _ = ok("withdraw 2")

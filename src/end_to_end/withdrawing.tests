@@ -131,3 +131,45 @@ test "the history keeps withdrawn claims, even after a seal" with scenarios {
       """
   })
 }
+
+test "a chain goes the long way around a ring once a link is withdrawn" with scenarios {
+  with_program(() => {
+    write_file("store/claims.log", "identity-links log 1\n")
+    write_file(
+      "links.tsv",
+      """
+        \t\t\t
+        # from the parish register\t\t\t
+        same\tbaptism\tpassenger\tage and parish
+        same\twill\tpassenger\tsignature
+        same\tcensus\tbaptism\tbirthplace
+        same\tcensus\tdeed\taddress
+        same\tdeed\twill\twitness
+        different\tbaptism\tburial\tmothers differ
+
+        """,
+    )
+    expect ok("import links.tsv") == "added 6 claims (#1 to #6); 0 already standing\n"
+    expect ok("chain will baptism") == """
+      will is joined to baptism by 2 links:
+        #2 will is the same person as passenger [signature]
+        #1 passenger is the same person as baptism [age and parish]
+
+      """
+    expect ok("withdraw 1") == """
+      withdrew #1 baptism is the same person as passenger [age and parish]
+      other links still hold the cluster together
+
+      """
+    expect ok("withdraw 1") == "#1 was already withdrawn\n"
+    expect ok("seal") == "sealed snapshot-00000002\n"
+    expect ok("chain passenger baptism") == """
+      passenger is joined to baptism by 4 links:
+        #2 passenger is the same person as will [signature]
+        #5 will is the same person as deed [witness]
+        #4 deed is the same person as census [address]
+        #3 census is the same person as baptism [birthplace]
+
+      """
+  })
+}
