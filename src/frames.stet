@@ -76,16 +76,6 @@ pub fn skip_checked(edit input: io.Reader) -> Header? {
   header
 }
 
-// Whether some frame begins after offset `at`, even one that's cut short.
-pub fn any_begins_after(file: io.File, at: Size) -> Bool {
-  rest = file.read_exact(at, file.size() - at) else fail file.error(:changed)
-  for skipped in 1..rest.size {
-    if decode_header(at + skipped, rest[skipped..]) is not none { return true }
-  }
-
-  false
-}
-
 test "a header is valid only where it was written" (at: u32, payload: List<u8>) {
   frame = encode(at, payload)
   expect decode_header(at, frame) == Header.of(payload)

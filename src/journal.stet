@@ -11,6 +11,8 @@ import io
 import ./claims { Claim, Number, Remark }
 import ./frames
 
+part journal/unfinished
+
 pub const file_name = "claims.log"
 const signature = "identity-links log 1\n"
 
@@ -176,8 +178,7 @@ pub fn Journal.read_from<E>(self, from: Position, visit: fn(Position, Change) fa
     frame_at = @next_frame_at(position)
     damage = Damage.bad_change(position.change_count + 1)
     payload = frames.read_payload(@file, frame_at) else {
-      if not @could_be_torn(frame_at, follows_receipt: frame_at > position.size) { fail damage }
-      if @has_moved_frame_after(position, frame_at) { fail damage }
+      if not @could_be_unfinished(position, frame_at) { fail damage }
       return position
     }
 
@@ -187,59 +188,6 @@ pub fn Journal.read_from<E>(self, from: Position, visit: fn(Position, Change) fa
     visit(position, entry.change)
     position = position.after(entry.change, frame_at, payload)
   }
-}
-
-// Whether a crash could have left the bytes from `at` on, which don't begin with a whole frame.
-// Each frame is synced before the next is added, so a crash can tear only the last.
-fn Journal.could_be_torn(self, at: Size, follows_receipt: Bool) -> Bool {
-  left = @file.size() - at
-  if left <= receipt_size { return true }
-  header = frames.read_header(@file, at)
-    else return follows_receipt and not frames.any_begins_after(@file, at)
-
-  // A change from before receipts may have been acknowledged, if all of its length is there.
-  frame_size = frames.header_size + header.size
-  left < frame_size or (left == frame_size and follows_receipt)
-}
-
-// Whether a whole change or a receipt follows `end`, other than in the place of the next change,
-// which is `frame_at`. A crash never moves a byte, so some must have been lost or inserted. A frame
-// that has moved fails its header's checksum, so it's known by the rest of it.
-fn Journal.has_moved_frame_after(self, end: Position, frame_at: Size) -> Bool {
-  rest = @file.read_exact(end.size, @file.size() - end.size) else fail @file.error(:changed)
-  next_at = frame_at - end.size
-  for at in 0..rest.size {
-    if previous_if_whole(rest[at..]) is some(previous) {
-      if at != next_at or previous != end.last_checksum { return true }
-    }
-
-    if at >= next_at + frames.header_size and is_receipt_shaped(rest, at) { return true }
-  }
-
-  false
-}
-
-// The `previous` of the change that `raw` begins with, if all of that change is there.
-fn previous_if_whole(raw: [u8]) -> u32? {
-  header = try frames.unchecked_header(raw)
-  frame = try raw.slice(0, frames.header_size + header.size)
-  previous = try previous_in(frame)  // This is first, since it rules out junk without reading on.
-  if frames.Header.of(frame[frames.header_size..]) != header { return none }
-  previous
-}
-
-// A receipt is twelve zeros and a checksum, after a change's last byte, which isn't zero. No change
-// has so many zeros in a row, and those that a power cut leaves in one fill a sector or run to the
-// end.
-fn is_receipt_shaped(raw: [u8], at: Size) -> Bool {
-  frames.unchecked_header(raw[at..]) == frames.Header.of([])
-    and raw[at - 1] != 0
-    and raw.le32(at + 12) != 0
-}
-
-// How many bytes follow `end` and its receipt.
-pub fn Journal.leftover_size(self, end: Position) -> Size {
-  Size.of(@file.size() - @next_frame_at(end)) else fail @file.error(:changed)
 }
 
 // Makes the change that ends at `end` durable, with its receipt, in case its writer was killed
