@@ -308,17 +308,17 @@ fn Store.update_layers(edit self) {
 
 // The trouble may be that the log has been replaced, and then the change isn't acknowledged.
 fn Store.warn_if_saved(self, trouble: Str) {
-  @log.check_in_place(@end) catch cause { fail journal.Unconfirmed { cause } }
+  @log.check_still_has(@end) catch cause { fail journal.Unconfirmed { cause } }
   io.print_error("warning: the change is saved, but {trouble}")
 }
 
 // Brings the layers up to date, unless the log has been replaced by one that they wouldn't match.
 fn Store.write_overlay(edit self) {
-  @log.check_in_place(@end)
+  @log.check_still_has(@end)
   if @view.layers.end() == @end { return }
 
   @view.write_overlay(@end)
-  @log.check_in_place(@end) catch e {
+  @log.check_still_has(@end) catch e {
     @view.layers.discard_overlay(@end)
     fail e
   }
@@ -334,7 +334,7 @@ pub fn Store.seal(edit self) -> Text {
 
 fn Store.seal_layers(edit self) -> Text {
   name = @view.seal()
-  @log.check_in_place(@end)
+  @log.check_still_has(@end)
   name
 }
 
@@ -405,9 +405,9 @@ pub fn rebuild_layers(folder: Path) -> Text {
   warn_of_leftover(log, rebuilt.end)
   log.secure(rebuilt.end, is_witnessed: rebuilt.end.change_count == witnessed)
   log.cut_after_receipt(rebuilt.end)
-  log.check_in_place(rebuilt.end)
+  log.check_still_has(rebuilt.end)
   name = rebuilt.save(folder)
-  log.check_in_place(rebuilt.end)
+  log.check_still_has(rebuilt.end)
   name
 }
 
@@ -417,7 +417,7 @@ pub fn Store.each_change(self, visit: fn(Position, Change)) {
     reached = @log.read_from(journal.start, visit)
     if reached != @end { fail Damage.bad_change(reached.change_count + 1) }
   } catch Damage(damage) {
-    @log.check_unchanged()  // A log that has been added to since it was opened isn't damaged.
+    @log.check_untouched()  // A log that has been added to since it was opened isn't damaged.
     fail damage
   }
 }
