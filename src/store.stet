@@ -15,6 +15,8 @@ import ./standing { Standing }
 import ./view { View }
 import ./workspace { Refusal }
 
+part store/layers
+
 // A rehearsal makes a writer's checks, so that it fails where a writer would, but it only reads.
 pub type Access = read_only | rehearsal | read_write
 
@@ -295,49 +297,6 @@ pub fn Store.restore(edit self, restoration: Restoration) -> Proposal {
   outcome
 }
 
-// The change is already in the log, so a failure here mustn't be reported as the change's.
-fn Store.update_layers(edit self) {
-  @write_overlay() catch e {
-    @warn_if_saved("its overlay isn't yet: {e}")
-    return
-  }
-
-  if not @view.layers.is_due_for_seal() { return }
-  _ = @seal_layers() catch e { @warn_if_saved("the overlays couldn't be sealed: {e}") }
-}
-
-// The trouble may be that the log has been replaced, and then the change isn't acknowledged.
-fn Store.warn_if_saved(self, trouble: Str) {
-  @log.check_still_has(@end) catch cause { fail journal.Unconfirmed { cause } }
-  io.print_error("warning: the change is saved, but {trouble}")
-}
-
-// Brings the layers up to date, unless the log has been replaced by one that they wouldn't match.
-fn Store.write_overlay(edit self) {
-  @log.check_still_has(@end)
-  if @view.layers.end() == @end { return }
-
-  @view.write_overlay(@end)
-  @log.check_still_has(@end) catch e {
-    @view.layers.discard_overlay(@end)
-    fail e
-  }
-}
-
-// Returns the new snapshot's name.
-pub fn Store.seal(edit self) -> Text {
-  require not @has_unsaved()
-
-  @write_overlay()
-  @seal_layers()
-}
-
-fn Store.seal_layers(edit self) -> Text {
-  name = @view.seal()
-  @log.check_still_has(@end)
-  name
-}
-
 pub data Census { cluster_count: Size, standing_count: Size }
 
 pub const distrust_advice = "claims.log has an unfinished write, so changes may have been lost. A "
@@ -387,28 +346,6 @@ pub fn Store.compare_with_rebuild(self) -> Census {
 
   if not unseen.is_empty() { fail Problem.clusters_differ }
   census
-}
-
-// Clears any unfinished write, and replaces the layers, which may be damaged, by a snapshot that's
-// made from the log alone. Returns its name.
-pub fn rebuild_layers(folder: Path) -> Text {
-  // The log is cut only after the last change that can be read from its start.
-  claim before io.Appender.cut_to(_, size) {
-    last Journal.read_from(_, from, _) returned end and from == journal.start and size >= end.size
-  }
-
-  _lock = lock_store(folder, :read_write)
-  var log = journal.open(folder)
-  rebuilt = rebuild.from_log(log)
-  witnessed = stack.changes_witnessed(folder)
-  if rebuilt.end.change_count < witnessed { fail Damage.out_of_step }
-  warn_of_leftover(log, rebuilt.end)
-  log.secure(rebuilt.end, is_witnessed: rebuilt.end.change_count == witnessed)
-  log.cut_after_receipt(rebuilt.end)
-  log.check_still_has(rebuilt.end)
-  name = rebuilt.save(folder)
-  log.check_still_has(rebuilt.end)
-  name
 }
 
 // Visits every change, oldest first, with the position before it.

@@ -291,21 +291,18 @@ fn View.replay_claims(edit self, before: Position, made: [Claim]) {
   }
 }
 
-// Brings the layers up to `end`, which is where the log is after the view's changes.
+// Adds an overlay with the view's changes. `end` is where the log is after them.
 pub fn View.write_overlay(edit self, end: Position) {
   // The overlay has every cluster that the changes touched, so the layers alone are right again.
   claim every files: Files {
     every truth: Standing {
       if (old self).shows(files, truth)
           and succeeds
-          and (old @layers).end() != end
           and layering.were_passed(@layers.newest_clusters(files)) {
         layering.is_right(files, @layers.names(), truth) and @shows(files, truth)
       }
     }
   }
-
-  if @layers.end() == end { return }
 
   spec before = self
   @layers.add_overlay(end, put => @work.each_changed_cluster(put))
