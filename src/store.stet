@@ -49,13 +49,15 @@ pub fn create(folder: Path) {
   journal.create(folder) catch io.Error { reason: :exists, .. } { fail Problem.already_a_store }
 }
 
-fn lock_store(folder: Path, access: Access) -> io.Lock {
+// Waits for the folder's lock, which has to be kept for as long as the log is used.
+fn open_log(folder: Path, access: Access) -> (io.Lock, Journal) {
   if not io.exists("{folder}/{journal.file_name}") {
     if io.exists(folder) and stack.changes_witnessed(folder) > 0 { fail Damage.out_of_step }
     fail Problem.no_store
   }
 
-  io.lock("{folder}/", shared: access is not :read_write)
+  lock = io.lock("{folder}/", shared: access is not :read_write)
+  (lock, journal.open(folder))
 }
 
 pub fn open(folder: Path, access: Access) -> Store {
@@ -67,8 +69,7 @@ pub fn open(folder: Path, access: Access) -> Store {
     }
   }
 
-  lock = lock_store(folder, access)
-  var log = journal.open(folder)
+  var (lock, log) = open_log(folder, access)
   var current = View(stack.open(folder))
   layers_end = current.layers.end()
   if not log.reaches(layers_end) {
@@ -80,15 +81,18 @@ pub fn open(folder: Path, access: Access) -> Store {
   if access is not :read_only { log.check_up_to(layers_end) }
 
   end = log.read_from(layers_end, (before, change) => current.replay(before, change))
-  if end.change_count < stack.changes_witnessed(folder) { fail Damage.out_of_step }
-
-  warn_of_leftover(log, end)
+  check_end(log, end, stack.changes_witnessed(folder))
   if access is :read_write { log.secure(end, is_witnessed: end == layers_end) }
   Store { lock, log, end, view: current }
 }
 
-// A copy of the log that was cut short looks just like one that a crash tore, so the user is told.
-fn warn_of_leftover(log: Journal, end: Position) {
+// Checks that a log that could be read as far as `end` has the changes that the layers were made
+// from, and warns of any bytes after that.
+fn check_end(log: Journal, end: Position, witnessed: Size) {
+  if end.change_count < witnessed { fail Damage.out_of_step }
+
+  // A copy of the log that was cut short looks just like one that a crash tore, so the user is
+  // told.
   size = log.leftover_size(end)
   if size == 0 { return }
   io.print_error(

@@ -60,12 +60,10 @@ pub fn rebuild_layers(folder: Path) -> Text {
     last Journal.read_from(_, from, _) returned end and from == journal.start and size >= end.size
   }
 
-  _lock = lock_store(folder, :read_write)
-  var log = journal.open(folder)
+  var (_lock, log) = open_log(folder, :read_write)
   rebuilt = rebuild.from_log(log)
   witnessed = stack.changes_witnessed(folder)
-  if rebuilt.end.change_count < witnessed { fail Damage.out_of_step }
-  warn_of_leftover(log, rebuilt.end)
+  check_end(log, rebuilt.end, witnessed)
   log.secure(rebuilt.end, is_witnessed: rebuilt.end.change_count == witnessed)
   log.cut_after_receipt(rebuilt.end)
 
