@@ -2,9 +2,9 @@
 import server/scenarios { check_concurrent }
 import ./writers { Writer, state_readers, with_layers }
 
-test "two commands at once act as if one ran after the other" with scenarios {
+test "two commands at once act as if one ran after the other" (first: Writer) with scenarios {
   set_time_limit(300s)
-  (first, second) = (each(Writer.all), each(Writer.all))
+  second = each(Writer.all)
   with_layers(() => check_concurrent(first.arguments, second.arguments, reads: state_readers))
 }
 
