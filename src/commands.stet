@@ -6,7 +6,7 @@ import ./claims { Claim, Number, Record, Remark }
 import ./cluster { Numbered }
 import ./effect
 import ./journal { Journal, Restoration, Withdrawal }
-import ./past { Targets, Withdrawn }
+import ./past { Lookup, Targets, Withdrawn }
 import ./report
 import ./store { Proposal, Store }
 import ./workspace { Refusal }
@@ -203,8 +203,10 @@ pub fn withdraw(folder: Path, number: Number, reason: Remark?) -> Text {
 }
 
 pub fn restore(folder: Path, number: Number, reason: Remark?) -> Text {
-  var opened = store.open(folder, :read_write)
-  stated = opened.claim_with(number)
+  var opened = store.open(folder, :read_write), lookup = Lookup(number)
+  opened.each_change((position, change) => lookup.note(position, change))
+  stated = lookup.found else fail store.Problem.no_such_claim(number)
+
   named = Set.of([stated.first, stated.second])
   before = opened.clusters_of(named)
   outcome = opened.restore(Restoration { number, stated, reason }) catch Refusal(refusal) {

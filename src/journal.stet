@@ -85,6 +85,9 @@ pub const start = Position {
   last_checksum: 0,
 }
 
+// The number that the next change gives to the new claim at this index.
+pub fn Position.new_number(self, at: Size) -> Number { @claim_count + at + 1 }
+
 pub type Damage =
   | not_a_log
   | bad_change(number: Int)

@@ -55,6 +55,15 @@ fn in_order(stated: Claim) -> Claim {
   if stated.first < stated.second { stated } else { stated.reversed() }
 }
 
+// The claim that was given a number, whether or not it stands.
+pub type Lookup { number: Number, pub readonly found: Claim? = none }
+
+pub fn Lookup.new(number: Number) -> Lookup { Lookup { number } }
+
+pub fn Lookup.note(edit self, before: Position, change: Change) {
+  if change.new_claims().get(@number - before.new_number(0)) is some(stated) { @found = stated }
+}
+
 // The claims that a revision names, by their numbers or their sources.
 pub type Targets {
   numbers: Set<Number>,
@@ -70,7 +79,7 @@ pub fn Targets.new(take numbers: Set<Number>, take sources: Set<Remark>) -> Targ
 pub fn Targets.note(edit self, before: Position, change: Change) {
   for each in change.withdrawals() { @standing.swap_remove(each.number) }
   if change is :restored(each) { @note_standing(each.number, each.stated) }
-  for at, stated in change.new_claims() { @note_standing(before.claim_count + at + 1, stated) }
+  for at, stated in change.new_claims() { @note_standing(before.new_number(at), stated) }
 }
 
 fn Targets.note_standing(edit self, number: Number, stated: Claim) {

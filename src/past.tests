@@ -1,5 +1,5 @@
 import ./helpers { same }
-import ./journal { Restoration }
+import ./journal { Restoration, Revision }
 
 fn withdrawal_of(number: Number, stated: Claim) -> Withdrawal {
   Withdrawal { number, stated, reason: none }
@@ -23,4 +23,14 @@ test "a revision can name a restored claim by its number or its source" {
 
   targets.note(later, :restored(Restoration { number: 1, stated: link, reason: none }))
   expect targets.withdrawals(none) == [withdrawal_of(1, link)]
+}
+
+test "a number finds the claim that was given it, even one that was withdrawn" {
+  made = [same("a", "b"), same("c", "d"), same("e", "f")]
+  revision = Revision { withdrawals: [withdrawal_of(1, made[0])], made: [made[2]] }
+  number = each(1..=4)
+  var lookup = Lookup(number)
+  lookup.note(journal.start, :made([made[0], made[1]]))
+  lookup.note(Position { ..journal.start, claim_count: 2 }, :revised(revision))
+  expect lookup.found == made.get(number - 1)
 }

@@ -28,7 +28,7 @@ fn read_standing(log: Journal) -> (Map<Number, Claim>, Position) {
       if not move_claim(edit withdrawn, edit kept, each.number, each.stated) { fail damage }
     }
 
-    for at, stated in change.new_claims() { kept[before.claim_count + at + 1] = stated }
+    for at, stated in change.new_claims() { kept[before.new_number(at)] = stated }
   })
 
   (kept, end)

@@ -117,7 +117,7 @@ pub fn describe_change(before: Position, change: Change) -> Text {
   for each in change.withdrawals() { text.add(history_line("withdrew", each.number, each.reason)) }
 
   for at, stated in change.new_claims() {
-    text.add(line(Numbered { number: before.claim_count + at + 1, stated }))
+    text.add(line(Numbered { number: before.new_number(at), stated }))
   }
 
   text

@@ -141,7 +141,7 @@ pub fn Store.propose(edit self, stated: Claim) -> Proposal {
 
   if @view.number_of(stated) is some(number) { return :already_stands(number) }
 
-  number = @end.claim_count + @proposed.size + 1
+  number = @end.new_number(@proposed.size)
   @view.add(stated, number)
   @proposed.push(stated)
   :accepted(number)
@@ -230,16 +230,6 @@ pub fn Store.withdraw(edit self, number: Number, reason: Remark?) -> Claim? {
 
   @update_layers()
   withdrawn
-}
-
-// The claim that was given this number, whether or not it stands. It reads the whole log.
-pub fn Store.claim_with(self, number: Number) -> Claim {
-  var found: Claim? = none
-  @each_change((before, change) => {
-    if change.new_claims().get(number - before.claim_count - 1) is some(stated) { found = stated }
-  })
-
-  found else fail Problem.no_such_claim(number)
 }
 
 // Makes a claim stand again under the number that it was given, unless it or a repeat of it stands.

@@ -4,6 +4,7 @@ import ./claims { Kind }
 import ./helpers { different, same }
 import ./model { Model, Name, Source, make_claim }
 import ./layer
+import ./past
 import ./workspace
 
 with Fs, Disk, FileInfo, FileControl = FakeDisk.new()
@@ -53,9 +54,10 @@ fn withdraw_from_both(edit expected: Model, number: Number) {
 }
 
 fn restore_to_both(edit expected: Model, number: Number) {
-  var opened = open("store", :read_write)
-  stated = opened.claim_with(number)
-  expect stated == expected.ever[number - 1]
+  var opened = open("store", :read_write), lookup = past.Lookup(number)
+  opened.each_change((before, change) => lookup.note(before, change))
+  stated = expected.ever[number - 1]
+  expect lookup.found == stated
   outcome = opened.restore(Restoration {
     number,
     stated,

@@ -285,7 +285,7 @@ fn View.replay_claims(edit self, before: Position, made: [Claim]) {
   }
 
   for at, stated in made {
-    @add(stated, before.claim_count + at + 1) catch Refusal(_) {
+    @add(stated, before.new_number(at)) catch Refusal(_) {
       fail Damage.bad_change(before.change_count + 1)
     }
   }
