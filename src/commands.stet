@@ -145,7 +145,7 @@ fn propose_revision(edit opened: Store, lines: [Line<Instruction>], reason: Rema
     text.add("withdrew {report.line(Numbered { number: each.number, stated: each.stated })}")
   }
 
-  opened.retract(withdrawals)
+  opened.withdraw_all(withdrawals)
   for each in lines {
     if each.content is :make(stated) {
       proposal = propose_line(edit opened, each.line_number, stated, "revised")
@@ -196,13 +196,36 @@ fn find_withdrawals(
 }
 
 pub fn withdraw(folder: Path, number: Number, reason: Remark?) -> Text {
+  // It logs just the withdrawal that the store made, and has done so before it succeeds.
+  claim before Journal.append(_, _, change) {
+    last Store.withdraw(_, asked, why) returned some(withdrawal)
+      and (asked, why) == (number, reason)
+      and change == :withdrawn(withdrawal)
+  }
+
+  claim if succeeds {
+    after Store.withdraw(_, _, _) returned some(_) { Journal.append returned _ }
+  }
+
   var opened = store.open(folder, :read_write)
-  stated = opened.withdraw(number, reason) else return "#{number} was already withdrawn\n"
+  outcome = opened.withdraw(number, reason)
+  opened.commit()
+
+  stated = outcome?.stated else return "#{number} was already withdrawn\n"
   (first, second) = (opened.cluster_of(stated.first), opened.cluster_of(stated.second))
   report.describe_withdrawal(Numbered { number, stated }, first, second)
 }
 
 pub fn restore(folder: Path, number: Number, reason: Remark?) -> Text {
+  // It logs just the restoration that the store made, and has done so before it succeeds.
+  claim before Journal.append(_, _, change) {
+    last Store.restore(_, restoration) returned :restored and change == :restored(restoration)
+  }
+
+  claim if succeeds {
+    after Store.restore(_, _) returned :restored { Journal.append returned _ }
+  }
+
   var opened = store.open(folder, :read_write), lookup = Lookup(number)
   opened.each_change((position, change) => lookup.note(position, change))
   stated = lookup.found else fail store.Problem.no_such_claim(number)
@@ -213,10 +236,11 @@ pub fn restore(folder: Path, number: Number, reason: Remark?) -> Text {
     fail Declined { message: report.describe_refusal(refusal, stated) }
   }
 
+  opened.commit()
   if outcome is :already_stands(its_number) {
     // A repeat may name the records in the other order.
     repeat = opened.cluster_of(stated.first).find(its_number) else panic("it was found there")
-    return report.describe_proposal(outcome, repeat)
+    return report.describe_proposal(:already_stands(its_number), repeat)
   }
 
   groups = effect.between(before, opened.clusters_of(named))

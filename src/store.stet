@@ -15,7 +15,7 @@ import ./standing { Standing }
 import ./view { View }
 import ./workspace { Refusal }
 
-part store/layers
+part store/changing, store/layers
 
 // A rehearsal makes a writer's checks, so that it fails where a writer would, but it only reads.
 pub type Access = read_only | rehearsal | read_write
@@ -23,17 +23,14 @@ pub type Access = read_only | rehearsal | read_write
 pub type Store {
   lock: io.Lock,
   log: Journal,
-  end: Position,  // Where the log ends.
-  view: View,     // The clusters as of `end`, with `retracted` withdrawn and `proposed` added.
-  retracted: List<Withdrawal> = [],
-  proposed: List<Claim> = [],
+  end: Position,                // Where the log ends.
+  unsaved: Change = :made([]),  // What `commit` will add to the log.
+  view: View,                   // The clusters as of `end`, and then `unsaved`.
 }
 
-// Whether the view shows the claims that stand in the log and aren't retracted, and then the
-// proposed ones.
+// Whether the view shows the claims that will stand once the unsaved change is in the log.
 spec fn Store.shows(self, files: Files, logged: Standing) -> Bool {
-  kept = view.after_withdrawals(logged, @retracted)
-  @view.shows(files, kept.plus_all(@proposed, @end.claim_count))
+  @view.shows(files, view.after_change(logged, @end, @unsaved))
 }
 
 pub type Problem =
@@ -121,175 +118,6 @@ pub fn Store.clusters_of(edit self, records: Set<Record>) -> List<Cluster> {
 
 // The number of the standing claim that says the same thing from the same source.
 pub fn Store.number_of(edit self, stated: Claim) -> Number? { @view.number_of(stated) }
-
-pub type Proposal = accepted(Number) | already_stands(Number)
-
-// Adds a claim to those that `commit` will save, or fails with a Refusal.
-pub fn Store.propose(edit self, stated: Claim) -> Proposal {
-  // A claim has the same number in the view as a replay of the log will give it.
-  claim every files: Files {
-    every logged: Standing {
-      if (old self).shows(files, logged) and lookups_match(files) and succeeds {
-        @shows(files, logged)
-      }
-    }
-  }
-
-  claim if succeeds and result is :accepted(number) {
-    @proposed == old @proposed + [stated] and number == @end.claim_count + @proposed.size
-  }
-
-  if @view.number_of(stated) is some(number) { return :already_stands(number) }
-
-  number = @end.new_number(@proposed.size)
-  @view.add(stated, number)
-  @proposed.push(stated)
-  :accepted(number)
-}
-
-fn Store.has_unsaved(self) -> Bool { not @retracted.is_empty() or not @proposed.is_empty() }
-
-// Has `commit` save these withdrawals, of claims that stand in the log, before any new claims.
-pub fn Store.retract(edit self, take withdrawals: List<Withdrawal>) {
-  require not @has_unsaved()
-  claim if succeeds { @retracted == old withdrawals }
-  claim every files: Files {
-    every logged: Standing {
-      if (old self).shows(files, logged) and lookups_match(files) and succeeds {
-        view.all_stand(logged, @retracted) and @shows(files, logged)
-      }
-    }
-  }
-
-  if not @view.withdraw_all(withdrawals) { fail Problem.clusters_differ }
-  @retracted = withdrawals
-}
-
-// Saves all that has been retracted and proposed, or none of it.
-pub fn Store.commit(edit self) {
-  claim before Journal.append(_, end, change) {
-    end == old @end
-      and change.withdrawals() == old @retracted
-      and change.new_claims() == old @proposed
-  }
-
-  // A replay of the change will give the clusters that the view has.
-  claim before Journal.append(_, end, change) {
-    every files: Files {
-      every logged: Standing {
-        if (old self).shows(files, logged) {
-          (old @view).shows(files, view.after_change(logged, end, change))
-        }
-      }
-    }
-  }
-
-  claim if succeeds and (old self).has_unsaved() { Journal.append returned _ }
-
-  if @has_unsaved() {
-    (withdrawals, made) = (replace(edit @retracted, []), replace(edit @proposed, []))
-    change: Change = if withdrawals.is_empty() {
-      :made(made)
-    } else {
-      :revised(Revision { withdrawals, made })
-    }
-
-    @end = @log.append(@end, change)
-  }
-
-  @update_layers()
-}
-
-// Withdraws a claim and returns it, or returns none if it has already been withdrawn.
-pub fn Store.withdraw(edit self, number: Number, reason: Remark?) -> Claim? {
-  require not @has_unsaved()
-
-  // Only the claim that stands with this number is withdrawn, and that's in the log on return.
-  claim before Journal.append(_, _, change) {
-    change is :withdrawn(withdrawal) and withdrawal.number == number and every files: Files {
-      every logged: Standing {
-        if (old self).shows(files, logged) and lookups_match(files) {
-          logged.numbers.get(withdrawal.stated) == number
-        }
-      }
-    }
-  }
-
-  claim if succeeds and result is some(stated) {
-    any Journal.append(_, _, change) returned _ {
-      change == :withdrawn(Withdrawal { number, stated, reason })
-    }
-  }
-
-  if number > @end.claim_count { fail Problem.no_such_claim(number) }
-  var withdrawn: Claim? = none
-  if @view.find(number) is some(stated) and @view.withdraw(stated, number) {
-    @end = @log.append(@end, :withdrawn(Withdrawal { number, stated, reason }))
-    withdrawn = stated
-  }
-
-  @update_layers()
-  withdrawn
-}
-
-// Makes a claim stand again under the number that it was given, unless it or a repeat of it stands.
-// It fails with a Refusal where a new claim would.
-pub fn Store.restore(edit self, restoration: Restoration) -> Proposal {
-  require not @has_unsaved()
-
-  // It logs just this restoration, and only if the claim neither stands nor clashes with any that
-  // do.
-  claim before Journal.append(_, end, change) {
-    end == old @end and change == :restored(restoration) and every files: Files {
-      every logged: Standing {
-        if (old self).shows(files, logged) and lookups_match(files) {
-          logged.number_of(restoration.stated) is none and not logged.refuses(restoration.stated)
-        }
-      }
-    }
-  }
-
-  claim if succeeds {
-    match result {
-      :accepted(number) => number == restoration.number and Journal.append returned _
-      :already_stands(_) => Journal.append never called
-    }
-  }
-
-  claim every files: Files {
-    every logged: Standing {
-      if (old self).shows(files, logged) and lookups_match(files) {
-        (if succeeds and result is :already_stands(number) {
-          logged.number_of(restoration.stated) == number
-        })
-          and if fails Refusal(refusal) {
-            logged.refuses(restoration.stated) and refusal.explains(restoration.stated, logged)
-          }
-      }
-    }
-  }
-
-  // The view gets the claim under the same number as a replay will give it.
-  claim before View.add(_, stated, number) {
-    stated == restoration.stated and number == restoration.number
-  }
-
-  claim before Journal.append(_, _, _) { View.add returned _ }
-
-  // It uses up no number.
-  claim @end.claim_count == old @end.claim_count
-
-  var outcome = Proposal.accepted(restoration.number)
-  if @view.number_of(restoration.stated) is some(number) {
-    outcome = :already_stands(number)
-  } else {
-    @view.add(restoration.stated, restoration.number)
-    @end = @log.append(@end, :restored(restoration))
-  }
-
-  @update_layers()
-  outcome
-}
 
 pub data Census { cluster_count: Size, standing_count: Size }
 

@@ -25,7 +25,12 @@ fn add_to_both(edit expected: Model, batch: [Claim]) { revise_both(edit expected
 // Withdraws these claims and adds all of the batch, or does neither if a claim is refused.
 fn revise_both(edit expected: Model, withdrawn: [(Int, Claim)], batch: [Claim]) {
   var opened = open("store", :read_write), then = copy expected
-  opened.retract(withdrawn.map(((number, stated)) => Withdrawal { number, stated, reason: none }))
+  opened.withdraw_all(withdrawn.map(((number, stated)) => Withdrawal {
+    number,
+    stated,
+    reason: none,
+  }))
+
   for (number, _) in withdrawn { then.made[number - 1] = none }
   for stated in batch {
     proposal = opened.propose(stated) catch workspace.Refusal(_) {
@@ -49,7 +54,8 @@ fn revise_both(edit expected: Model, withdrawn: [(Int, Claim)], batch: [Claim]) 
 
 fn withdraw_from_both(edit expected: Model, number: Number) {
   var opened = open("store", :read_write)
-  expect opened.withdraw(number, none) == expected.made[number - 1]
+  expect opened.withdraw(number, none)?.stated == expected.made[number - 1]
+  opened.commit()
   expected.made[number - 1] = none
 }
 
@@ -67,10 +73,11 @@ fn restore_to_both(edit expected: Model, number: Number) {
     return
   }
 
+  opened.commit()
   if expected.number_of(stated) is some(repeat) {
     expect outcome == :already_stands(repeat)
   } else {
-    expect outcome == :accepted(number) and not expected.refuses(stated)
+    expect outcome == :restored and not expected.refuses(stated)
     expected.made[number - 1] = stated
   }
 }
@@ -388,10 +395,10 @@ test "a well-formed change that the rules don't allow is damage" {
   expect rebuild_layers("store") fails Damage(_)
 }
 
-test "a claim that the clusters lack isn't retracted" {
+test "a claim that the clusters lack isn't withdrawn" {
   _ = sample_store()
   var opened = open("store", :read_write)
-  expect opened.retract([
+  expect opened.withdraw_all([
     Withdrawal { number: 1, stated: same("a", "b"), reason: none },
   ]) fails Problem.clusters_differ
 }
