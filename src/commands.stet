@@ -3,7 +3,6 @@
 import io
 import ./claim_file { Instruction }
 import ./claims { Claim, Number, Record, Remark }
-import ./cluster { Numbered }
 import ./effect
 import ./journal { Journal, Restoration, Withdrawal }
 import ./past { Lookup, Targets, Withdrawn }
@@ -141,9 +140,7 @@ fn propose_revision(edit opened: Store, lines: [Line<Instruction>], reason: Rema
   before = opened.clusters_of(named)
 
   var text = ""
-  for each in withdrawals {
-    text.add("withdrew {report.line(Numbered { number: each.number, stated: each.stated })}")
-  }
+  for each in withdrawals { text.add(report.describe_withdrawal(each)) }
 
   opened.withdraw_all(withdrawals)
   for each in lines {
@@ -211,9 +208,10 @@ pub fn withdraw(folder: Path, number: Number, reason: Remark?) -> Text {
   outcome = opened.withdraw(number, reason)
   opened.commit()
 
-  stated = outcome?.stated else return "#{number} was already withdrawn\n"
+  withdrawal = outcome else return "#{number} was already withdrawn\n"
+  stated = withdrawal.stated
   (first, second) = (opened.cluster_of(stated.first), opened.cluster_of(stated.second))
-  report.describe_withdrawal(Numbered { number, stated }, first, second)
+  report.describe_withdrawal(withdrawal) + report.describe_split(stated, first, second)
 }
 
 pub fn restore(folder: Path, number: Number, reason: Remark?) -> Text {
@@ -232,7 +230,8 @@ pub fn restore(folder: Path, number: Number, reason: Remark?) -> Text {
 
   named = Set.of([stated.first, stated.second])
   before = opened.clusters_of(named)
-  outcome = opened.restore(Restoration { number, stated, reason }) catch Refusal(refusal) {
+  restoration = Restoration { number, stated, reason }
+  outcome = opened.restore(restoration) catch Refusal(refusal) {
     fail Declined { message: report.describe_refusal(refusal, stated) }
   }
 
@@ -240,11 +239,11 @@ pub fn restore(folder: Path, number: Number, reason: Remark?) -> Text {
   if outcome is :already_stands(its_number) {
     // A repeat may name the records in the other order.
     repeat = opened.cluster_of(stated.first).find(its_number) else panic("it was found there")
-    return report.describe_proposal(:already_stands(its_number), repeat)
+    return report.describe_repeat(its_number, repeat)
   }
 
   groups = effect.between(before, opened.clusters_of(named))
-  "restored {report.line(Numbered { number, stated })}{report.describe_effect(groups)}"
+  report.describe_restoration(restoration) + report.describe_effect(groups)
 }
 
 pub fn seal(folder: Path) -> Text {

@@ -2,7 +2,7 @@
 import ./claims { Claim, Number, Record, Remark }
 import ./cluster { Cluster, Numbered }
 import ./effect { Group }
-import ./journal { Change, Position }
+import ./journal { Change, Position, Restoration, Withdrawal }
 import ./store { Proposal }
 import ./workspace { Refusal }
 
@@ -10,12 +10,16 @@ fn sentence(stated: Claim) -> Text {
   "{stated.first} {stated.kind.phrase} {stated.second} [{stated.source}]"
 }
 
-pub fn line(each: Numbered) -> Text { "#{each.number} {sentence(each.stated)}\n" }
+fn line(number: Number, stated: Claim) -> Text { "#{number} {sentence(stated)}\n" }
+
+pub fn describe_repeat(number: Number, stated: Claim) -> Text {
+  "already standing: {line(number, stated)}"
+}
 
 pub fn describe_proposal(proposal: Proposal, stated: Claim) -> Text {
   match proposal {
-    :accepted(number) => "added {line(Numbered { number, stated })}"
-    :already_stands(number) => "already standing: {line(Numbered { number, stated })}"
+    :accepted(number) => "added {line(number, stated)}"
+    :already_stands(number) => describe_repeat(number, stated)
   }
 }
 
@@ -30,7 +34,7 @@ pub fn describe_cluster(shown: Cluster) -> Text {
   if shown.claims.is_empty() { return text + "no standing claims\n" }
 
   text.add("{shown.claims.size.with_noun("standing claim", "standing claims")}:\n")
-  for each in shown.numbered() { text.add("  {line(each)}") }
+  for each in shown.numbered() { text.add("  {line(each.number, each.stated)}") }
   text
 }
 
@@ -44,7 +48,7 @@ fn follow(link: Claim, edit at: Record) -> Claim {
 fn chain_lines(chain: [Numbered], edit at: Record) -> Text {
   var text = ""
   for each in chain {
-    text.add("  #{each.number} {sentence(follow(each.stated, edit at))}\n")
+    text.add("  {line(each.number, follow(each.stated, edit at))}")
   }
 
   text
@@ -61,8 +65,9 @@ pub fn describe_refusal(refusal: Refusal, refused: Claim) -> Text {
   match refusal {
     :already_joined(chain) => "refused: " + describe_chain(chain, refused.first, refused.second)
     :claimed_different(clash) => {
-      var at: Record = clash.objection.stated.first
-      var text = "refused: {line(clash.objection)}and this link would join them:\n"
+      Numbered { number, stated } = clash.objection
+      var at: Record = stated.first
+      var text = "refused: {line(number, stated)}and this link would join them:\n"
       text.add(chain_lines(clash.before, edit at))
       text.add("  (new) {sentence(follow(refused, edit at))}\n")
       text + chain_lines(clash.after, edit at)
@@ -70,16 +75,21 @@ pub fn describe_refusal(refusal: Refusal, refused: Claim) -> Text {
   }
 }
 
-// `first` and `second` are the clusters that the claim's two records are in now.
-pub fn describe_withdrawal(withdrawn: Numbered, first: Cluster, second: Cluster) -> Text {
-  text = "withdrew {line(withdrawn)}"
-  if withdrawn.stated.kind is :different { return text }
-  if first.records.has(withdrawn.stated.second) {
-    return text + "other links still hold the cluster together\n"
-  }
+pub fn describe_withdrawal(withdrawal: Withdrawal) -> Text {
+  "withdrew {line(withdrawal.number, withdrawal.stated)}"
+}
+
+// `first` and `second` are the clusters that the withdrawn claim's two records are in now.
+pub fn describe_split(withdrawn: Claim, first: Cluster, second: Cluster) -> Text {
+  if withdrawn.kind is :different { return "" }
+  if first.records.has(withdrawn.second) { return "other links still hold the cluster together\n" }
 
   sides = record_lines(first.sorted_records()) + record_lines(second.sorted_records())
-  text + "the cluster split in two:\n{sides}"
+  "the cluster split in two:\n{sides}"
+}
+
+pub fn describe_restoration(restoration: Restoration) -> Text {
+  "restored {line(restoration.number, restoration.stated)}"
 }
 
 pub fn describe_effect(groups: [Group]) -> Text {
@@ -116,9 +126,7 @@ pub fn describe_change(before: Position, change: Change) -> Text {
   var text = ""
   for each in change.withdrawals() { text.add(history_line("withdrew", each.number, each.reason)) }
 
-  for at, stated in change.new_claims() {
-    text.add(line(Numbered { number: before.new_number(at), stated }))
-  }
+  for at, stated in change.new_claims() { text.add(line(before.new_number(at), stated)) }
 
   text
 }
