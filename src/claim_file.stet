@@ -11,9 +11,9 @@ pub table Problem | message: Str {
   cr_in_comment   | "a comment can't have a carriage return in it. Save the file with LF or CRLF endings"
   field_count     | "expected four fields, with tabs between them"
   bad_kind        | "the first field has to be same or different"
-  bad_record      | "a record's name can't be empty, begin or end with a space, or have control characters"
+  bad_record      | claims.bad_name
   bad_source      | "a source can't be blank, or have control characters"
-  one_record      | "a claim can't name one record twice"
+  one_record      | claims.named_twice
   bad_instruction | "a line has to begin with same, different, withdraw or discredit, and then a tab"
   not_two_fields  | "expected two fields, with a tab between them"
   bad_number      | "expected a claim's number, in digits. Claims are numbered from 1"
@@ -48,7 +48,7 @@ proof fn halving_undoes_doubling(text: [u8]) {
   halving_undoes_doubling(text[at + 1..])
 }
 
-// Each of these three returns none for a line that's skipped.
+// Returns none for a blank line or a comment.
 fn fields_of(line: [u8]) -> List<Text>? {
   text = line.utf8() else fail Problem.not_utf8
   if text.starts_with("#") and text.has('\r') { fail Problem.cr_in_comment }  // It may hide lines.
@@ -56,10 +56,12 @@ fn fields_of(line: [u8]) -> List<Text>? {
   text.split('\t').map(field => unquote(field))
 }
 
+// Reads a line of an import's file, or returns none if it's skipped.
 pub fn parse_line(line: [u8]) -> Claim? { parse_claim(try fields_of(line)) }
 
 pub type Instruction = make(Claim) | withdraw(Number) | discredit(Remark)
 
+// Reads a line of a revision's file, or returns none if it's skipped.
 pub fn parse_instruction(line: [u8]) -> Instruction? {
   fields = try fields_of(line)
   match fields {

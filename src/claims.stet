@@ -16,6 +16,11 @@ pub type Record = Text
   where is_name(it),
     "a record's name can't be empty, begin or end with a space, or have control characters"
 
+// The same complaint, for a name in a file. A type's message can't be a constant, so a test keeps
+// the two alike.
+pub const bad_name =
+  "a record's name can't be empty, begin or end with a space, or have control characters"
+
 // A claim's source, or the reason for a withdrawal or a restoration.
 pub type Remark = Text where is_remark(it), "can't be blank, or have control characters"
 
@@ -27,8 +32,9 @@ pub table Kind | phrase: Str {
   different    | "is a different person from"
 }
 
-pub data Claim { kind: Kind, first: Record, second: Record, source: Remark }
-  where first != second, "a claim has to name two records, and not one twice"
+pub data Claim { kind: Kind, first: Record, second: Record, source: Remark } where first != second
+
+pub const named_twice = "a claim can't name one record twice"
 
 // The same claim, with its records named in the other order.
 pub fn Claim.reversed(self) -> Claim { Claim { ..self, first: @second, second: @first } }

@@ -63,7 +63,7 @@ fn propose_line(edit opened: Store, line_number: Int, stated: Claim, verb: Str) 
 }
 
 // Adds all of a file's claims that were never withdrawn, or none.
-pub fn add_all(folder: Path, file: Path?) -> Text {
+pub fn import_file(folder: Path, file: Path?) -> Text {
   // It reads the whole log first, and never proposes a claim that it finds to have been withdrawn.
   claim before Store.propose(_, stated) {
     Store.each_change returned _

@@ -49,7 +49,7 @@ fn revise_both(edit expected: Model, plan: model.Plan) {
 
 fn import_to_both(edit expected: Model, batch: [Claim]) {
   io.save("file", batch.map(stated => claim_line(stated)).join(""))
-  expect outcome_of(() => add_all("store", "file")) == expected.import_all(batch)
+  expect outcome_of(() => import_file("store", "file")) == expected.import_all(batch)
 }
 
 fn restore_both(edit expected: Model, number: Number) {

@@ -78,9 +78,7 @@ table Exit  | code: u8 {
 }
 
 fn claim_of(kind: Kind, first: Record, second: Record, evidence: Evidence) -> Claim {
-  if first == second {
-    fail BadInput { message: "a claim can't name one record twice" }
-  }
+  if first == second { fail BadInput { message: claims.named_twice } }
 
   Claim { kind, first, second, source: evidence.source }
 }
@@ -93,7 +91,7 @@ fn run(options: Options) -> Text {
     :different(first, second, evidence) => {
       commands.add(folder, claim_of(:different, first, second, evidence))
     }
-    :import_file(file) => commands.add_all(folder, file.path())
+    :import_file(file) => commands.import_file(folder, file.path())
     :withdraw(number, retraction) => commands.withdraw(folder, number, retraction.reason)
     :restore(number, restoring) => commands.restore(folder, number, restoring.reason)
     :revise(file, revising) if revising.preview => {

@@ -1,7 +1,7 @@
 // How import reads a file, and which of its claims it adds.
 import server/scenarios { run_command, write_file }
 import ./helpers { contents, failure, ok }
-import ./stores { with_family }
+import ./stores { with_empty_store, with_family }
 import ../main { with_program }
 
 test "an import numbers its new claims, and skips those that stand" with scenarios {
@@ -72,6 +72,16 @@ test "one bad or refused line stops the whole import" with scenarios {
         """)
     expect run_command("store import missing.tsv").exit_code == 2
     expect contents("claims.log") == before
+  })
+}
+
+test "a file and the command line make the same complaint about a bad name" with scenarios {
+  with_empty_store(() => {
+    complaint =
+      "a record's name can't be empty, begin or end with a space, or have control characters"
+    expect run_command("store same 'a ' b -s x").stderr.contains(complaint)
+    expect run_command("store import -", input: "same\ta \tb\tx\n")
+      == failure(2, "idlinks: line 1: {complaint}")
   })
 }
 
