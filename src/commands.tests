@@ -90,26 +90,26 @@ type Step =
 test "revisions, previews, imports and restorations print what the model does" (steps: List<Step>) {
   set_time_limit(120s)
   _ = init("store")
-  var expected = Model {}
+  var expected = Model.new()
   for step in steps {
     match step {
       :revise(drawn, numbers, source) => revise_both(edit expected, model.Plan {
         claims: claims_in(drawn),
-        numbers: numbers.first_items(3).map(which => Int(which) % (expected.made.size + 1) + 1),
+        numbers: numbers.first_items(3).map(which => Int(which) % (expected.count() + 1) + 1),
         sources: if source is some(named) { [named.name] } else { [] },
       })
       :import_all(drawn) => import_to_both(edit expected, claims_in(drawn))
       :import_all_that_were_made => {
-        (before, ever) = (expected.standing(), expected.ever.map(stated => stated.reversed()))
+        (before, ever) = (expected.standing(), expected.claims().map(stated => stated.reversed()))
         import_to_both(edit expected, ever)
         expect expected.standing() == before
       }
-      :withdraw(which) => if not expected.made.is_empty() {
-        number = Int(which) % expected.made.size + 1
+      :withdraw(which) => if expected.count() > 0 {
+        number = Int(which) % expected.count() + 1
         _ = withdraw("store", number, none)
-        expected.made[number - 1] = none
+        _ = expected.withdraw(number)
       }
-      :restore(which) => restore_both(edit expected, Int(which) % (expected.made.size + 1) + 1)
+      :restore(which) => restore_both(edit expected, Int(which) % (expected.count() + 1) + 1)
       :seal => _ = seal("store")
       :rebuild_all => _ = rebuild("store")
     }
@@ -128,12 +128,12 @@ fn random_link(edit rng: random.Rng) -> Claim {
 test "revisions that split and join many clusters at once print what the model does" {
   set_time_limit(120s)
   _ = init("store")
-  var rng = random.new(each(0..8)), expected = Model {}
+  var rng = random.new(each(0..8)), expected = Model.new()
   import_to_both(edit expected, List.filled_by(30, _ => random_link(edit rng)))
   for _ in 0..6 {
     revise_both(edit expected, model.Plan {
       claims: List.filled_by(10, _ => random_link(edit rng)),
-      numbers: List.filled_by(4, _ => rng.below(expected.made.size) + 1),
+      numbers: List.filled_by(4, _ => rng.below(expected.count()) + 1),
       sources: ["source {rng.below(4)}"],
     })
 
@@ -165,20 +165,20 @@ fn answers() -> List<Text> {
 test "in a long run of restorations, each withdrawal that's undone at once changes no answer" {
   set_time_limit(120s)
   _ = init("store")
-  var rng = random.new(each(0..8)), expected = Model {}
+  var rng = random.new(each(0..8)), expected = Model.new()
   for _ in 0..30 {
     revise_both(edit expected, model.Plan {
       claims: [crowded_claim(edit rng)],
-      numbers: if expected.made.is_empty() { [] } else { [rng.below(expected.made.size) + 1] },
+      numbers: if expected.count() == 0 { [] } else { [rng.below(expected.count()) + 1] },
       sources: [],
     })
 
-    restore_both(edit expected, rng.below(expected.made.size) + 1)
-    import_to_both(edit expected, copy expected.ever)
+    restore_both(edit expected, rng.below(expected.count()) + 1)
+    import_to_both(edit expected, copy expected.claims())
     if rng.choice(expected.standing()) is some((number, _)) {
       before = answers()
       _ = withdraw("store", number, none)
-      expected.made[number - 1] = none
+      _ = expected.withdraw(number)
       restore_both(edit expected, number)
       expect answers() == before
     }

@@ -11,14 +11,36 @@ pub fn make_claim(kind: Kind, first: Name, second: Name, source: Source) -> Clai
   Claim { kind, first: first.name, second: second.name, source: source.name }
 }
 
-// Claim n is at n - 1, and is none while it's withdrawn. `ever` keeps each claim in the same
-// place, for `revise`, `import_all` and `restore`.
-pub data Model { made: List<Claim?> = [], ever: List<Claim> = [] }
+data Entry { stated: Claim, stands: Bool }
+
+// Claim n is at n - 1.
+pub type Model { entries: List<Entry> }
+
+pub fn Model.new() -> Model { Model { entries: [] } }
+
+pub fn Model.count(self) -> Size { @entries.size }
+
+// Every claim that has been made, whether or not it stands.
+pub fn Model.claims(self) -> List<Claim> { @entries.map(each => each.stated) }
+
+// Adds a claim, without asking whether it's allowed, and returns its number.
+pub fn Model.make(edit self, stated: Claim) -> Int {
+  @entries.push(Entry { stated, stands: true })
+  @count()
+}
+
+// Returns the claim, or none if it had already been withdrawn.
+pub fn Model.withdraw(edit self, number: Int) -> Claim? {
+  edit entry = @entries[number - 1]
+  if not entry.stands { return none }
+  entry.stands = false
+  entry.stated
+}
 
 pub fn Model.standing(self) -> List<(Int, Claim)> {
   var found = List<(Int, Claim)>()
-  for at, each in @made {
-    if each is some(stated) { found.push((at + 1, stated)) }
+  for at, each in @entries {
+    if each.stands { found.push((at + 1, each.stated)) }
   }
 
   found
@@ -66,7 +88,7 @@ pub fn Model.number_of(self, stated: Claim) -> Int? {
 // Whether two records that are claimed to be different people would be joined, given this claim.
 pub fn Model.refuses(self, stated: Claim) -> Bool {
   var then = copy self
-  then.made.push(stated)
+  _ = then.make(stated)
   then.standing().any(((_, each)) => {
     each.kind is :different and then.distance(each.first, each.second) is not none
   })
@@ -93,19 +115,16 @@ fn line(number: Int, stated: Claim) -> Text {
   "#{number} {stated.first} {stated.kind.phrase} {stated.second} [{stated.source}]\n"
 }
 
-fn Model.make(edit self, stated: Claim) {
-  @made.push(stated)
-  @ever.push(stated)
-}
-
 pub fn Model.revise(edit self, plan: Plan) -> Outcome {
-  if plan.numbers.any(number => number > @made.size) { return :mistake }
-  if plan.sources.any(source => not @ever.any(each => each.source == source)) { return :mistake }
+  if plan.numbers.any(number => number > @count()) { return :mistake }
+  if plan.sources.any(source => not @claims().any(each => each.source == source)) {
+    return :mistake
+  }
 
   var then = copy self, text = ""
   for (number, stated) in @standing() {
     if plan.numbers.has(number) or plan.sources.has(stated.source) {
-      then.made[number - 1] = none
+      _ = then.withdraw(number)
       text.add("withdrew {line(number, stated)}")
     }
   }
@@ -116,8 +135,7 @@ pub fn Model.revise(edit self, plan: Plan) -> Outcome {
     } else if then.refuses(stated) {
       return :refused
     } else {
-      then.make(stated)
-      text.add("added {line(then.made.size, stated)}")
+      text.add("added {line(then.make(stated), stated)}")
     }
   }
 
@@ -127,22 +145,22 @@ pub fn Model.revise(edit self, plan: Plan) -> Outcome {
 }
 
 pub fn Model.restore(edit self, number: Int) -> Outcome {
-  if number > @made.size { return :mistake }
-  stated = @ever[number - 1]
+  if number > @count() { return :mistake }
+  stated = @entries[number - 1].stated
   if @number_of(stated) is some(repeat) {
-    return :printed("already standing: {line(repeat, @ever[repeat - 1])}")
+    return :printed("already standing: {line(repeat, @entries[repeat - 1].stated)}")
   }
 
   if @refuses(stated) { return :refused }
   before = copy self
-  @made[number - 1] = stated
+  @entries[number - 1].stands = true
   :printed("restored {line(number, stated)}{net_effect(before, self)}")
 }
 
 // It compares the clusters of every record that has ever been named.
 fn net_effect(before: Model, after: Model) -> Text {
   var text = "", shown = Set<Text>()
-  everyone = after.ever.map(each => each.first) + after.ever.map(each => each.second)
+  everyone = after.claims().map(each => each.first) + after.claims().map(each => each.second)
   for record in everyone.sorted() {
     if shown.has(record) or before.records_with(record) == after.records_with(record) { continue }
     var group: List<Text> = [record], done = 0
@@ -178,16 +196,16 @@ pub fn Model.import_all(edit self, batch: [Claim]) -> Outcome {
   for at, stated in batch {
     if then.number_of(stated) is not none {
       repeat_count += 1
-    } else if then.ever.find_last_where(each => is_repeat(each, stated)) is some(newest) {
+    } else if then.claims().find_last_where(each => is_repeat(each, stated)) is some(newest) {
       text.add("line {at + 1}: skipped, withdrawn as #{newest + 1}\n")
     } else if then.refuses(stated) {
       return :refused
     } else {
-      then.make(stated)
+      _ = then.make(stated)
     }
   }
 
-  (first, last) = (@made.size + 1, then.made.size)
+  (first, last) = (@count() + 1, then.count())
   added = match last - first + 1 {
     0 => "0 claims"
     1 => "1 claim (#{last})"

@@ -31,7 +31,7 @@ fn revise_both(edit expected: Model, withdrawn: [(Int, Claim)], batch: [Claim]) 
     reason: none,
   }))
 
-  for (number, _) in withdrawn { then.made[number - 1] = none }
+  for (number, _) in withdrawn { _ = then.withdraw(number) }
   for stated in batch {
     proposal = opened.propose(stated) catch workspace.Refusal(_) {
       expect then.refuses(stated)
@@ -42,9 +42,7 @@ fn revise_both(edit expected: Model, withdrawn: [(Int, Claim)], batch: [Claim]) 
       expect proposal == :already_stands(number)
     } else {
       expect not then.refuses(stated)
-      then.made.push(stated)
-      then.ever.push(stated)
-      expect proposal == :accepted(then.made.size)
+      expect proposal == :accepted(then.make(stated))
     }
   }
 
@@ -54,15 +52,14 @@ fn revise_both(edit expected: Model, withdrawn: [(Int, Claim)], batch: [Claim]) 
 
 fn withdraw_from_both(edit expected: Model, number: Number) {
   var opened = open("store", :read_write)
-  expect opened.withdraw(number, none)?.stated == expected.made[number - 1]
+  expect opened.withdraw(number, none)?.stated == expected.withdraw(number)
   opened.commit()
-  expected.made[number - 1] = none
 }
 
 fn restore_to_both(edit expected: Model, number: Number) {
   var opened = open("store", :read_write), lookup = past.Lookup(number)
   opened.each_change((before, change) => lookup.note(before, change))
-  stated = expected.ever[number - 1]
+  stated = expected.claims()[number - 1]
   expect lookup.found == stated
   outcome = opened.restore(Restoration {
     number,
@@ -78,7 +75,7 @@ fn restore_to_both(edit expected: Model, number: Number) {
     expect outcome == :already_stands(repeat)
   } else {
     expect outcome == :restored and not expected.refuses(stated)
-    expected.made[number - 1] = stated
+    _ = expected.restore(number)
   }
 }
 
@@ -89,15 +86,15 @@ fn take_step(edit expected: Model, step: Step) {
     }
     :add(batch) =>
       add_to_both(edit expected, batch.filter_map(it => make_claim(it.0, it.1, it.2, it.3)))
-    :withdraw(which) => if not expected.made.is_empty() {
-      withdraw_from_both(edit expected, Int(which) % expected.made.size + 1)
+    :withdraw(which) => if expected.count() > 0 {
+      withdraw_from_both(edit expected, Int(which) % expected.count() + 1)
     }
     :revise(mask, batch) => {
       chosen = expected.standing().filter(((number, _)) => (mask >> (number % 8)) % 2 == 1)
       revise_both(edit expected, chosen, batch.filter_map(it => make_claim(it.0, it.1, it.2, it.3)))
     }
-    :restore(which) => if not expected.made.is_empty() {
-      restore_to_both(edit expected, Int(which) % expected.made.size + 1)
+    :restore(which) => if expected.count() > 0 {
+      restore_to_both(edit expected, Int(which) % expected.count() + 1)
     }
     :seal => {
       var opened = open("store", :read_write)
@@ -134,7 +131,7 @@ test "clusters read from the files equal those rebuilt from the standing claims"
 ) {
   set_time_limit(120s)
   create("store")
-  var expected = Model {}
+  var expected = Model.new()
   for step in steps {
     take_step(edit expected, step)
     expect_clusters_of(expected)
@@ -175,7 +172,7 @@ test "the clusters of 150 records match the model's through two automatic seals"
   set_time_limit(300s)
   create("store")
   everyone = List.filled_by(record_count, number => nth_record(number))
-  var rng = random.new(seed), expected = Model {}, seal_count = 0
+  var rng = random.new(seed), expected = Model.new(), seal_count = 0
   for step in 0..400 {
     snapshots = layers_named("snapshot")
     tried = change_at_random(edit expected, edit rng)
@@ -198,7 +195,7 @@ test "the clusters of 150 records match the model's through two automatic seals"
 // Makes a store that has a snapshot and an overlay, and returns its model.
 fn sample_store() -> Model {
   create("store")
-  var expected = Model {}
+  var expected = Model.new()
   add_to_both(edit expected, [same("a", "b"), same("b", "c"), different("d", "e")])
   take_step(edit expected, :seal)
   take_step(edit expected, :withdraw(0))
@@ -260,7 +257,7 @@ type Links = List<(Name, Name)> where it.size <= 4
 fn store_of(links: Links) {
   io.remove_tree("store")
   create("store")
-  var expected = Model {}
+  var expected = Model.new()
   for (one, other) in links { take_step(edit expected, :link(one, other)) }
 }
 
@@ -415,7 +412,7 @@ fn restoration_of(number: Number, stated: Claim) -> Change {
 test "a replay and a rebuild both give a restored claim its own number" {
   var expected = sample_store()
   log_change(restoration_of(1, same("a", "b")))
-  expected.made[0] = same("a", "b")
+  _ = expected.restore(1)
   expect_clusters_of(expected)
 
   add_to_both(edit expected, [same("e", "f")])

@@ -24,8 +24,8 @@ fn expect_explained(refusal: Refusal, stated: Claim, expected: Model) {
       expect expected.standing().has((clash.objection.number, objection))
 
       var then = copy expected
-      then.made.push(stated)
-      chain = pairs(clash.before) + [(then.made.size, stated)] + pairs(clash.after)
+      number = then.make(stated)
+      chain = pairs(clash.before) + [(number, stated)] + pairs(clash.after)
       expect then.is_shortest_chain(chain, objection.first, objection.second)
     }
   }
@@ -37,19 +37,19 @@ fn add_to_both(edit work: Workspace, edit expected: Model, proposed: Claim?) {
   expect number == expected.number_of(stated)
   if number is not none { return }
 
-  work.add(stated, expected.made.size + 1) catch refusal {
+  work.add(stated, expected.count() + 1) catch refusal {
     expect expected.refuses(stated)
     expect_explained(refusal, stated, expected)
     return
   }
 
   expect not expected.refuses(stated)
-  expected.made.push(stated)
+  _ = expected.make(stated)
 }
 
 test "clusters, chains and refusals match the model's" (steps: List<Step>) {
   set_time_limit(120s)
-  var work = Workspace.new(), expected = Model {}
+  var work = Workspace.new(), expected = Model.new()
   for each in Name.all { work.load(Cluster.alone(each.name)) }
   for step in steps {
     match step {
@@ -63,12 +63,12 @@ test "clusters, chains and refusals match the model's" (steps: List<Step>) {
         if standing.is_empty() { continue }
         (number, stated) = standing[Int(which) % standing.size]
         work.withdraw(stated)
-        expected.made[number - 1] = none
+        _ = expected.withdraw(number)
       }
       :withdraw_all(mask) => {
         chosen = expected.standing().filter(((number, _)) => (mask >> (number % 8)) % 2 == 1)
         work.withdraw_all(Set.of(chosen.map(((_, stated)) => stated)))
-        for (number, _) in chosen { expected.made[number - 1] = none }
+        for (number, _) in chosen { _ = expected.withdraw(number) }
       }
     }
 
