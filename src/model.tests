@@ -106,12 +106,12 @@ pub fn Model.is_shortest_chain(self, chain: [(Int, Claim)], from: Str, to: Str) 
   at == to and @distance(from, to) == chain.size
 }
 
-pub type Outcome = printed(Text) | refused | mistake
+pub type Outcome = printed(Text) | refused(line_number: Int?) | mistake
 
-// The lines of a revision's file.
+// The lines of a revision's file, in this order.
 pub data Plan { claims: List<Claim>, numbers: List<Int>, sources: List<Text> }
 
-fn line(number: Int, stated: Claim) -> Text {
+pub fn line(number: Int, stated: Claim) -> Text {
   "#{number} {stated.first} {stated.kind.phrase} {stated.second} [{stated.source}]\n"
 }
 
@@ -129,11 +129,11 @@ pub fn Model.revise(edit self, plan: Plan) -> Outcome {
     }
   }
 
-  for stated in plan.claims {
+  for at, stated in plan.claims {
     if then.number_of(stated) is some(number) {
       text.add("already standing: {line(number, stated)}")
     } else if then.refuses(stated) {
-      return :refused
+      return :refused(at + 1)
     } else {
       text.add("added {line(then.make(stated), stated)}")
     }
@@ -151,7 +151,7 @@ pub fn Model.restore(edit self, number: Int) -> Outcome {
     return :printed("already standing: {line(repeat, @entries[repeat - 1].stated)}")
   }
 
-  if @refuses(stated) { return :refused }
+  if @refuses(stated) { return :refused(none) }
   before = copy self
   @entries[number - 1].stands = true
   :printed("restored {line(number, stated)}{net_effect(before, self)}")
@@ -199,7 +199,7 @@ pub fn Model.import_all(edit self, batch: [Claim]) -> Outcome {
     } else if then.claims().find_last_where(each => is_repeat(each, stated)) is some(newest) {
       text.add("line {at + 1}: skipped, withdrawn as #{newest + 1}\n")
     } else if then.refuses(stated) {
-      return :refused
+      return :refused(at + 1)
     } else {
       _ = then.make(stated)
     }

@@ -4,7 +4,7 @@ import ./claims { Kind }
 import ./helpers { different, same }
 import ./model { Model, Name, Source, make_claim }
 import ./layer
-import ./past
+import ./lockstep
 import ./workspace
 
 with Fs, Disk, FileInfo, FileControl = FakeDisk.new()
@@ -20,18 +20,9 @@ type Step =
   | rebuild_all
   | lose_layer(which: u8)
 
-fn add_to_both(edit expected: Model, batch: [Claim]) { revise_both(edit expected, [], batch) }
-
-// Withdraws these claims and adds all of the batch, or does neither if a claim is refused.
-fn revise_both(edit expected: Model, withdrawn: [(Int, Claim)], batch: [Claim]) {
+// Adds all of the batch, or none if a claim is refused.
+fn add_to_both(edit expected: Model, batch: [Claim]) {
   var opened = open("store", :read_write), then = copy expected
-  opened.withdraw_all(withdrawn.map(((number, stated)) => Withdrawal {
-    number,
-    stated,
-    reason: none,
-  }))
-
-  for (number, _) in withdrawn { _ = then.withdraw(number) }
   for stated in batch {
     proposal = opened.propose(stated) catch workspace.Refusal(_) {
       expect then.refuses(stated)
@@ -50,35 +41,6 @@ fn revise_both(edit expected: Model, withdrawn: [(Int, Claim)], batch: [Claim]) 
   expected = then
 }
 
-fn withdraw_from_both(edit expected: Model, number: Number) {
-  var opened = open("store", :read_write)
-  expect opened.withdraw(number, none)?.stated == expected.withdraw(number)
-  opened.commit()
-}
-
-fn restore_to_both(edit expected: Model, number: Number) {
-  var opened = open("store", :read_write), lookup = past.Lookup(number)
-  opened.each_change((before, change) => lookup.note(before, change))
-  stated = expected.claims()[number - 1]
-  expect lookup.found == stated
-  outcome = opened.restore(Restoration {
-    number,
-    stated,
-    reason: none,
-  }) catch workspace.Refusal(_) {
-    expect expected.refuses(stated)
-    return
-  }
-
-  opened.commit()
-  if expected.number_of(stated) is some(repeat) {
-    expect outcome == :already_stands(repeat)
-  } else {
-    expect outcome == :restored and not expected.refuses(stated)
-    _ = expected.restore(number)
-  }
-}
-
 fn take_step(edit expected: Model, step: Step) {
   match step {
     :link(one, other) => if make_claim(:same, one, other, :will) is some(stated) {
@@ -87,14 +49,18 @@ fn take_step(edit expected: Model, step: Step) {
     :add(batch) =>
       add_to_both(edit expected, batch.filter_map(it => make_claim(it.0, it.1, it.2, it.3)))
     :withdraw(which) => if expected.count() > 0 {
-      withdraw_from_both(edit expected, Int(which) % expected.count() + 1)
+      lockstep.withdraw(edit expected, Int(which) % expected.count() + 1)
     }
     :revise(mask, batch) => {
       chosen = expected.standing().filter(((number, _)) => (mask >> (number % 8)) % 2 == 1)
-      revise_both(edit expected, chosen, batch.filter_map(it => make_claim(it.0, it.1, it.2, it.3)))
+      _ = lockstep.revise(edit expected, model.Plan {
+        claims: batch.filter_map(it => make_claim(it.0, it.1, it.2, it.3)),
+        numbers: chosen.map(((number, _)) => number),
+        sources: [],
+      })
     }
     :restore(which) => if expected.count() > 0 {
-      restore_to_both(edit expected, Int(which) % expected.count() + 1)
+      lockstep.restore(edit expected, Int(which) % expected.count() + 1)
     }
     :seal => {
       var opened = open("store", :read_write)
@@ -152,7 +118,7 @@ fn random_claim(edit rng: random.Rng) -> Claim {
 // Makes a claim, imports a few or withdraws one, and returns the claims that it tried.
 fn change_at_random(edit expected: Model, edit rng: random.Rng) -> List<Claim> {
   if rng.below(5) < 2 and rng.choice(expected.standing()) is some((number, stated)) {
-    withdraw_from_both(edit expected, number)
+    lockstep.withdraw(edit expected, number)
     return [stated]
   }
 
