@@ -2,6 +2,7 @@
 import random
 import system { FakeDisk }
 import ./claims { Kind }
+import ./helpers { Pool }
 import ./lockstep
 import ./model { Model, Name, Source, make_claim }
 
@@ -70,21 +71,16 @@ test "revisions, previews, imports and restorations print what the model does" (
   }
 }
 
-// It names records that are close, so that there are many clusters, and some have rings.
-fn random_link(edit rng: random.Rng) -> Claim {
-  at = rng.below(40)
-  (first, second) = ("r{at}", "r{at + 1 + rng.below(3)}")
-  Claim { kind: :same, first, second, source: "source {rng.below(4)}" }
-}
+const link_pool = Pool { record_count: 40, source_count: 4 }
 
 test "revisions that split and join many clusters at once print what the model does" {
   set_time_limit(120s)
   _ = init("store")
   var rng = random.new(each(0..8)), expected = Model.new()
-  lockstep.import_all(edit expected, List.filled_by(30, _ => random_link(edit rng)))
+  lockstep.import_all(edit expected, List.filled_by(30, _ => link_pool.draw(edit rng)))
   for _ in 0..6 {
     preview_and_revise(edit expected, model.Plan {
-      claims: List.filled_by(10, _ => random_link(edit rng)),
+      claims: List.filled_by(10, _ => link_pool.draw(edit rng)),
       numbers: List.filled_by(4, _ => rng.below(expected.count()) + 1),
       sources: ["source {rng.below(4)}"],
     })
@@ -93,13 +89,8 @@ test "revisions that split and join many clusters at once print what the model d
   }
 }
 
-// On four records, so that repeats, clashes and equally short chains are all common.
-fn crowded_claim(edit rng: random.Rng) -> Claim {
-  at = rng.below(4)
-  (first, second) = ("r{at}", "r{(at + 1 + rng.below(3)) % 4}")
-  kind: Kind = if rng.below(4) == 0 { :different } else { :same }
-  Claim { kind, first, second, source: "source {rng.below(2)}" }
-}
+// With four records, repeats, clashes and equally short chains are all common.
+const crowded_pool = Pool { record_count: 4, source_count: 2, different_one_in: 4 }
 
 // All that `cluster` and `chain` say of the four records.
 fn answers() -> List<Text> {
@@ -120,7 +111,7 @@ test "in a long run of restorations, each withdrawal that's undone at once chang
   var rng = random.new(each(0..8)), expected = Model.new()
   for _ in 0..30 {
     preview_and_revise(edit expected, model.Plan {
-      claims: [crowded_claim(edit rng)],
+      claims: [crowded_pool.draw(edit rng)],
       numbers: if expected.count() == 0 { [] } else { [rng.below(expected.count()) + 1] },
       sources: [],
     })

@@ -1,7 +1,7 @@
 import random
 import system { FakeDisk }
 import ./claims { Kind }
-import ./helpers { different, same }
+import ./helpers { Pool, different, nth_record, same }
 import ./model { Model, Name, Source, make_claim }
 import ./layer
 import ./lockstep
@@ -104,16 +104,7 @@ test "clusters read from the files equal those rebuilt from the standing claims"
   }
 }
 
-const record_count = 150
-
-fn nth_record(number: Int) -> Record { "r{number % record_count}" }
-
-// It names records that are close, so that there are many clusters, and some have rings.
-fn random_claim(edit rng: random.Rng) -> Claim {
-  at = rng.below(record_count)
-  (first, second) = (nth_record(at), nth_record(at + 1 + rng.below(3)))
-  if rng.below(6) == 0 { different(first, second) } else { same(first, second) }
-}
+const large_pool = Pool { record_count: 150, source_count: 1, different_one_in: 6 }
 
 // Makes a claim, imports a few or withdraws one, and returns the claims that it tried.
 fn change_at_random(edit expected: Model, edit rng: random.Rng) -> List<Claim> {
@@ -122,7 +113,7 @@ fn change_at_random(edit expected: Model, edit rng: random.Rng) -> List<Claim> {
     return [stated]
   }
 
-  batch = List.filled_by(if rng.below(4) == 0 { 4 } else { 1 }, _ => random_claim(edit rng))
+  batch = List.filled_by(if rng.below(4) == 0 { 4 } else { 1 }, _ => large_pool.draw(edit rng))
   add_to_both(edit expected, batch)
   batch
 }
@@ -137,7 +128,7 @@ type Seed = Int where 0 <= it < 32
 test "the clusters of 150 records match the model's through two automatic seals" (seed: Seed) {
   set_time_limit(300s)
   create("store")
-  everyone = List.filled_by(record_count, number => nth_record(number))
+  everyone = List.filled_by(large_pool.record_count, number => nth_record(number))
   var rng = random.new(seed), expected = Model.new(), seal_count = 0
   for step in 0..400 {
     snapshots = layers_named("snapshot")
