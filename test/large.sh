@@ -2,14 +2,7 @@
 # Runs the built program, $PROGRAM, on a million claims, on one very long cluster, and with many
 # researchers at once. It runs in an empty folder.
 set -eu
-
-# Runs a command, which has to succeed and print the given text.
-expect() {
-  text=$1
-  shift
-  "$PROGRAM" "$@" > out
-  grep -qF -- "$text" out || { echo "$*: expected '$text', but got: $(head -n 5 out)"; exit 1; }
-}
+. "$(dirname "$0")/helpers.sh"
 
 # 200,000 people with five records each, and each claimed to be different from the next.
 awk 'BEGIN {
