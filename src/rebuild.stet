@@ -99,5 +99,5 @@ pub fn Rebuilt.save(self, folder: Path) -> Text {
     layering.snapshot_is_right(files, result, truth)
   }
 
-  stack.replace_all(folder, @end, put => @work.each_cluster(put))
+  stack.replace_all(folder, @end, put => @work.each_cluster(:all_held, put))
 }

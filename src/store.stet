@@ -152,7 +152,7 @@ pub fn Store.compare_with_rebuild(self) -> Census {
   @view.layers.check()
 
   var unseen = Set<Record>()  // The first record of each rebuilt cluster.
-  rebuilt.work.each_cluster(each => _ = unseen.add(each.records.key_at(0)))
+  rebuilt.work.each_cluster(:all_held, each => _ = unseen.add(each.records.key_at(0)))
   census = Census { cluster_count: unseen.size, standing_count: rebuilt.standing_count }
   @view.each_findable(stored => {
     record = stored.records.key_at(0)

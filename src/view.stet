@@ -305,7 +305,7 @@ pub fn View.write_overlay(edit self, end: Position) {
   }
 
   spec before = self
-  @layers.add_overlay(end, put => @work.each_changed_cluster(put))
+  @layers.add_overlay(end, put => @work.each_cluster(:changed, put))
   prove every files: Files {
     every truth: Standing {
       if before.shows(files, truth) and layering.were_passed(@layers.newest_clusters(files)) {
@@ -323,7 +323,7 @@ pub fn View.seal(edit self) -> Text { @layers.seal() }
 
 // Visits every cluster that a lookup could give, whether or not the layers are right.
 pub fn View.each_findable<E>(self, visit: fn(Cluster) fails E) {
-  @work.each_cluster(visit)
+  @work.each_cluster(:all_held, visit)
   @layers.each_findable(each => if not each.records.all(record => @work.holds(record)) {
     visit(each)
   })

@@ -99,6 +99,13 @@ pub spec fn Workspace.has_changed(self, record: Str) -> Bool {
   @homes.get(record) is some(home) and @changed.has(home)
 }
 
+pub spec fn Workspace.selects(self, which: Selection, record: Str) -> Bool {
+  match which {
+    :all_held => @homes.has(record)
+    :changed => @has_changed(record)
+  }
+}
+
 // Whether every record is marked that was before, or that was joined to one of the claim's own.
 pub spec fn Workspace.has_marked(self, stated: Claim, before: Workspace, truth: Standing) -> Bool {
   every record: Text {
@@ -169,42 +176,14 @@ pub fn Workspace.find(self, number: Number) -> Claim? {
   none
 }
 
-pub fn Workspace.each_cluster<E>(self, visit: fn(Cluster) fails E) {
-  claim every truth: Standing {
-    if succeeds and @agrees_with(truth) {
-      layering.passed_only_clusters_of(truth) and every record: Record {
-        if @holds(record) { layering.passed_cluster_with(record) }
-      }
-    }
-  }
+// A snapshot needs all of the clusters, and an overlay needs those that have changed.
+pub type Selection = all_held | changed
 
-  prove every truth: Standing {
-    if @agrees_with(truth) {
-      @is_sound() and every home, _ in @clusters { truth.has_cluster(@clusters[home]) }
-    }
-  } by {
-    all_clusters_are_right(self, truth)
-  }
-
-  for _, each in @clusters {
-    invariant every truth: Standing {
-      if @agrees_with(truth) { layering.passed_only_clusters_of(truth) }
-    }
-
-    invariant every done, its_cluster in @clusters {
-      _rest.has(done)
-        or every record in its_cluster.records { layering.passed_cluster_with(record) }
-    }
-
-    each.pass_to(visit)
-  }
-}
-
-pub fn Workspace.each_changed_cluster<E>(self, visit: fn(Cluster) fails E) {
+pub fn Workspace.each_cluster<E>(self, which: Selection, visit: fn(Cluster) fails E) {
   claim every truth: Standing {
     if succeeds and @agrees_with(truth) {
       layering.passed_only_clusters_of(truth) and every record: Text {
-        if @has_changed(record) { layering.passed_cluster_with(record) }
+        if @selects(which, record) { layering.passed_cluster_with(record) }
       }
     }
   }
@@ -223,12 +202,12 @@ pub fn Workspace.each_changed_cluster<E>(self, visit: fn(Cluster) fails E) {
     }
 
     invariant every done, its_cluster in @clusters {
-      if @changed.has(done) and not _rest.has(done) {
+      if (which is :all_held or @changed.has(done)) and not _rest.has(done) {
         every record in its_cluster.records { layering.passed_cluster_with(record) }
       }
     }
 
-    if @changed.has(home) { each.pass_to(visit) }
+    if which is :all_held or @changed.has(home) { each.pass_to(visit) }
   }
 }
 
