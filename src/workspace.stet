@@ -232,26 +232,19 @@ pub spec fn Workspace.lacks(self, loaded: Cluster) -> Bool {
 }
 
 pub fn Workspace.load(edit self, take loaded: Cluster) {
+  // This also covers a cluster that's out of date, as long as it fits with those that are held.
   claim if (old self).is_sound() and (old self).has_room_for(old loaded) { @is_sound() }
-  claim every truth: Standing {
-    if (old self).agrees_with(truth)
-        and truth.has_cluster(old loaded)
-        and (old self).lacks(old loaded) {
-      @agrees_with(truth)
-    }
-  } by {
-    loading_agrees(old self, self, truth, old loaded)
-  }
 
   claim every truth: Standing {
     if (old self).agrees_with(truth)
         and truth.has_cluster(old loaded)
         and (old self).lacks(old loaded) {
-      every record: Text {
+      @agrees_with(truth) and every record: Text {
         if (old self).has_changed(record) { @has_changed(record) }
       }
     }
   } by {
+    loading_agrees(old self, self, truth, old loaded)
     missing_cluster_has_room(old self, truth, old loaded)
   }
 
@@ -281,15 +274,16 @@ fn move_homes(edit homes: Map<Record, Int>, records: Set<Record>, to: Int) {
 pub fn Workspace.add(edit self, stated: Claim, number: Number) {
   require @holds(stated.first), @holds(stated.second)
   claim if fails { identical(self, old self) }
-  claim if (old self).is_sound() { fails == (old self).is_contradicted_by(stated) }
-  claim if (old self).is_sound() { @is_sound() }
-  claim if (old self).is_sound() and succeeds {
-    every each: Claim { @stands(each) == ((old self).stands(each) or each == stated) }
-  }
 
-  claim if (old self).is_sound() { @holds_the_same_as(old self) }
+  // Different people are kept apart even if the clusters disagree about a claim's number, which the
+  // claims about `agrees_with` don't cover.
+  claim if (old self).is_sound() { fails == (old self).is_contradicted_by(stated) }
+  claim if (old self).is_sound() and succeeds { is_sound_with(self, old self, stated, number) }
+
   claim every truth: Standing {
-    if (old self).agrees_with(truth) and succeeds { @agrees_with(truth.plus(stated, number)) }
+    if (old self).agrees_with(truth) and succeeds {
+      @agrees_with(truth.plus(stated, number)) and @has_marked(stated, old self, truth)
+    }
   }
 
   claim every truth: Standing {
@@ -302,10 +296,6 @@ pub fn Workspace.add(edit self, stated: Claim, number: Number) {
 
   claim every truth: Standing {
     if (old self).agrees_with(truth) and fails Refusal(refusal) { refusal.explains(stated, truth) }
-  }
-
-  claim every truth: Standing {
-    if (old self).agrees_with(truth) and succeeds { @has_marked(stated, old self, truth) }
   }
 
   spec before = self
@@ -431,14 +421,11 @@ fn Workspace.chain_between(self, from: Record, to: Record) -> List<Numbered> {
 // Withdraws a standing claim. Only a link's own cluster is recomputed.
 pub fn Workspace.withdraw(edit self, stated: Claim) {
   require @holds(stated.first), @holds(stated.second)
-  claim if (old self).is_sound() and (old self).stands(stated) {
-    @is_sound() and @is_same_away_from(stated, old self)
-  }
 
+  // Only this claim says that the other clusters are left just as they were. It also holds if the
+  // clusters disagree about a claim's number.
   claim if (old self).is_sound() and (old self).stands(stated) {
-    every each: Claim {
-      @stands(each) == ((old self).stands(each) and each != stated)
-    }
+    is_sound_without(self, old self, stated)
   }
 
   claim every truth: Standing {
@@ -487,17 +474,11 @@ pub fn Workspace.withdraw(edit self, stated: Claim) {
 
 fn Workspace.cut(edit self, home: Int, link: Claim) {
   require link.kind is :same, @homes.get(link.first) == home, @holds(link.second)
-  claim if (old self).is_sound() and (old self).stands(link) {
-    @is_sound() and @is_same_away_from(link, old self)
-  }
 
-  claim if (old self).is_sound() and (old self).stands(link) {
-    every each: Claim { @stands(each) == ((old self).stands(each) and each != link) }
-  }
-
+  // It has no claim about `agrees_with`. The one on `withdraw` is proved from these.
   claim keeps_numbers(self, old self)
   claim if (old self).is_sound() and (old self).stands(link) {
-    moves_only_near(self, old self, link)
+    is_sound_without(self, old self, link) and moves_only_near(self, old self, link)
   }
 
   spec before = self
