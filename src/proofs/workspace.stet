@@ -15,20 +15,6 @@ spec fn keeps_other_clusters(after: Workspace, before: Workspace, one: Int, othe
   }
 }
 
-// These records, and no others, have moved to this home.
-spec fn has_moved(after: Workspace, before: Workspace, records: Set<Record>, home: Int) -> Bool {
-  every record: Text {
-    after.homes.get(record)
-      == if records.has(record) { some(home) } else { before.homes.get(record) }
-  }
-}
-
-spec fn is_sound_without(after: Workspace, before: Workspace, link: Claim) -> Bool {
-  after.is_sound()
-    and after.is_same_away_from(link, before)
-    and every each: Claim { after.stands(each) == (before.stands(each) and each != link) }
-}
-
 proof fn objection_contradicts(work: Workspace, link: Claim, small: Int, large: Int, apart: Claim) {
   require work.is_sound(), bridges(work, link, small, large)
   require work.clusters[small].claims.has(apart), cluster.keeps_out(apart, work.clusters[large])
@@ -162,33 +148,6 @@ spec fn has_forgotten(after: Workspace, before: Workspace, apart: Claim, home: I
 proof fn clusters_are_right(work: Workspace, truth: Standing, home: Int) {
   require work.agrees_with(truth), work.clusters.has(home)
   claim truth.has_cluster(work.clusters[home])
-}
-
-spec fn gives_number(work: Workspace, stated: Claim, number: Number) -> Bool {
-  any _, each in work.clusters { each.claims.get(stated) == number }
-}
-
-// Each claim has a number that it had before.
-spec fn keeps_numbers(after: Workspace, before: Workspace) -> Bool {
-  every _, each in after.clusters {
-    every stated, number in each.claims { gives_number(before, stated, number) }
-  }
-}
-
-// The same, except that `added` has the number `given`.
-spec fn numbers_only(after: Workspace, before: Workspace, added: Claim, given: Number) -> Bool {
-  every _, each in after.clusters {
-    every stated, number in each.claims {
-      if stated == added { number == given } else { gives_number(before, stated, number) }
-    }
-  }
-}
-
-spec fn is_sound_with(after: Workspace, before: Workspace, added: Claim, number: Number) -> Bool {
-  after.is_sound()
-    and after.holds_the_same_as(before)
-    and numbers_only(after, before, added, number)
-    and every each: Claim { after.stands(each) == (before.stands(each) or each == added) }
 }
 
 spec fn has_noted(
@@ -395,21 +354,6 @@ proof fn objection_is_oldest(
   } by {
     objection_spans(work, truth, link, apart)
     prove cluster.keeps_out(apart, work.clusters[large])
-  }
-}
-
-spec fn is_near(work: Workspace, record: Str, stated: Claim) -> Bool {
-  work.are_together(record, stated.first) or work.are_together(record, stated.second)
-}
-
-// Each record that was with one of the claim's two still is, and no other has moved.
-spec fn moves_only_near(after: Workspace, before: Workspace, stated: Claim) -> Bool {
-  identical(after.changed, before.changed) and every record: Text {
-    if is_near(before, record, stated) {
-      is_near(after, record, stated)
-    } else {
-      after.homes.get(record) == before.homes.get(record)
-    }
   }
 }
 
