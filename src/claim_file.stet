@@ -28,8 +28,6 @@ fn unquote(field: Str) -> Text {
   // Any text is read back exactly once it's quoted, and any other field is taken as written.
   claim every text: Text {
     if field.bytes == quoted(text.bytes) { result == text }
-  } by {
-    halving_undoes_doubling(text.bytes)
   }
 
   claim result == field or field.bytes == quoted(result.bytes)
@@ -37,15 +35,6 @@ fn unquote(field: Str) -> Text {
   inside = field.strip_prefix(mark)?.strip_suffix(mark) else return field
   text = inside.replace(two_marks, mark)
   if text.replace(mark, two_marks) == inside { text } else { field }
-}
-
-// The first pair of marks is where the first mark was, and the same goes for the rest of the text.
-proof fn halving_undoes_doubling(text: [u8]) {
-  claim text.replace(mark, two_marks).replace(two_marks, mark) == text
-  decreases text.size
-
-  at = text.find_bytes(mark) else return
-  halving_undoes_doubling(text[at + 1..])
 }
 
 // Returns none for a blank line or a comment.

@@ -139,19 +139,6 @@ pub proof fn far_record_is_left_right(
   }
 }
 
-// A new layer of right clusters is right about its own records, and leaves the others as they were.
-pub proof fn new_layer_is_right(
-  files: Files,
-  names: [Text],
-  name: Text,
-  truth: Standing,
-  record: Str,
-) {
-  require every each in files.of(name) { each.records.is_empty() or truth.has_cluster(each) }
-  require has_record(files.of(name), record) or is_right_about(files, names, truth, record)
-  claim is_right_about(files, names + [name], truth, record)
-}
-
 pub proof fn snapshot_is_right(files: Files, name: Text, truth: Standing) {
   require every each in files.of(name) { each.records.is_empty() or truth.has_cluster(each) }
   require every record: Text {
@@ -159,9 +146,4 @@ pub proof fn snapshot_is_right(files: Files, name: Text, truth: Standing) {
   }
 
   claim is_right(files, [name], truth)
-
-  // A snapshot is a new layer on top of none.
-  prove every record: Text { is_right_about(files, [name], truth, record) } by {
-    new_layer_is_right(files, [], name, truth, record)
-  }
 }

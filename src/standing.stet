@@ -136,9 +136,11 @@ pub proof fn only_one_cluster(standing: Standing, one: Cluster, other: Cluster, 
   claim every each: Text { one.records.has(each) == other.records.has(each) }
   claim every each: Claim { one.claims.get(each) == other.claims.get(each) }
 
-  // Each of them is all that's joined to the record.
   prove every each: Text { one.records.has(each) == other.records.has(each) } by {
+    // One of them is all that's joined to the record.
     cluster_is_all_that_is_joined(standing, one, record, each)
+
+    // So is the other.
     cluster_is_all_that_is_joined(standing, other, record, each)
   }
 }

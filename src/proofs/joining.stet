@@ -62,8 +62,6 @@ proof fn put_in_front(links: [Claim], link: Claim, chain: [Claim], from: Str, vi
     put_in_front(links, link, chain[..chain.size - 1], from, via, far_end(last, to))
     joined_by_one_more(links, from, far_end(last, to), to, last)
   } else {
-    joined_to_itself(links, from)
-
     // The chain is empty, so the link is all of the new one.
     joined_by_one_more(links, from, from, to, link)
   }

@@ -71,10 +71,4 @@ proof fn overlay_is_right(before: View, after: View, files: Files, truth: Standi
   }
 
   claim layering.is_right(files, after.layers.names(), truth) and after.shows(files, truth)
-
-  // A record that changed is in the overlay, and the older layers were right about any other.
-  names = after.layers.names()
-  prove every record: Text { layering.is_right_about(files, names, truth, record) } by {
-    layering.new_layer_is_right(files, before.layers.names(), names[names.size - 1], truth, record)
-  }
 }
