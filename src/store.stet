@@ -1,5 +1,6 @@
 // A store is a folder with a log, and layers that hold the log's clusters. A command opens it,
-// which takes the folder's lock, and reads and changes the clusters through a View.
+// which takes the folder's lock, and reads and changes the clusters through a View. A layer is a
+// snapshot or an overlay.
 //
 // A change has happened once it's in the log. Its overlay is written afterwards, and if that's cut
 // short, the next command replays the change from the log.
@@ -88,8 +89,7 @@ pub fn open(folder: Path, access: Access) -> Store {
 fn check_end(log: Journal, end: Position, witnessed: Size) {
   if end.change_count < witnessed { fail Damage.out_of_step }
 
-  // A copy of the log that was cut short looks just like one that a crash tore, so the user is
-  // told.
+  // A copy that was cut short looks just like a log that a crash tore, so the user is told.
   size = log.leftover_size(end)
   if size == 0 { return }
   io.print_error(

@@ -2,9 +2,9 @@ import random
 import system { FakeDisk }
 import ./claims { Kind }
 import ./helpers { Pool, different, nth_record, same }
-import ./model { Model, Name, Source, make_claim }
 import ./layer
 import ./lockstep
+import ./model { Model, Name, Source, make_claim }
 import ./workspace
 
 with Fs, Disk, FileInfo, FileControl = FakeDisk.new()

@@ -23,8 +23,9 @@ fn Journal.could_be_unfinished(self, end: Position, frame_at: Size) -> Bool {
   true
 }
 
-// Without a receipt before it, a change may be from before receipts. That one may have been
-// acknowledged, unless its header shows that it was cut short.
+// Whether the bytes from `at` on could all belong to one frame that was never acknowledged. A
+// change with no receipt before it may be from before receipts, so it counts only if it's cut
+// short.
 fn Journal.is_one_torn_frame_at_most(self, at: Size, follows_receipt: Bool) -> Bool {
   left = @file.size() - at
   if left <= receipt_size { return true }
